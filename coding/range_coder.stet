@@ -1,0 +1,109 @@
+// A range coder for one entry at a time. Each symbol narrows an interval to its share, and an
+// entry's code is the start of a number inside the last interval. The coder works on a window of 64
+// bits of that number, and moves the window on by 32 bits at a time.
+//
+// A code means the same whatever bytes follow it, and the decoder can tell where it ends. So codes
+// can be written end to end with no lengths, and appending one never changes an earlier one.
+import ./model { Shares, Symbol, end_of_entry }
+
+// The window moves on when the interval is narrower than this.
+const min_range: u64 = 1 << 32
+
+// Appends the entry's code to the output.
+pub fn encode(shares: Shares, entry: [u8], edit output: List<u8>) {
+  var interval = Interval {}
+  for byte in entry { interval.narrow(shares, byte, edit output) }
+  interval.narrow(shares, end_of_entry, edit output)
+
+  ending = shortest_ending(interval.low, interval.range)
+  interval.raise(ending.gap)
+  if interval.has_carry { carry(edit output) }
+  output.extend(interval.low.be_bytes()[..ending.size])
+}
+
+// The carry is the bit above low, which is owed to the bytes that have left the window. The
+// interval only shrinks, so there can't be a second one before the window moves.
+type Interval { low: u64 = 0, range: u64 = u64.max_value(), has_carry: Bool = false }
+
+inline fn Interval.narrow(edit self, shares: Shares, symbol: Symbol, edit output: List<u8>) {
+  unit = shares.unit_of(@range)
+  @raise(unit * shares.start(symbol))
+  @range = unit * shares.weight(symbol)
+  if @range < min_range {
+    if @has_carry { carry(edit output) }
+    output.put_be32(u32(@low >> 32))
+    self = Interval { low: @low <<% 32, range: @range << 32 }
+  }
+}
+
+inline fn Interval.raise(edit self, amount: u64) {
+  @low = @low +% amount
+  @has_carry = @has_carry | (@low < amount)
+}
+
+// Adds one to the code so far. The code is a fraction below one, so this stops inside it.
+fn carry(edit output: List<u8>) {
+  for edit byte in reverse output {
+    byte = byte +% 1
+    if byte != 0 { return }
+  }
+}
+
+// An ending is the first `size` bytes of low + gap.
+data Ending { size: Int, gap: u64 } where 1 <= size <= 5
+
+// An ending leaves the rest of the window to whatever is written next, so it stands for a whole
+// aligned block of numbers. This finds the largest block that lies inside the interval.
+fn shortest_ending(low: u64, range: u64) -> Ending {
+  require range >= min_range
+
+  for size in 1..5 {
+    block = u64(1) << (64 - 8 * size)
+    gap = gap_to_block(low, block)
+    if gap + block <= range { return Ending { size, gap } }
+  }
+
+  Ending { size: 5, gap: gap_to_block(low, 1 << 24) }
+}
+
+// Returns how far it is from low up to a multiple of block, which is a power of two.
+fn gap_to_block(low: u64, block: u64) -> u64 { (u64(0) -% low) & (block - 1) }
+
+// Replaces `entry` with the one whose code starts the input, and returns the size of that code.
+// Returns none if there's no whole code there, or its entry has more than max_size bytes.
+pub fn decode(shares: Shares, input: [u8], max_size: Size, edit entry: List<u8>) -> Size? {
+  entry.clear()
+
+  // The offset is how far the input's number is above the interval's low end.
+  var at: Size = 0, offset = window_at(input, 0), range = u64.max_value()
+  loop {
+    unit = shares.unit_of(range)
+    symbol = try shares.owner(offset / unit)
+    offset -= unit * shares.start(symbol)
+    range = unit * shares.weight(symbol)
+    if range < min_range {
+      at += 4
+      if at >= input.size { return none }
+      offset = (offset << 32) | (window_at(input, at) & 0xffff_ffff)
+      range <<= 32
+    }
+
+    if symbol == end_of_entry { break }
+    if entry.size == max_size { return none }
+    entry.push(u8(symbol))
+  }
+
+  // Only the encoder's own ending will do, or the start of a longer code could pass for this one.
+  window = window_at(input, at)
+  low = window -% offset
+  ending = shortest_ending(low, range)
+  if (window ^ (low +% ending.gap)) >> (64 - 8 * ending.size) != 0 { return none }
+  if at + ending.size <= input.size { at + ending.size } else { none }
+}
+
+// Reads eight bytes. Any that are past the input can't be part of a whole code, so zeros will do.
+inline fn window_at(input: [u8], at: Size) -> u64 {
+  require at <= input.size
+
+  input.be64(at) else input[at..].load_le64_padded().swap_bytes()
+}
