@@ -122,6 +122,12 @@ test "decoding stops at the size that it's given" {
   expect decoded(Model {}, code, max_size: 5) is none
 }
 
-test "the only bytes that decode are an entry's own code" (model: Model, input: List<u8>) {
-  if decoded(model, input) is some((entry, size)) { expect encoded(model, entry) == input[..size] }
+// Random bytes seldom decode, so this also tries every last byte on a real code.
+test "the only bytes that decode are an entry's own code" (model: Model, bytes: List<u8>) {
+  code = encoded(model, bytes)
+  for input in [copy bytes] + List.filled_by(256, last => code[..code.size - 1] + [u8(last), 0]) {
+    if decoded(model, input) is some((entry, size)) {
+      expect encoded(model, entry) == input[..size]
+    }
+  }
 }
