@@ -1,0 +1,26 @@
+// A record is an entry as it's kept on the card: a mark of one byte, and then the entry's code.
+// The mark is a checksum of the entry, and is never blank. A blank in its place ends the log.
+import crc
+import ../card { blank }
+import ./model { Model }
+import ./range_coder
+
+// Replaces the output with the entry's record, and the blank that ends the log after it.
+pub fn encode(model: Model, entry: [u8], edit output: List<u8>) {
+  output.clear()
+  output.push(mark_of(entry))
+  range_coder.encode(model.shares(), entry, edit output)
+  output.push(blank)
+}
+
+pub data Record { size: Size, has_right_mark: Bool }
+
+// Replaces `entry` with that of the record that starts the input. Returns none if there's no whole
+// record there, or its entry has more than max_size bytes.
+pub fn decode(model: Model, input: [u8], max_size: Size, edit entry: List<u8>) -> Record? {
+  mark = try input.first()
+  code_size = try range_coder.decode(model.shares(), input[1..], max_size, edit entry)
+  Record { size: 1 + code_size, has_right_mark: mark == mark_of(entry) }
+}
+
+fn mark_of(entry: [u8]) -> u8 { u8(crc.crc32c(0, entry) % 255) }

@@ -1,0 +1,76 @@
+import ./card { SimulatedCard }
+import ./demo/clinic
+
+with Card = SimulatedCard.new(4096)
+
+test "entries read back, and the log carries on when it's opened again" {
+  var journal = format()
+  journal.append("40 gloves")
+  journal.append("")
+  journal = open()
+  journal.append([0, 255])
+  expect journal.entries() == [copy "40 gloves".bytes, [], [0, 255]]
+  expect open().entries() == journal.entries()
+  expect open().entry_count == 3
+}
+
+test "a card that has no log says why" {
+  expect open() fails Problem.not_formatted
+  Card.write(0, "PK")
+  expect open() fails Problem.not_a_log
+  with Card = SimulatedCard.new(each(0, min_card_size - 1)) {
+    expect format() fails Problem.card_too_small
+    expect open() fails Problem.card_too_small
+  }
+}
+
+test "formatting drops the old log" {
+  var journal = format()
+  journal.append("old")
+  _ = format()
+  expect open().entries() == []
+}
+
+test "an entry that doesn't fit changes nothing, and a smaller one still fits" {
+  var journal = format()
+  journal.append("first")
+  before = copy Card.bytes
+  model = journal.model
+  expect journal.append(List.filled(4096, u8(7))) fails Problem.full
+  expect Card.bytes == before and journal.model == model
+  journal.append("second")
+  expect open().entries() == [copy "first".bytes, copy "second".bytes]
+}
+
+test "a card can be filled to its last byte" {
+  with Card = SimulatedCard.new(min_card_size + 3) {
+    var journal = format()
+    expect journal.free_bytes() == 3
+    journal.append("")
+    expect journal.free_bytes() == 0
+    expect journal.append("") fails Problem.full
+    expect open().entries() == [[]]
+  }
+}
+
+test "what's learned from earlier entries shrinks later ones" {
+  var journal = format()
+  entries = clinic.entries(100)
+  for entry in entries[..50] { journal.append(entry) }
+  free = journal.free_bytes()
+  for entry in entries[50..] { journal.append(entry) }
+  expect (free - journal.free_bytes()) * 100 < entries[50..].sum(entry => entry.size) * 66
+}
+
+data Stop {}
+
+test "each stops at its closure's first failure" {
+  var journal = format(), seen = 0
+  for entry in ["a", "b", "c"] { journal.append(entry) }
+  expect journal.each(_ => {
+    seen += 1
+    if seen == 2 { fail Stop {} }
+  }) fails Stop {}
+
+  expect seen == 2
+}
