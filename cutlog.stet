@@ -1,19 +1,17 @@
 // A compressed log of short entries, for a very small card that can lose power at any byte.
 //
-// The card holds a header, and then the records end to end, and then a blank. Each change is first
-// written where nothing reads it, and then takes effect by a write of one byte. Whatever a cut
-// leaves in that byte means either "before" or "after", so no checksum has to catch a cut.
+// Each change is first written where nothing reads it, and then takes effect by a write of one
+// byte. Whatever a cut leaves in that byte means either "before" or "after", so no checksum has to
+// catch a cut. For most entries that byte is the record's mark. For one that would take recovery
+// past its limit, it's the selector, which switches to a model that was saved after the entry.
 
 pub module
 
 import ./card { Card, Fault, Offset, blank }
+import ./coding/checkpoint { Checkpoint }
+import ./coding/layout { Slot, formatted_at, log_start, selector_at, signature, signature_at }
 import ./coding/model { Model }
 import ./coding/record
-
-// The first byte is blank until the card has been formatted.
-const formatted_at = 0
-const signature: [u8] = "CUT1"
-const log_start = 5
 
 // The smallest card that can be formatted. It has no room for any entries.
 pub const min_card_size = log_start + 1
@@ -32,57 +30,95 @@ pub Problem is Shown {
   }
 }
 
+// The entries since the model was last saved, by their size on the card and their size as text.
+pub data Replay { card_bytes: Size = 0, text_bytes: Size = 0 }
+
+fn Replay.plus(self, record_size: Size, entry: [u8]) -> Replay {
+  Replay { card_bytes: @card_bytes + record_size, text_bytes: @text_bytes + entry.size }
+}
+
 // An open log. It can't be copied, since a copy would fall behind the card.
 pub unique type Journal {
-  pub readonly entry_count: Size = 0,
+  pub readonly replay_limit: Offset,
+  // What recovery would replay now. Just after `open`, that's what it did replay.
+  pub readonly replay: Replay = Replay {},
+  pub readonly entry_count: Offset,
   card_size: Offset,
-  end: Offset = log_start,  // This is where the blank after the last record is.
-  model: Model = Model {},
+  end: Offset,  // This is where the blank after the last record is.
+  model: Model,
+  slot: Slot,
   buffer: List<u8> = [],
 }
 
-// Starts an empty log, in place of whatever the card holds. If the power is cut, the card is left
-// as it was, or not formatted, or with the empty log.
-pub fn format() -> Journal fails Problem | Fault uses Card {
+fn Journal.from(saved: Checkpoint, slot: Slot, card_size: Offset) -> Journal {
+  Checkpoint { replay_limit, end, entry_count, model } = saved
+  Journal { replay_limit, entry_count, card_size, end, model, slot }
+}
+
+// Starts an empty log, in place of whatever the card holds. Its recovery will never replay more
+// than replay_limit bytes, whether they're counted on the card or as text. If the power is cut, the
+// card is left with its old log, or not formatted, or with the empty log.
+pub fn format(replay_limit: Offset) -> Journal fails Problem | Fault uses Card {
   card_size = Card.size()
   if card_size < min_card_size { fail Problem.card_too_small }
 
+  saved = Checkpoint { replay_limit, end: log_start, entry_count: 0, model: Model {} }
   Card.write(formatted_at, [blank])
-  Card.write(formatted_at + 1, concat([signature, [blank]]))
+  Card.write(signature_at, signature)
+  save(saved, :first)
+  Card.write(log_start, [blank])
   Card.write(formatted_at, [0])
-  Journal { card_size }
+  Journal.from(saved, :first, card_size)
+}
+
+// Fills a slot, and only then makes it the current one.
+fn save(saved: Checkpoint, slot: Slot) {
+  Card.write(slot.at, checkpoint.encode(saved))
+  Card.write(selector_at, [slot.selector])
 }
 
 // Opens the card's log, and recovers from a cut if there was one.
 pub fn open() -> Journal fails Problem | Fault uses Card {
   card_size = Card.size()
   if card_size < min_card_size { fail Problem.card_too_small }
-  header = Card.read(0, log_start)
+  header = Card.read(0, layout.header_size)
   if header[formatted_at] == blank { fail Problem.not_formatted }
-  if not header[formatted_at + 1..].starts_with(signature) { fail Problem.not_a_log }
+  if header[signature_at..selector_at] != signature { fail Problem.not_a_log }
 
-  var journal = Journal { card_size }
+  slot = Slot.selected_by(header[selector_at])
+  saved = checkpoint.decode(Card.read(slot.at, checkpoint.size)) else fail Problem.damaged(slot.at)
+  if not (log_start <= saved.end < card_size) or saved.entry_count > saved.end {
+    fail Problem.damaged(slot.at)
+  }
+
+  var journal = Journal.from(saved, slot, card_size)
   journal.recover()
   journal
 }
 
+// Replays the records after the checkpoint. It reads no further than the limit, and the one byte
+// after that which says that the log has ended.
 fn Journal.recover(edit self) {
-  tail = Card.read(@end, @card_size - @end)
-  var at = 0, entry = List<u8>()
-  while tail[at] != blank {
-    found = record.decode(@model, tail[at..tail.size - 1], Size.max_items(), edit entry)
-      else fail Problem.damaged(@end)
+  tail = Card.read(@end, min(@replay_limit + 1, @card_size - @end))
+  var entry = List<u8>()
+  while tail[@replay.card_bytes] != blank {
+    rest = tail[@replay.card_bytes..]
+    found = record.decode(
+      @model,
+      rest[..rest.size - 1],
+      @replay_limit - @replay.text_bytes,
+      edit entry,
+    ) else fail Problem.damaged(@end)
 
     if not found.has_right_mark {
-      if tail[at + found.size] != blank { fail Problem.damaged(@end) }
+      if rest[found.size] != blank { fail Problem.damaged(@end) }
 
       // The cut tore the last mark, so that entry was never acknowledged.
       Card.write(@end, [blank])
       return
     }
 
-    @add(entry, found.size)
-    at += found.size
+    @add(found.size, entry)
   }
 }
 
@@ -90,16 +126,44 @@ fn Journal.recover(edit self) {
 // first, the next `open` finds either the whole entry or none of it, and `entry_count` says which.
 pub fn Journal.append(edit self, entry: [u8]) fails Problem | Fault uses Card {
   record.encode(@model, entry, edit @buffer)
-  if @buffer.size > @card_size - @end { fail Problem.full }
-
-  // The mark goes last, over the blank that has hidden the rest until then.
-  Card.write(@end + 1, @buffer[1..])
-  Card.write(@end, @buffer[..1])
-  @add(entry, @buffer.size - 1)
+  replay = @replay.plus(@buffer.size - 1, entry)
+  if max(replay.card_bytes, replay.text_bytes) <= @replay_limit {
+    @append_by_mark(entry)
+  } else {
+    @append_by_saving(entry)
+  }
 }
 
-fn Journal.add(edit self, entry: [u8], record_size: Size) {
+// The mark goes last, over the blank that has hidden the rest of the record until then.
+fn Journal.append_by_mark(edit self, entry: [u8]) {
+  if @buffer.size > @card_size - @end { fail Problem.full }
+
+  Card.write(@end + 1, @buffer[1..])
+  Card.write(@end, @buffer[..1])
+  @add(@buffer.size - 1, entry)
+}
+
+// The blank stays in front of the record for good, so recovery from the old checkpoint stops short
+// of it, and the new checkpoint starts after it. So it's never replayed, however long it is.
+fn Journal.append_by_saving(edit self, entry: [u8]) {
+  if 1 + @buffer.size > @card_size - @end { fail Problem.full }
+
+  var saved = Checkpoint {
+    replay_limit: @replay_limit,
+    end: @end + @buffer.size,
+    entry_count: @entry_count + 1,
+    model: @model,
+  }
+
+  saved.model.learn(entry)
+  Card.write(@end + 1, @buffer)
+  save(saved, @slot.other())
+  self = Journal.from(saved, @slot.other(), @card_size)
+}
+
+fn Journal.add(edit self, record_size: Size, entry: [u8]) {
   @model.learn(entry)
+  @replay = @replay.plus(record_size, entry)
   @entry_count += 1
   @end += record_size
 }
@@ -112,6 +176,7 @@ pub fn Journal.each<E>(self, visit: fn([u8]) fails E) fails E | Problem | Fault 
   records = Card.read(log_start, @end - log_start)
   var at = 0, model = Model {}, entry = List<u8>()
   while at < records.size {
+    if records[at] == blank { at += 1 }  // This entry was added by saving the model.
     found = record.decode(model, records[at..], Size.max_items(), edit entry)
       else fail Problem.damaged(log_start + at)
 

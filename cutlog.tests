@@ -4,7 +4,7 @@ import ./demo/clinic
 with Card = SimulatedCard.new(4096)
 
 test "entries read back, and the log carries on when it's opened again" {
-  var journal = format()
+  var journal = format(256)
   journal.append("40 gloves")
   journal.append("")
   journal = open()
@@ -19,20 +19,20 @@ test "a card that has no log says why" {
   Card.write(0, "PK")
   expect open() fails Problem.not_a_log
   with Card = SimulatedCard.new(each(0, min_card_size - 1)) {
-    expect format() fails Problem.card_too_small
+    expect format(256) fails Problem.card_too_small
     expect open() fails Problem.card_too_small
   }
 }
 
 test "formatting drops the old log" {
-  var journal = format()
+  var journal = format(256)
   journal.append("old")
-  _ = format()
+  _ = format(256)
   expect open().entries() == []
 }
 
 test "an entry that doesn't fit changes nothing, and a smaller one still fits" {
-  var journal = format()
+  var journal = format(256)
   journal.append("first")
   before = copy Card.bytes
   model = journal.model
@@ -44,7 +44,7 @@ test "an entry that doesn't fit changes nothing, and a smaller one still fits" {
 
 test "a card can be filled to its last byte" {
   with Card = SimulatedCard.new(min_card_size + 3) {
-    var journal = format()
+    var journal = format(256)
     expect journal.free_bytes() == 3
     journal.append("")
     expect journal.free_bytes() == 0
@@ -54,7 +54,7 @@ test "a card can be filled to its last byte" {
 }
 
 test "what's learned from earlier entries shrinks later ones" {
-  var journal = format()
+  var journal = format(256)
   entries = clinic.entries(100)
   for entry in entries[..50] { journal.append(entry) }
   free = journal.free_bytes()
@@ -62,10 +62,60 @@ test "what's learned from earlier entries shrinks later ones" {
   expect (free - journal.free_bytes()) * 100 < entries[50..].sum(entry => entry.size) * 66
 }
 
+test "the model is saved by the first entry that would pass the limit, and no sooner" {
+  var journal = format(300)
+  for entry in clinic.entries(100) {
+    (replay, slot) = (journal.replay, journal.slot)
+    journal.append(entry)
+    expect (journal.slot != slot) == (replay.text_bytes + entry.size > 300)
+  }
+}
+
+test "the limit counts bytes on the card too" {
+  var journal = format(6)
+  journal.append("")
+  journal.append("")
+  expect open().replay == Replay { card_bytes: 5, text_bytes: 0 }
+  journal.append("")
+  expect open().replay == Replay {}
+  expect open().entries() == [[], [], []]
+}
+
+test "an entry that's longer than the limit is kept, and never replayed" {
+  var journal = format(each(0, 16))
+  entry = "generator ok. ".repeat(50).into_bytes()
+  journal.append(entry)
+  expect open().replay == Replay {}
+  expect open().entries() == [entry]
+}
+
+test "recovery gets back the exact model" {
+  var journal = format(each(0, 100, 1000, (1 << 32) - 1))
+  for entry in clinic.entries(60) {
+    journal.append(entry)
+    recovered = open()
+    expect recovered.model == journal.model and recovered.replay == journal.replay
+    expect recovered.entry_count == journal.entry_count
+  }
+}
+
+test "an entry that saves the model needs one more byte" {
+  with Card = SimulatedCard.new(min_card_size + 3) {
+    var journal = format(0)
+    expect journal.append("") fails Problem.full
+  }
+
+  with Card = SimulatedCard.new(min_card_size + 4) {
+    var journal = format(0)
+    journal.append("")
+    expect open().free_bytes() == 0 and open().entries() == [[]]
+  }
+}
+
 data Stop {}
 
 test "each stops at its closure's first failure" {
-  var journal = format(), seen = 0
+  var journal = format(256), seen = 0
   for entry in ["a", "b", "c"] { journal.append(entry) }
   expect journal.each(_ => {
     seen += 1

@@ -1,0 +1,36 @@
+// A saved model, with all else that recovery needs to carry on from that point of the log. On the
+// card it's three numbers of 32 bits, the model's counts, and a CRC-32C of those.
+import crc
+import ../card { Offset }
+import ./model { Model, symbol_count }
+
+pub data Checkpoint { replay_limit: Offset, end: Offset, entry_count: Offset, model: Model }
+
+const counts_at = 12
+const checksum_at = counts_at + symbol_count
+pub const size = checksum_at + 4
+
+pub fn encode(saved: Checkpoint) -> [u8; size] {
+  var bytes = [u8(0); size]
+  bytes.store_le32(0, u32(saved.replay_limit))
+  bytes.store_le32(4, u32(saved.end))
+  bytes.store_le32(8, u32(saved.entry_count))
+  bytes[counts_at..checksum_at].copy_from(saved.model.counts)
+  bytes.store_le32(checksum_at, crc.crc32c(0, bytes[..checksum_at]))
+  bytes
+}
+
+// Returns none if the bytes are damaged.
+pub fn decode(bytes: [u8]) -> Checkpoint? {
+  require bytes.size == size
+
+  if bytes.load_le32(checksum_at) != crc.crc32c(0, bytes[..checksum_at]) { return none }
+  var model = Model {}
+  model.counts[..].copy_from(bytes[counts_at..checksum_at])
+  Checkpoint {
+    replay_limit: bytes.load_le32(0),
+    end: bytes.load_le32(4),
+    entry_count: bytes.load_le32(8),
+    model,
+  }
+}
