@@ -1,0 +1,172 @@
+// Cuts the power under a log, and checks it from outside against a plain list of entries.
+import cutlog { Journal }
+import cutlog/card { Card, Fault, Offset, SimulatedCard, blank }
+import ../demo/clinic
+
+const card_size = 1200
+
+fn new_log(limit: Offset, entries: [List<u8>] = []) -> SimulatedCard {
+  var card = SimulatedCard.new(card_size)
+  with Card = edit card {
+    var journal = cutlog.format(limit)
+    for entry in entries { journal.append(entry) }
+  }
+
+  card
+}
+
+// Returns how many entries were acknowledged before the power went.
+fn append_until_cut(entries: [List<u8>]) -> Size {
+  var journal = cutlog.open()
+  for acknowledged, entry in entries {
+    journal.append(entry) catch Fault.power_cut { return acknowledged }
+  }
+
+  entries.size
+}
+
+// Opens the log, and checks how much that replayed, both by its own account and by what it read.
+fn recover(limit: Offset) -> Journal {
+  reads_before = Card.read.calls.size
+  journal = cutlog.open()
+  expect journal.replay.card_bytes <= limit and journal.replay.text_bytes <= limit
+  expect Card.read.calls[reads_before..].sum(call => call.args.size) <= 6 + 273 + limit + 1
+  journal
+}
+
+// After a cut, the log has the acknowledged entries, and perhaps the whole of the next. Adding the
+// rest then gives the very card that it would have been with no cut.
+fn check_cut(
+  start: SimulatedCard,
+  uncut: SimulatedCard,
+  limit: Offset,
+  entries: [List<u8>],
+  cut_at: Size,
+  torn: u8?,
+) {
+  var card = copy start
+  card.cut_power_after(cut_at, torn)
+  acknowledged = with Card = edit card { append_until_cut(entries) }
+  expect acknowledged < entries.size
+  card.restore_power()
+
+  with Card = edit card {
+    var journal = recover(limit)
+    count = journal.entry_count
+    expect count == acknowledged or (count == acknowledged + 1 and torn is not none)
+    expect journal.entries() == entries[..count]
+    for entry in entries[count..] { journal.append(entry) }
+    expect cutlog.open().entries() == entries
+  }
+
+  // A torn selector keeps its odd value until the next save.
+  expect card.bytes[6..] == uncut.bytes[6..]
+}
+
+test "a cut at any byte loses no acknowledged entry, and shows no half-written one" {
+  set_time_limit(120s)
+  limit = each(0, 90, 1000)
+  torn: u8? = each(none, some(0x00), some(0xff), some(0x5a))
+  entries = clinic.entries(if limit == 0 { 3 } else { 9 })
+  (start, uncut) = (new_log(limit), new_log(limit, entries))
+  check_cut(start, uncut, limit, entries, each(0..uncut.bytes_written - start.bytes_written), torn)
+}
+
+test "the byte that commits an entry may be torn to any value" {
+  // With no limit that's a mark. Otherwise it's the selector, on its way to each slot in turn.
+  limit = each(0, 1000)
+  entries = clinic.entries(3)
+  (start, uncut) = (new_log(limit), new_log(limit, entries))
+  cut_at = new_log(limit, entries[..each(1, 2)]).bytes_written - start.bytes_written - 1
+  for torn in 0..256 { check_cut(start, uncut, limit, entries, cut_at, u8(torn)) }
+}
+
+test "a cut while formatting leaves the old log, no log or an empty one" {
+  entries = clinic.entries(5)
+  used = new_log(60, entries)
+  torn: u8? = each(none, some(0x00), some(0xff), some(0x5a))
+  for cut_at in 0..new_log(90).bytes_written {
+    var card = copy used
+    card.cut_power_after(cut_at, torn)
+    with Card = edit card { expect cutlog.format(90) fails Fault.power_cut }
+    card.restore_power()
+    with Card = edit card {
+      if cut_at == 0 and torn != blank {
+        expect cutlog.open().entries() == entries
+      } else if cut_at == new_log(90).bytes_written - 1 and (torn else blank) != blank {
+        expect cutlog.open().entries() == []
+      } else {
+        expect cutlog.open() fails cutlog.Problem.not_formatted
+      }
+    }
+  }
+}
+
+// This card is as bad as the port allows: a cut spoils every byte of the write that it falls in.
+type Spoiler { writes_left: Size, junk: u8 }
+
+Spoiler is Card {
+  forward size, read
+
+  fn write(edit self, at: Offset, bytes: [u8]) {
+    if @writes_left == 0 {
+      Card.write(at, List.filled_by(bytes.size, i => @junk *% u8.wrap(i + 1)))
+      fail Fault.power_cut
+    }
+
+    @writes_left -= 1
+    Card.write(at, bytes)
+  }
+}
+
+type Few = Int where 0 <= it <= 12
+
+// The power comes on, the log is recovered, and entries are added until the power goes again.
+data Session { entries: List<List<u8>>, writes: Few, junk: u8 }
+
+test "cut after cut, even during recovery, it agrees with a plain list" (
+  limit: u8,
+  sessions: List<Session>,
+) {
+  var card = new_log(limit), kept = List<List<u8>>(), in_doubt: List<u8>? = none
+  for session in sessions + [Session { entries: [], writes: 1, junk: 0 }] {
+    with Card = edit card, Card = Spoiler { writes_left: session.writes, junk: session.junk } {
+      var journal = recover(limit) catch Fault.power_cut { continue }
+      if in_doubt.take() is some(entry) and journal.entry_count > kept.size { kept.push(entry) }
+      expect journal.entries() == kept
+
+      for entry in session.entries {
+        {
+          journal.append(entry) catch cutlog.Problem.full { continue }
+        } catch Fault.power_cut {
+          in_doubt = entry
+          break
+        }
+
+        kept.push(entry)
+      }
+    }
+  }
+}
+
+test "a second cut may fall where recovery clears a torn mark" {
+  entries = clinic.entries(2)
+  var torn_once = new_log(1000)
+  torn_once.cut_power_after(
+    new_log(1000, entries).bytes_written - torn_once.bytes_written - 1,
+    0x5a,
+  )
+  with Card = edit torn_once { expect append_until_cut(entries) == 1 }
+
+  var times_whole = 0
+  for torn in 0..256 {
+    var card = copy torn_once
+    card.cut_power_after(0, u8(torn))
+    with Card = edit card { expect cutlog.open() fails Fault.power_cut }
+    card.restore_power()
+    found = with Card = edit card { recover(1000).entries() }
+    if found == entries { times_whole += 1 } else { expect found == entries[..1] }
+  }
+
+  expect times_whole == 1
+}
