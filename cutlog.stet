@@ -16,7 +16,7 @@ import ./coding/record
 // The smallest card that can be formatted. It has no room for any entries.
 pub const min_card_size = log_start + 1
 
-pub type Problem = not_formatted | not_a_log | card_too_small | full | damaged(Offset)
+pub type Problem = not_formatted | not_a_log | card_too_small | full | stale | damaged(Offset)
 
 pub Problem is Shown {
   fn text(self) -> Text {
@@ -25,6 +25,7 @@ pub Problem is Shown {
       :not_a_log => "the card holds something other than a log"
       :card_too_small => "a log needs a card of at least {min_card_size} bytes"
       :full => "the card has no room for the entry"
+      :stale => "the log has changed since it was opened, so it has to be opened again"
       :damaged(at) => "the card is damaged, in the part that starts at byte {at}"
     }
   }
@@ -125,6 +126,8 @@ fn Journal.recover(edit self) {
 // Adds an entry. Returning acknowledges it: from then on it survives any cut. If the card fails
 // first, the next `open` finds either the whole entry or none of it, and `entry_count` says which.
 pub fn Journal.append(edit self, entry: [u8]) fails Problem | Fault uses Card {
+  if not @is_current() { fail Problem.stale }
+
   record.encode(@model, entry, edit @buffer)
   replay = @replay.plus(@buffer.size - 1, entry)
   if max(replay.card_bytes, replay.text_bytes) <= @replay_limit {
@@ -132,6 +135,15 @@ pub fn Journal.append(edit self, entry: [u8]) fails Problem | Fault uses Card {
   } else {
     @append_by_saving(entry)
   }
+}
+
+// A write that failed may still have committed its entry, and another Journal may have added one.
+// Appending at our old end would then destroy it. Either way the mark or the checkpoint has
+// changed.
+fn Journal.is_current(self) -> Bool {
+  Card.read(@end, 1)[0] == blank
+    and Slot.selected_by(Card.read(selector_at, 1)[0]) == @slot
+    and Card.read(@slot.at + checkpoint.end_at, 4).load_le32(0) == @end - @replay.card_bytes
 }
 
 // The mark goes last, over the blank that has hidden the rest of the record until then.

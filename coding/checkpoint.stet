@@ -6,15 +6,18 @@ import ./model { Model, symbol_count }
 
 pub data Checkpoint { replay_limit: Offset, end: Offset, entry_count: Offset, model: Model }
 
+const replay_limit_at = 0
+pub const end_at = 4
+const entry_count_at = 8
 const counts_at = 12
 const checksum_at = counts_at + symbol_count
 pub const size = checksum_at + 4
 
 pub fn encode(saved: Checkpoint) -> [u8; size] {
   var bytes = [u8(0); size]
-  bytes.store_le32(0, u32(saved.replay_limit))
-  bytes.store_le32(4, u32(saved.end))
-  bytes.store_le32(8, u32(saved.entry_count))
+  bytes.store_le32(replay_limit_at, u32(saved.replay_limit))
+  bytes.store_le32(end_at, u32(saved.end))
+  bytes.store_le32(entry_count_at, u32(saved.entry_count))
   bytes[counts_at..checksum_at].copy_from(saved.model.counts)
   bytes.store_le32(checksum_at, crc.crc32c(0, bytes[..checksum_at]))
   bytes
@@ -28,9 +31,9 @@ pub fn decode(bytes: [u8]) -> Checkpoint? {
   var model = Model {}
   model.counts[..].copy_from(bytes[counts_at..checksum_at])
   Checkpoint {
-    replay_limit: bytes.load_le32(0),
-    end: bytes.load_le32(4),
-    entry_count: bytes.load_le32(8),
+    replay_limit: bytes.load_le32(replay_limit_at),
+    end: bytes.load_le32(end_at),
+    entry_count: bytes.load_le32(entry_count_at),
     model,
   }
 }

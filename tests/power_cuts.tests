@@ -78,7 +78,7 @@ test "the byte that commits an entry may be torn to any value" {
   entries = clinic.entries(3)
   (start, uncut) = (new_log(limit), new_log(limit, entries))
   cut_at = new_log(limit, entries[..each(1, 2)]).bytes_written - start.bytes_written - 1
-  for torn in 0..256 { check_cut(start, uncut, limit, entries, cut_at, u8(torn)) }
+  check_cut(start, uncut, limit, entries, cut_at, u8(each(0..256)))
 }
 
 test "a cut while formatting leaves the old log, no log or an empty one" {

@@ -1,0 +1,82 @@
+// A cut can't damage what was already written, but age or a bad reader can.
+import crc
+import cutlog { Problem }
+import cutlog/card { Card, SimulatedCard }
+import ../demo/clinic
+
+const slot_at = 6
+const log_start = 552
+
+fn card_bytes(limit: u16, entries: [List<u8>]) -> List<u8> {
+  var card = SimulatedCard.new(1024)
+  with Card = edit card {
+    var journal = cutlog.format(limit)
+    for entry in entries { journal.append(entry) }
+  }
+
+  copy card.bytes
+}
+
+fn read_all(take bytes: List<u8>) -> List<List<u8>> {
+  with Card = SimulatedCard.holding(bytes) { cutlog.open().entries() }
+}
+
+test "a flipped bit before the log is harmless or reported, and never looks like a new card" {
+  entries = clinic.entries(8)
+  var bytes = card_bytes(each(100, 150), entries)
+  at = each(0..log_start)
+  bytes[at] ^= u8(1) << (at % 8)
+  found = read_all(bytes) catch Problem.not_a_log | Problem.damaged(_) { return }
+  expect found == entries
+}
+
+// A mark is one byte, so about one damaged record in 255 passes for a good one.
+test "a flipped bit in a record is nearly always reported, unless it's in the last one" {
+  entries = clinic.entries(8)
+  good = card_bytes(each(100, 1000), entries)
+  last_record = with Card = SimulatedCard.holding(card_bytes(1000, entries[..7])) {
+    1023 - cutlog.open().free_bytes()
+  }
+
+  var unreported = 0
+  for bit in log_start * 8..last_record * 8 {
+    var bytes = copy good
+    bytes[bit / 8] ^= u8(1) << (bit % 8)
+    _ = read_all(bytes) catch Problem.damaged(_) { continue }
+    unreported += 1
+  }
+
+  expect unreported * 100 <= (last_record - log_start) * 8
+}
+
+test "damage says where it is, and the entries before it can still be read" {
+  entries = clinic.entries(3)
+  var bytes = card_bytes(0, entries)
+  third = with Card = SimulatedCard.holding(card_bytes(0, entries[..2])) {
+    1024 - cutlog.open().free_bytes()
+  }
+
+  bytes[third + 3] ^= 1
+  var seen = List<List<u8>>()
+  with Card = SimulatedCard.holding(bytes) {
+    expect cutlog.open().each(entry => seen.push(copy entry)) fails Problem.damaged(third)
+  }
+
+  expect seen == entries[..2]
+}
+
+test "a card that was copied onto a smaller one is reported" {
+  bytes = card_bytes(each(0, 1000), clinic.entries(8))
+  expect read_all(bytes[..600]) fails Problem.damaged(_)
+}
+
+// The checkpoint is given a good checksum, so that its numbers are believed as far as they can be.
+test "no card can make it panic" (limit: u32, end: u8, count: u32, records: List<u8>) {
+  var bytes = card_bytes(0, [])[..log_start] + records
+  bytes.store_le32(slot_at, limit)
+  bytes.store_le32(slot_at + 4, log_start - 1 + u32(end))
+  bytes.store_le32(slot_at + 8, count)
+  bytes.store_le32(slot_at + 269, crc.crc32c(0, bytes[slot_at..slot_at + 269]))
+  found = read_all(bytes) catch Problem.damaged(_) | Problem.card_too_small { return }
+  expect found.size <= records.size / 2
+}
