@@ -28,8 +28,8 @@ fn Model.count(edit self, symbol: Symbol) {
 }
 
 // A model in the form that the coder needs. Each symbol owns the units from its start to the next
-// symbol's, and the last start is the total.
-pub type Shares { starts: [u32; symbol_count + 1], reciprocal: u64 }
+// symbol's, and the last start is the total. Every 16th start is kept again, for a quick search.
+pub type Shares { starts: [u32; symbol_count + 1], group_starts: [u32; 16], reciprocal: u64 }
 
 pub fn Model.shares(self) -> Shares {
   var starts = [u32(0); symbol_count + 1], total = u32(0)
@@ -38,7 +38,9 @@ pub fn Model.shares(self) -> Shares {
     starts[symbol + 1] = total
   }
 
-  Shares { starts, reciprocal: u64.max_value() / u64(total) }
+  var group_starts = [u32(0); 16]
+  for group in 0..16 { group_starts[group] = starts[16 * group] }
+  Shares { starts, group_starts, reciprocal: u64.max_value() / u64(total) }
 }
 
 pub fn Shares.start(self, symbol: Symbol) -> u64 { @starts[symbol] }
@@ -55,7 +57,18 @@ pub inline fn Shares.owner(self, unit: u64) -> Symbol? {
     return if unit < @starts[symbol_count] { end_of_entry } else { none }
   }
 
-  var byte = 0
-  for bit in reverse 0..8 { byte += Int(@starts[byte + (1 << bit)] <= unit) << bit }
-  byte
+  first = 16 * last_at_or_below(@group_starts, u32(unit))
+  first + last_at_or_below(@starts[first..first + 16], u32(unit))
+}
+
+// Comparing all 16 starts at once is faster than a binary search, whose loads wait for each other.
+inline fn last_at_or_below(starts: [u32], unit: u32) -> Int {
+  require starts.size == 16
+
+  var above = u32(0)
+  for k in 0..16 {
+    above |= if starts[k] > unit { u32(1) << k } else { 0 }
+  }
+
+  (above | (1 << 16)).trailing_zeros() - 1
 }

@@ -71,7 +71,7 @@ fn gap_to_block(low: u64, block: u64) -> u64 { (u64(0) -% low) & (block - 1) }
 
 // Replaces `entry` with the one whose code starts the input, and returns the size of that code.
 // Returns none if there's no whole code there, or its entry has more than max_size bytes.
-pub fn decode(shares: Shares, input: [u8], max_size: Size, edit entry: List<u8>) -> Size? {
+pub simd fn decode(shares: Shares, input: [u8], max_size: Size, edit entry: List<u8>) -> Size? {
   entry.clear()
 
   // The offset is how far the input's number is above the interval's low end.
