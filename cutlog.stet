@@ -50,8 +50,13 @@ pub unique type Journal {
   slot: Slot,
   buffer: List<u8> = [],
 }
+  // The model is saved often enough that what's left to replay is always within the limit.
+  claim @replay.card_bytes <= @replay_limit and @replay.text_bytes <= @replay_limit
+  claim log_start <= @end < @card_size
 
 fn Journal.from(saved: Checkpoint, slot: Slot, card_size: Offset) -> Journal {
+  require log_start <= saved.end < card_size
+
   Checkpoint { replay_limit, end, entry_count, model } = saved
   Journal { replay_limit, entry_count, card_size, end, model, slot }
 }
@@ -100,9 +105,16 @@ pub fn open() -> Journal fails Problem | Fault uses Card {
 // Replays the records after the checkpoint. It reads no further than the limit, and the one byte
 // after that which says that the log has ended.
 fn Journal.recover(edit self) {
+  require @replay == Replay {}
+  claim Card.read.calls.size <= 1
+  claim before Card.read(at, size) { at == old @end and size <= old @replay_limit + 1 }
+
   tail = Card.read(@end, min(@replay_limit + 1, @card_size - @end))
   var entry = List<u8>()
   while tail[@replay.card_bytes] != blank {
+    invariant @end == old @end + @replay.card_bytes and @replay.card_bytes < tail.size
+    decreases tail.size - @replay.card_bytes
+
     rest = tail[@replay.card_bytes..]
     found = record.decode(
       @model,
@@ -126,6 +138,49 @@ fn Journal.recover(edit self) {
 // Adds an entry. Returning acknowledges it: from then on it survives any cut. If the card fails
 // first, the next `open` finds either the whole entry or none of it, and `entry_count` says which.
 pub fn Journal.append(edit self, entry: [u8]) fails Problem | Fault uses Card {
+  // It never writes over an earlier entry, the current checkpoint or the format's header.
+  claim before Card.write(at, bytes) {
+    (at >= old @end and at + bytes.size <= old @card_size)
+      or (at == (old @slot).other().at and bytes.size == checkpoint.size)
+      or at == selector_at
+  }
+
+  // The write that commits an entry is of one byte, and comes after all that it depends on.
+  claim before Card.write(at, bytes) {
+    if at == old @end or at == selector_at {
+      bytes.size == 1 and any Card.write(record_at, _) returned _ { record_at == old @end + 1 }
+    }
+  }
+
+  claim before Card.write(at, _) {
+    if at == selector_at {
+      any Card.write(slot_at, _) returned _ { slot_at == (old @slot).other().at }
+    }
+  }
+
+  // An entry is only acknowledged after that write.
+  claim if succeeds {
+    @entry_count == old @entry_count + 1
+      and last Card.write(at, _) returned _
+      and (at == old @end or at == selector_at)
+  }
+
+  // Each entry counts in full toward the replay, unless the model was saved after it.
+  claim if succeeds {
+    if @slot != old @slot {
+      @replay == Replay {} and last Card.write(at, _) returned _ and at == selector_at
+    } else {
+      @replay.text_bytes == old @replay.text_bytes + entry.size
+        and @replay.card_bytes == old @replay.card_bytes + @end - old @end
+    }
+  }
+
+  // An entry that's refused leaves the card as it was, and no failure changes what's been learned.
+  claim if fails Problem { Card.write never called }
+  claim if fails {
+    @model == old @model and @end == old @end and @entry_count == old @entry_count
+  }
+
   if not @is_current() { fail Problem.stale }
 
   record.encode(@model, entry, edit @buffer)
@@ -148,6 +203,9 @@ fn Journal.is_current(self) -> Bool {
 
 // The mark goes last, over the blank that has hidden the rest of the record until then.
 fn Journal.append_by_mark(edit self, entry: [u8]) {
+  proved require @replay.card_bytes + @buffer.size - 1 <= @replay_limit
+  proved require @replay.text_bytes + entry.size <= @replay_limit
+
   if @buffer.size > @card_size - @end { fail Problem.full }
 
   Card.write(@end + 1, @buffer[1..])
@@ -174,6 +232,10 @@ fn Journal.append_by_saving(edit self, entry: [u8]) {
 }
 
 fn Journal.add(edit self, record_size: Size, entry: [u8]) {
+  proved require @end + record_size < @card_size
+  proved require @replay.card_bytes + record_size <= @replay_limit
+  proved require @replay.text_bytes + entry.size <= @replay_limit
+
   @model.learn(entry)
   @replay = @replay.plus(record_size, entry)
   @entry_count += 1

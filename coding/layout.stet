@@ -27,5 +27,9 @@ pub fn Slot.selected_by(selector: u8) -> Slot {
 }
 
 pub fn Slot.other(self) -> Slot {
+  // Filling the other slot can't touch this one, the header or the records.
+  claim result.at + checkpoint.size <= @at or @at + checkpoint.size <= result.at
+  claim header_size <= result.at and result.at + checkpoint.size <= log_start
+
   if self is :first { :second } else { :first }
 }

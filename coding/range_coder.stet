@@ -56,6 +56,10 @@ data Ending { size: Int, gap: u64 } where 1 <= size <= 5
 // aligned block of numbers. This finds the largest block that lies inside the interval.
 fn shortest_ending(low: u64, range: u64) -> Ending {
   require range >= min_range
+  claim is_ending(low, range, result.size, Int(low) + result.gap)
+  claim every size in 0..result.size {
+    every gap: u64 { not is_ending(low, range, size, Int(low) + gap) }
+  }
 
   for size in 1..5 {
     block = u64(1) << (64 - 8 * size)
@@ -66,17 +70,31 @@ fn shortest_ending(low: u64, range: u64) -> Ending {
   Ending { size: 5, gap: gap_to_block(low, 1 << 24) }
 }
 
+// Whether the first `size` bytes of this number say all of it, and keep it inside the interval
+// whatever bytes follow them.
+spec fn is_ending(low: Int, range: Int, size: Int, number: Int) -> Bool {
+  0 <= size <= 8
+    and number % (1 << (64 - 8 * size)) == 0
+    and low <= number
+    and number + (1 << (64 - 8 * size)) <= low + range
+}
+
 // Returns how far it is from low up to a multiple of block, which is a power of two.
 fn gap_to_block(low: u64, block: u64) -> u64 { (u64(0) -% low) & (block - 1) }
 
 // Replaces `entry` with the one whose code starts the input, and returns the size of that code.
 // Returns none if there's no whole code there, or its entry has more than max_size bytes.
 pub simd fn decode(shares: Shares, input: [u8], max_size: Size, edit entry: List<u8>) -> Size? {
+  claim entry.size <= max_size
+  claim if result is some(size) { 1 <= size <= input.size }
+
   entry.clear()
 
   // The offset is how far the input's number is above the interval's low end.
   var at: Size = 0, offset = window_at(input, 0), range = u64.max_value()
   loop {
+    decreases max_size - entry.size
+
     unit = shares.unit_of(range)
     symbol = try shares.owner(offset / unit)
     offset -= unit * shares.start(symbol)

@@ -7,6 +7,8 @@ import ./range_coder
 
 // Replaces the output with the entry's record, and the blank that ends the log after it.
 pub fn encode(model: Model, entry: [u8], edit output: List<u8>) {
+  claim output.size >= 3 and output[output.size - 1] == blank
+
   output.clear()
   output.push(mark_of(entry))
   range_coder.encode(model.shares(), entry, edit output)
@@ -18,6 +20,8 @@ pub data Record { size: Size, has_right_mark: Bool }
 // Replaces `entry` with that of the record that starts the input. Returns none if there's no whole
 // record there, or its entry has more than max_size bytes.
 pub fn decode(model: Model, input: [u8], max_size: Size, edit entry: List<u8>) -> Record? {
+  claim if result is some(found) { 2 <= found.size <= input.size and entry.size <= max_size }
+
   mark = try input.first()
   code_size = try range_coder.decode(model.shares(), input[1..], max_size, edit entry)
   Record { size: 1 + code_size, has_right_mark: mark == mark_of(entry) }
