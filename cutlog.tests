@@ -1,3 +1,4 @@
+import codec
 import ./card { SimulatedCard }
 import ./demo/clinic
 
@@ -12,6 +13,16 @@ test "entries read back, and the log carries on when it's opened again" {
   expect journal.entries() == [copy "40 gloves".bytes, [], [0, 255]]
   expect open().entries() == journal.entries()
   expect open().entry_count == 3
+}
+
+// Cards outlive programs, so these bytes mustn't change. A separate writer worked them out.
+test "the bytes on the card are the same as ever" {
+  var journal = format(11)
+  for entry in ["fuel 40%", "fuel 35%", "fuel 30%"] { journal.append(entry) }
+  expect Card.bytes[..6] == [0, 'C', 'U', 'T', '1', 0xff]
+  expect codec.hex(Card.bytes[279..291]) == "0b0000003c02000002000000"
+  expect codec.hex(Card.bytes[548..552]) == "9ca933b7"
+  expect codec.hex(Card.bytes[552..579]) == "70660ee13561b901bc555cff477a962c40be29621085314aa50fff"
 }
 
 test "a card that has no log says why" {

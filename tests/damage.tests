@@ -72,11 +72,13 @@ test "a card that was copied onto a smaller one is reported" {
 
 // The checkpoint is given a good checksum, so that its numbers are believed as far as they can be.
 test "no card can make it panic" (limit: u32, end: u8, count: u32, records: List<u8>) {
-  var bytes = card_bytes(0, [])[..log_start] + records
+  // Random records seldom read to the end, so it also tries them behind an empty log's blank.
+  is_empty = each(false, true)
+  var bytes = card_bytes(0, [])[..log_start + Int(is_empty)] + records
   bytes.store_le32(slot_at, limit)
-  bytes.store_le32(slot_at + 4, log_start - 1 + u32(end))
+  bytes.store_le32(slot_at + 4, if is_empty { log_start } else { log_start - 1 + u32(end) })
   bytes.store_le32(slot_at + 8, count)
   bytes.store_le32(slot_at + 269, crc.crc32c(0, bytes[slot_at..slot_at + 269]))
   found = read_all(bytes) catch Problem.damaged(_) | Problem.card_too_small { return }
-  expect found.size <= records.size / 2
+  expect found.size <= if is_empty { 0 } else { records.size / 2 }
 }
