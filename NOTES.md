@@ -13,3 +13,14 @@
 4. A cut costs nothing that was learned: later entries take the same bytes as if the power had stayed on.
 5. Each entry is sealed with the shortest ending that the range coder allows.
 6. An entry that's refused leaves the card and the model as they were.
+
+## Other rules
+- The replay limit is chosen when the card is formatted, and is kept on it. It may be 0, and then every entry saves the model.
+- An entry may be empty, or longer than the replay limit. One that would pass the limit is committed by saving the model after it, and takes one more byte.
+- The model learns from an entry once that entry is committed, so the first entry isn't compressed. When a count would pass 255, all are halved, and a byte that was seen is never forgotten.
+- Reading decodes the whole log from its start. The limit is on recovery, and not on reading.
+- `open` writes only to clear a mark that a cut has torn.
+- An entry that one `open` has left out never appears later.
+- A cut while formatting leaves the old log, a card that isn't formatted, or the empty log. Formatting doesn't wipe the old records' bytes.
+- A card has from 553 bytes to just under 4 GiB.
+- Damage that isn't from a cut is reported as `:damaged` or `:not_a_log`, and isn't repaired. A record's checksum is one byte, so about one damaged record in 255 passes. Since the last save, damage to the last record, or a mark that turns blank, can look like a cut, and the log then ends there.
