@@ -1,0 +1,100 @@
+// Cuts the power while a card is formatted, and checks what opening it then says.
+import cutlog { Journal, Problem }
+import cutlog/card { Card, Fault, Offset, SimulatedCard }
+
+const card_size = 4096
+const fuel: List<List<u8>> = [copy "fuel 40%".bytes, copy "fuel 35%".bytes, copy "fuel 30%".bytes]
+
+data Log { replay_limit: Offset, entries: List<List<u8>>, free_bytes: Offset }
+type Answer = log(Log) | refused(Problem)
+
+const not_formatted = Answer.refused(:not_formatted)
+
+fn empty_log(replay_limit: Offset) -> Answer {
+  :log(Log { replay_limit, entries: [], free_bytes: 3543 })
+}
+
+// Opening may write to the card, so this opens a copy.
+fn answer_of(card: SimulatedCard) -> Answer {
+  with Card = SimulatedCard.holding(card.bytes) {
+    journal = cutlog.open() catch Problem(problem) { return :refused(problem) }
+    entries = journal.entries() catch Problem(problem) { return :refused(problem) }
+    :log(Log { replay_limit: journal.replay_limit, entries, free_bytes: journal.free_bytes() })
+  }
+}
+
+// This is how the README says that a device should start.
+fn start_up() -> Journal {
+  cutlog.open() catch Problem.not_formatted { cutlog.format(replay_limit: 512) }
+}
+
+fn fuel_log() -> SimulatedCard {
+  var card = SimulatedCard.new(card_size)
+  with Card = edit card {
+    var journal = cutlog.format(11)
+    for entry in fuel { journal.append(entry) }
+  }
+
+  card
+}
+
+fn formatted(take card: SimulatedCard) -> SimulatedCard {
+  with Card = edit card { _ = cutlog.format(512) }
+  card
+}
+
+fn bytes_to_format(card: SimulatedCard) -> Size {
+  formatted(card).bytes_written - card.bytes_written
+}
+
+fn cut_format(edit card: SimulatedCard, cut_at: Size, torn: u8? = none) {
+  card.cut_power_after(cut_at, torn)
+  with Card = edit card { expect cutlog.format(512) fails Fault.power_cut }
+  card.restore_power()
+}
+
+test "a device starts after a cut in the first byte of formatting a new card" {
+  var card = SimulatedCard.new(card_size)
+  cut_format(edit card, 0, u8(each(0..256)))
+  expect [not_formatted, empty_log(512)].has(answer_of(card))
+  with Card = edit card {
+    var journal = start_up()
+    journal.append("fuel 40%")
+    expect cutlog.open().entries() == [copy "fuel 40%".bytes]
+  }
+}
+
+test "a second cut doesn't make a half-formatted card look damaged" {
+  var card = SimulatedCard.new(card_size)
+  cut_format(edit card, 100)
+  cut_format(edit card, 0, 0x00)
+  expect [not_formatted, empty_log(512)].has(answer_of(card))
+}
+
+test "a second cut doesn't bring back any of a half-formatted log" {
+  var card = fuel_log()
+  old_log = answer_of(card)
+  expect old_log is :log(log) and log.entries == fuel and log.replay_limit == 11
+
+  cut_format(edit card, each(0..bytes_to_format(card)))
+  first = answer_of(card)
+  expect [old_log, not_formatted, empty_log(512)].has(first)
+
+  cut_format(edit card, 0, 0x00)
+  expect [first, not_formatted, empty_log(512)].has(answer_of(card))
+}
+
+test "a format that isn't cut leaves the empty log, with the new limit" {
+  expect answer_of(formatted(fuel_log())) == empty_log(512)
+}
+
+test "a card that holds something else never looks damaged while it's formatted" {
+  var card = SimulatedCard.holding(List.filled(card_size, u8(0)))
+  not_a_log = Answer.refused(:not_a_log)
+  expect answer_of(card) == not_a_log
+  expect answer_of(formatted(card)) == empty_log(512)
+
+  torn: u8? = each(none, some(0x00), some(0xff), some(0x5a))
+  cut_format(edit card, each(0..bytes_to_format(card)), torn)
+  expect [not_a_log, not_formatted, empty_log(512)].has(answer_of(card))
+}
