@@ -65,6 +65,17 @@ fn Journal.from(saved: Checkpoint, slot: Slot, card_size: Offset) -> Journal {
 // than replay_limit bytes, whether they're counted on the card or as text. If the power is cut, the
 // card is left with its old log, or not formatted, or with the empty log.
 pub fn format(replay_limit: Offset) -> Journal fails Problem | Fault uses Card {
+  // A cut can leave the byte at formatted_at saying either "formatted" or "not formatted". So it's
+  // only written, by itself, over an untouched card that says "formatted", or a whole empty log.
+  claim before Card.write(at, bytes) {
+    if at == formatted_at {
+      bytes.size == 1 and ((Card.write never called and was_found_formatted()) or has_empty_log())
+    }
+  }
+
+  // All else is written while the card says that it isn't formatted, so `open` never sees it torn.
+  claim before Card.write(at, _) { at == formatted_at or is_unformatted() }
+
   card_size = Card.size()
   if card_size < min_card_size { fail Problem.card_too_small }
 
@@ -75,6 +86,27 @@ pub fn format(replay_limit: Offset) -> Journal fails Problem | Fault uses Card {
   Card.write(log_start, [blank])
   Card.write(formatted_at, [0])
   Journal.from(saved, :first, card_size)
+}
+
+// These three say what `format` knows of the card, from the calls that it has made so far.
+spec fn was_found_formatted() -> Bool {
+  any Card.read(at, size) returned bytes { at == formatted_at and size > 0 and bytes[0] != blank }
+}
+
+spec fn is_unformatted() -> Bool {
+  was_found_blank = any Card.read(at, size) returned bytes {
+    at == formatted_at and size > 0 and bytes[0] == blank
+  }
+
+  (was_found_blank or Card.write(formatted_at) returned _)
+    and every Card.write(at, bytes) returned _ { at != formatted_at or bytes == [blank] }
+}
+
+spec fn has_empty_log() -> Bool {
+  Card.write(signature_at, signature) returned _
+    and Card.write(Slot.first.at) returned _
+    and Card.write(selector_at, [Slot.first.selector]) returned _
+    and Card.write(log_start, [blank]) returned _
 }
 
 // Fills a slot, and only then makes it the current one.

@@ -1,6 +1,8 @@
 // Cuts the power while a card is formatted, and checks what opening it then says.
 import cutlog { Journal, Problem }
 import cutlog/card { Card, Fault, Offset, SimulatedCard }
+import ../demo/clinic
+import ./spoiler { Spoiler }
 
 const card_size = 4096
 const fuel: List<List<u8>> = [copy "fuel 40%".bytes, copy "fuel 35%".bytes, copy "fuel 30%".bytes]
@@ -97,4 +99,84 @@ test "a card that holds something else never looks damaged while it's formatted"
   torn: u8? = each(none, some(0x00), some(0xff), some(0x5a))
   cut_format(edit card, each(0..bytes_to_format(card)), torn)
   expect [not_a_log, not_formatted, empty_log(512)].has(answer_of(card))
+}
+
+type FewWrites = Int where 0 <= it <= 8
+type FewBytes = Int where 0 <= it <= 300
+
+// A cut either spoils the whole of a write, or tears one byte. It may come too late to matter.
+type Cut = spoils(FewWrites, u8) | tears(FewBytes, u8?)
+
+// Sets the cut to come. It needs both the card and the Spoiler that this returns to go over it.
+fn arrange(cut: Cut, edit card: SimulatedCard) -> Spoiler {
+  match cut {
+    :spoils(writes_left, junk) => Spoiler { writes_left, junk }
+    :tears(cut_at, torn) => {
+      card.cut_power_after(cut_at, torn)
+      Spoiler { writes_left: Size.max_items(), junk: 0 }
+    }
+  }
+}
+
+type Start = new | holding_a_log | filled(u8)
+type Place = Int where 0 <= it < 600
+
+test "on any card, cut after cut, a format changes nothing, or leaves no log or the empty one" (
+  start: Start,
+  damage: List<(Place, u8)>,
+  formats: List<(Offset, Cut)>,
+) {
+  var bytes = match start {
+    :new => copy SimulatedCard.new(card_size).bytes
+    :holding_a_log => copy fuel_log().bytes
+    :filled(byte) => List.filled(card_size, byte)
+  }
+
+  if each(false, true) {
+    for (at, byte) in damage { bytes[at] = byte }
+  }
+
+  var card = SimulatedCard.holding(bytes)
+  for (limit, cut) in formats {
+    var allowed: List<Answer> = [empty_log(limit)]
+    before = answer_of(card)
+    var spoiler = arrange(cut, edit card)
+    with Card = edit card, Card = edit spoiler {
+      _ = cutlog.format(limit) catch Fault.power_cut { allowed += [before, not_formatted] }
+    }
+
+    card.restore_power()
+    expect allowed.has(answer_of(card))
+  }
+}
+
+test "however often the power goes, a device with no log gets one, and no old entry comes back" (
+  cuts: List<Cut>,
+) {
+  var card = each(SimulatedCard.new(card_size), fuel_log()), acknowledged = 0
+  if answer_of(card) is :log(_) { cut_format(edit card, 1) }
+  expect answer_of(card) == not_formatted
+
+  entries = clinic.entries(3)
+  for cut in cuts {
+    var spoiler = arrange(cut, edit card)
+    with Card = edit card, Card = edit spoiler {
+      var journal = start_up()
+      expect acknowledged <= journal.entry_count <= entries.size
+      expect journal.entries() == entries[..journal.entry_count]
+      for entry in entries[journal.entry_count..] {
+        journal.append(entry)
+        acknowledged = journal.entry_count
+      }
+    } catch Fault.power_cut {}
+
+    card.restore_power()
+  }
+
+  with Card = edit card {
+    var journal = start_up()
+    expect acknowledged <= journal.entry_count <= entries.size
+    for entry in entries[journal.entry_count..] { journal.append(entry) }
+    expect cutlog.open().entries() == entries
+  }
 }

@@ -2,6 +2,7 @@
 import cutlog { Journal }
 import cutlog/card { Card, Fault, Offset, SimulatedCard, blank }
 import ../demo/clinic
+import ./spoiler { Spoiler }
 
 const card_size = 1200
 
@@ -99,23 +100,6 @@ test "a cut while formatting leaves the old log, no log or an empty one" {
         expect cutlog.open() fails cutlog.Problem.not_formatted
       }
     }
-  }
-}
-
-// This card is as bad as the port allows: a cut spoils every byte of the write that it falls in.
-type Spoiler { writes_left: Size, junk: u8 }
-
-Spoiler is Card {
-  forward size, read
-
-  fn write(edit self, at: Offset, bytes: [u8]) {
-    if @writes_left == 0 {
-      Card.write(at, List.filled_by(bytes.size, i => @junk *% u8.wrap(i + 1)))
-      fail Fault.power_cut
-    }
-
-    @writes_left -= 1
-    Card.write(at, bytes)
   }
 }
 
