@@ -5,6 +5,7 @@
 - **What does a cut do to the card?** We assume a card whose bytes can be rewritten one by one, like an EEPROM. A write that's cut may leave anything in the bytes that it was given, and changes no others. Flash that must be erased in blocks would need another layout.
 - **May an entry appear if its append was cut?** Yes, but only whole. The power can go between the last byte and the acknowledgement, and no format can rule that out.
 - **What happens when the card fills up?** The entry is refused. Old entries are never dropped to make room.
+- **What if a card holds something else, but its first byte is 0xff?** It opens as "not formatted", so a device formats over it. A cut while formatting can leave anything in the rest of the header, so only the first byte can say.
 
 ## Rules that must always hold
 1. An entry that was acknowledged reads back exactly, and in order, wherever the power is cut.
@@ -13,6 +14,9 @@
 4. A cut costs nothing that was learned: later entries take the same bytes as if the power had stayed on.
 5. Each entry is sealed with the shortest ending that the range coder allows.
 6. An entry that's refused leaves the card and the model as they were.
+7. After a cut while formatting, a card opens exactly as it did just before that format, or as "not formatted", or as the empty log with the new limit. That goes for any card, and any number of cuts in a row.
+8. However often the power goes, a device that begins with a new card and starts as the README shows gets a working log once the power stays on.
+9. Once a card has said that it isn't formatted, no earlier entry comes back.
 
 ## Other rules
 - The replay limit is chosen when the card is formatted, and is kept on it. It may be 0, and then every entry saves the model.
@@ -21,6 +25,6 @@
 - Reading decodes the whole log from its start. The limit is on recovery, and not on reading.
 - `open` writes only to clear a mark that a cut has torn.
 - An entry that one `open` has left out never appears later.
-- A cut while formatting leaves the old log, a card that isn't formatted, or the empty log. Formatting doesn't wipe the old records' bytes.
+- Formatting doesn't wipe the old records' bytes. So a journal from before a format, even one that was cut, has to be dropped: it may still read them, or append where nothing will look.
 - A card has from 553 bytes to just under 4 GiB.
 - Damage that isn't from a cut is reported as `:damaged` or `:not_a_log`, and isn't repaired. A record's checksum is one byte, so about one damaged record in 255 passes. Since the last save, damage to the last record, or a mark that turns blank, can look like a cut, and the log then ends there.

@@ -63,7 +63,7 @@ fn Journal.from(saved: Checkpoint, slot: Slot, card_size: Offset) -> Journal {
 
 // Starts an empty log, in place of whatever the card holds. Its recovery will never replay more
 // than replay_limit bytes, whether they're counted on the card or as text. If the power is cut, the
-// card is left with its old log, or not formatted, or with the empty log.
+// card opens just as it did before, or as not formatted, or as the empty log.
 pub fn format(replay_limit: Offset) -> Journal fails Problem | Fault uses Card {
   // A cut can leave the byte at formatted_at saying either "formatted" or "not formatted". So it's
   // only written, by itself, over an untouched card that says "formatted", or a whole empty log.
@@ -80,7 +80,9 @@ pub fn format(replay_limit: Offset) -> Journal fails Problem | Fault uses Card {
   if card_size < min_card_size { fail Problem.card_too_small }
 
   saved = Checkpoint { replay_limit, end: log_start, entry_count: 0, model: Model {} }
-  Card.write(formatted_at, [blank])
+
+  // A cut could tear a blank that's written again, and `open` would then trust what's behind it.
+  if Card.read(formatted_at, 1)[0] != blank { Card.write(formatted_at, [blank]) }
   Card.write(signature_at, signature)
   save(saved, :first)
   Card.write(log_start, [blank])

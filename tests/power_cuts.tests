@@ -86,7 +86,10 @@ test "a cut while formatting leaves the old log, no log or an empty one" {
   entries = clinic.entries(5)
   used = new_log(60, entries)
   torn: u8? = each(none, some(0x00), some(0xff), some(0x5a))
-  for cut_at in 0..new_log(90).bytes_written {
+  var uncut = copy used
+  with Card = edit uncut { _ = cutlog.format(90) }
+  size = uncut.bytes_written - used.bytes_written
+  for cut_at in 0..size {
     var card = copy used
     card.cut_power_after(cut_at, torn)
     with Card = edit card { expect cutlog.format(90) fails Fault.power_cut }
@@ -94,7 +97,7 @@ test "a cut while formatting leaves the old log, no log or an empty one" {
     with Card = edit card {
       if cut_at == 0 and torn != blank {
         expect cutlog.open().entries() == entries
-      } else if cut_at == new_log(90).bytes_written - 1 and (torn else blank) != blank {
+      } else if cut_at == size - 1 and (torn else blank) != blank {
         expect cutlog.open().entries() == []
       } else {
         expect cutlog.open() fails cutlog.Problem.not_formatted
