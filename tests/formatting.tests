@@ -1,6 +1,6 @@
 // Cuts the power while a card is formatted, and checks what opening it then says.
 import cutlog { Journal, Problem }
-import cutlog/card { Card, Fault, Offset, SimulatedCard }
+import cutlog/card { Card, Fault, Offset, SimulatedCard, blank }
 import ../demo/clinic
 import ./spoiler { Spoiler }
 
@@ -99,6 +99,18 @@ test "a card that holds something else never looks damaged while it's formatted"
   torn: u8? = each(none, some(0x00), some(0xff), some(0x5a))
   cut_format(edit card, each(0..bytes_to_format(card)), torn)
   expect [not_a_log, not_formatted, empty_log(512)].has(answer_of(card))
+}
+
+test "the bytes that drop the old log and start the new one may be torn to any value" {
+  var card = fuel_log()
+  old_log = answer_of(card)
+  (is_first, torn) = (each(true, false), u8(each(0..256)))
+  cut_format(edit card, if is_first { 0 } else { bytes_to_format(card) - 1 }, torn)
+  if torn == blank {
+    expect answer_of(card) == not_formatted
+  } else {
+    expect answer_of(card) == if is_first { old_log } else { empty_log(512) }
+  }
 }
 
 type FewWrites = Int where 0 <= it <= 8
