@@ -48,17 +48,29 @@ pub unique type Journal {
   end: Offset,  // This is where the blank after the last record is.
   model: Model,
   slot: Slot,
+  // These two are a copy of what recovery would read: the checkpoint, and the records after it.
+  saved: [u8; checkpoint.size],
+  tail: List<u8> = [],
   buffer: List<u8> = [],
 }
   // The model is saved often enough that what's left to replay is always within the limit.
   claim @replay.card_bytes <= @replay_limit and @replay.text_bytes <= @replay_limit
   claim log_start <= @end < @card_size
+  claim @tail.size == @replay.card_bytes
 
 fn Journal.from(saved: Checkpoint, slot: Slot, card_size: Offset) -> Journal {
   require log_start <= saved.end < card_size
 
   Checkpoint { replay_limit, end, entry_count, model } = saved
-  Journal { replay_limit, entry_count, card_size, end, model, slot }
+  Journal {
+    replay_limit,
+    entry_count,
+    card_size,
+    end,
+    model,
+    slot,
+    saved: checkpoint.encode(saved),
+  }
 }
 
 // Starts an empty log, in place of whatever the card holds. Its recovery will never replay more
@@ -121,11 +133,8 @@ fn save(saved: Checkpoint, slot: Slot) {
 pub fn open() -> Journal fails Problem | Fault uses Card {
   card_size = Card.size()
   if card_size < min_card_size { fail Problem.card_too_small }
-  header = Card.read(0, layout.header_size)
-  if header[formatted_at] == blank { fail Problem.not_formatted }
-  if header[signature_at..selector_at] != signature { fail Problem.not_a_log }
 
-  slot = Slot.selected_by(header[selector_at])
+  slot = current_slot()
   saved = checkpoint.decode(Card.read(slot.at, checkpoint.size)) else fail Problem.damaged(slot.at)
   if not (log_start <= saved.end < card_size) or saved.entry_count > saved.end {
     fail Problem.damaged(slot.at)
@@ -134,6 +143,13 @@ pub fn open() -> Journal fails Problem | Fault uses Card {
   var journal = Journal.from(saved, slot, card_size)
   journal.recover()
   journal
+}
+
+fn current_slot() -> Slot {
+  header = Card.read(0, layout.header_size)
+  if header[formatted_at] == blank { fail Problem.not_formatted }
+  if header[signature_at..selector_at] != signature { fail Problem.not_a_log }
+  Slot.selected_by(header[selector_at])
 }
 
 // Replays the records after the checkpoint. It reads no further than the limit, and the one byte
@@ -165,7 +181,7 @@ fn Journal.recover(edit self) {
       return
     }
 
-    @add(found.size, entry)
+    @add(rest[..found.size], entry)
   }
 }
 
@@ -226,13 +242,15 @@ pub fn Journal.append(edit self, entry: [u8]) fails Problem | Fault uses Card {
   }
 }
 
-// A write that failed may still have committed its entry, and another Journal may have added one.
-// Appending at our old end would then destroy it. Either way the mark or the checkpoint has
-// changed.
+// Whether `open` would give this very journal. A write that failed may still have committed its
+// entry, another Journal may have added one, or the card may have been formatted again. A new log
+// can match the old one in all but one record, so nothing less than all that `open` reads will do.
 fn Journal.is_current(self) -> Bool {
-  Card.read(@end, 1)[0] == blank
-    and Slot.selected_by(Card.read(selector_at, 1)[0]) == @slot
-    and Card.read(@slot.at + checkpoint.end_at, 4).load_le32(0) == @end - @replay.card_bytes
+  if Card.size() != @card_size { return false }
+  slot = current_slot() catch Problem(_) { return false }
+  if slot != @slot or Card.read(slot.at, checkpoint.size) != @saved { return false }
+  found = Card.read(@end - @tail.size, @tail.size + 1)
+  found[..@tail.size] == @tail and found[@tail.size] == blank
 }
 
 // The mark goes last, over the blank that has hidden the rest of the record until then.
@@ -244,7 +262,9 @@ fn Journal.append_by_mark(edit self, entry: [u8]) {
 
   Card.write(@end + 1, @buffer[1..])
   Card.write(@end, @buffer[..1])
-  @add(@buffer.size - 1, entry)
+  buffer = replace(edit @buffer, [])
+  @add(buffer[..buffer.size - 1], entry)
+  @buffer = buffer
 }
 
 // The blank stays in front of the record for good, so recovery from the old checkpoint stops short
@@ -265,15 +285,16 @@ fn Journal.append_by_saving(edit self, entry: [u8]) {
   self = Journal.from(saved, @slot.other(), @card_size)
 }
 
-fn Journal.add(edit self, record_size: Size, entry: [u8]) {
-  proved require @end + record_size < @card_size
-  proved require @replay.card_bytes + record_size <= @replay_limit
+fn Journal.add(edit self, bytes: [u8], entry: [u8]) {
+  proved require @end + bytes.size < @card_size
+  proved require @replay.card_bytes + bytes.size <= @replay_limit
   proved require @replay.text_bytes + entry.size <= @replay_limit
 
   @model.learn(entry)
-  @replay = @replay.plus(record_size, entry)
+  @tail.extend(bytes)
+  @replay = @replay.plus(bytes.size, entry)
   @entry_count += 1
-  @end += record_size
+  @end += bytes.size
 }
 
 // How many bytes of the card are left. An entry typically takes fewer than its own size.

@@ -7,7 +7,7 @@ import ./model { Model, symbol_count }
 pub data Checkpoint { replay_limit: Offset, end: Offset, entry_count: Offset, model: Model }
 
 const replay_limit_at = 0
-pub const end_at = 4
+const end_at = 4
 const entry_count_at = 8
 const counts_at = 12
 const checksum_at = counts_at + symbol_count

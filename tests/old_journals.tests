@@ -1,0 +1,103 @@
+// Keeps a journal while its card is formatted again, and checks that it does no harm.
+import cutlog { Problem }
+import cutlog/card { Card, Fault, SimulatedCard }
+
+with Card = SimulatedCard.new(1024)
+
+test "a journal from before a format can't append past the new log's end" {
+  var journal = cutlog.format(512)
+  journal.append("aa")
+  _ = cutlog.format(512)
+  before = copy Card.bytes
+  expect journal.append("bb") fails Problem.stale
+  expect Card.bytes == before and cutlog.open().entries() == []
+}
+
+test "a journal from before a format can't append past the new limit" {
+  var journal = cutlog.format(512)
+  _ = cutlog.format(2)
+  expect journal.append("123456789") fails Problem.stale
+  expect cutlog.open().entries() == []
+}
+
+test "a journal from before a format can't append to another log that ends in the same place" {
+  // With a limit of 0 only the saved models differ, and otherwise only the records do.
+  limit = each(0, 512)
+  var journal = cutlog.format(limit)
+  journal.append("aa")
+  var other = cutlog.format(limit)
+  other.append("cc")
+  expect other.free_bytes() == journal.free_bytes()
+  expect journal.append("bb") fails Problem.stale
+  expect cutlog.open().entries() == [copy "cc".bytes]
+}
+
+test "a journal can't append to a card whose format was cut" {
+  var journal = cutlog.format(512)
+  Card.cut_power_after(each(1..281))
+  expect cutlog.format(512) fails Fault.power_cut
+  Card.restore_power()
+  expect journal.append("aa") fails Problem.stale
+}
+
+test "a journal can't append to a card of another size" {
+  var journal = cutlog.format(512)
+  with Card = SimulatedCard.holding(Card.bytes[..each(0, cutlog.min_card_size)]) {
+    expect journal.append("aa") fails Problem.stale
+  }
+}
+
+test "a journal doesn't acknowledge an entry that damage would hide" {
+  var journal = cutlog.format(512)
+  journal.append("aa")
+
+  // These are in the signature, the saved model and the record.
+  at = each(2, 100, 553)
+  Card.write(at, [Card.bytes[at] ^ 1])
+  expect journal.append("bb") fails Problem.stale
+}
+
+// There are few of each, so that different logs often look alike.
+type Writer = ann | bo
+type Word = Int where 0 <= it < 4
+type Limit = Int where 0 <= it < 3
+type Cut = Int where 0 <= it < 300
+type Action = append(Word) | open | format(Limit) | cut_format(Limit, Cut)
+
+const words: List<Text> = ["", "aa", "cc", "fuel 40%"]
+const limits: List<u16> = [0, 9, 512]
+
+test "whoever formats the card, what's acknowledged since then reads back" (
+  turns: List<(Writer, Action)>,
+) {
+  // This is none while the card isn't formatted.
+  var kept: List<List<u8>>? = []
+  var journals = List.filled_by(2, _ => cutlog.format(512))
+  for (writer, action) in turns {
+    edit journal = journals[Int(writer)]
+    match action {
+      :append(word) => {
+        journal.append(words[word]) catch Problem.stale | Problem.full { continue }
+        kept = (kept else panic("it appended to no log")) + [copy words[word].bytes]
+      }
+      :open => journal = cutlog.open() catch Problem.not_formatted { continue }
+      :format(limit) => {
+        journal = cutlog.format(limits[limit])
+        kept = []
+      }
+      :cut_format(limit, cut_at) => {
+        Card.cut_power_after(cut_at)
+        _ = cutlog.format(limits[limit]) catch Fault.power_cut {
+          if cut_at > 0 { kept = none }
+          Card.restore_power()
+          continue
+        }
+
+        Card.restore_power()
+        kept = []
+      }
+    }
+
+    expect cutlog.open().entries() == kept
+  }
+}
