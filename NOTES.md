@@ -26,6 +26,6 @@
 - `open` writes only to clear a mark that a cut has torn.
 - An entry that one `open` has left out never appears later.
 - A journal only appends if `open` would give that same journal. After another journal's entry, a format, or damage to what recovery reads, it fails with `:stale`.
-- Formatting doesn't wipe the old records' bytes, and a journal from before a format may still read them.
+- Formatting doesn't wipe the old records' bytes, but nothing reads them. A journal from before a format fails with `:stale`, or reads entries of the new log. One that has only fallen behind reads the entries that it knows of.
 - A card has from 553 bytes to just under 4 GiB.
 - Damage that isn't from a cut is reported as `:damaged` or `:not_a_log`, and isn't repaired. A record's checksum is one byte, so about one damaged record in 255 passes. Since the last save, damage to the last record, or a mark that turns blank, can look like a cut, and the log then ends there.

@@ -131,6 +131,15 @@ fn save(saved: Checkpoint, slot: Slot) {
 
 // Opens the card's log, and recovers from a cut if there was one.
 pub fn open() -> Journal fails Problem | Fault uses Card {
+  (journal, is_torn) = find_log()
+
+  // The cut tore the last mark, so that entry was never acknowledged.
+  if is_torn { Card.write(journal.end, [blank]) }
+  journal
+}
+
+// Returns the card's log, and whether it ends in a torn mark where its blank should be.
+fn find_log() -> (Journal, Bool) {
   card_size = Card.size()
   if card_size < min_card_size { fail Problem.card_too_small }
 
@@ -141,8 +150,8 @@ pub fn open() -> Journal fails Problem | Fault uses Card {
   }
 
   var journal = Journal.from(saved, slot, card_size)
-  journal.recover()
-  journal
+  is_torn = journal.recover()
+  (journal, is_torn)
 }
 
 fn current_slot() -> Slot {
@@ -153,8 +162,8 @@ fn current_slot() -> Slot {
 }
 
 // Replays the records after the checkpoint. It reads no further than the limit, and the one byte
-// after that which says that the log has ended.
-fn Journal.recover(edit self) {
+// after that which says that the log has ended. Returns whether that byte is a torn mark.
+fn Journal.recover(edit self) -> Bool {
   require @replay == Replay {}
   claim Card.read.calls.size <= 1
   claim before Card.read(at, size) { at == old @end and size <= old @replay_limit + 1 }
@@ -175,14 +184,13 @@ fn Journal.recover(edit self) {
 
     if not found.has_right_mark {
       if rest[found.size] != blank { fail Problem.damaged(@end) }
-
-      // The cut tore the last mark, so that entry was never acknowledged.
-      Card.write(@end, [blank])
-      return
+      return true
     }
 
     @add(rest[..found.size], entry)
   }
+
+  false
 }
 
 // Adds an entry. Returning acknowledges it: from then on it survives any cut. If the card fails
@@ -302,18 +310,34 @@ pub fn Journal.free_bytes(self) -> Offset { @card_size - @end - 1 }
 
 // Calls visit with each entry, oldest first, and stops at the first call that fails.
 pub fn Journal.each<E>(self, visit: fn([u8]) fails E) fails E | Problem | Fault uses Card {
+  is_behind = @is_behind()
   records = Card.read(log_start, @end - log_start)
   var at = 0, model = Model {}, entry = List<u8>()
   while at < records.size {
     if records[at] == blank { at += 1 }  // This entry was added by saving the model.
-    found = record.decode(model, records[at..], Size.max_items(), edit entry)
-      else fail Problem.damaged(log_start + at)
+    found = record.decode(model, records[at..], Size.max_items(), edit entry) else {
+      // If the log is a newer one, our end may just fall inside a good record.
+      fail if is_behind { Problem.stale } else { Problem.damaged(log_start + at) }
+    }
 
     if not found.has_right_mark { fail Problem.damaged(log_start + at) }
     visit(entry)
     model.learn(entry)
     at += found.size
   }
+}
+
+// Whether the card's log goes on past our end. If it stops short of that, the card has been
+// formatted again, and what's there has been dropped. Damage is left for the reading to find.
+fn Journal.is_behind(self) -> Bool {
+  if Card.size() != @card_size { fail Problem.stale }
+  (latest, _) = find_log() catch Problem(problem) {
+    if problem is :damaged(_) { return false }
+    fail Problem.stale
+  }
+
+  if latest.end < @end { fail Problem.stale }
+  latest.end > @end
 }
 
 // Returns all the entries, oldest first.

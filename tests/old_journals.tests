@@ -101,3 +101,45 @@ test "whoever formats the card, what's acknowledged since then reads back" (
     expect cutlog.open().entries() == kept
   }
 }
+
+test "a journal from before a format can't read the entries that were dropped" {
+  var journal = cutlog.format(each(0, 512))
+  journal.append("aa")
+  Card.cut_power_after(each(1, 100, 1000))
+  _ = cutlog.format(512) catch Fault.power_cut {}
+  Card.restore_power()
+  expect journal.entries() fails Problem.stale
+}
+
+test "a journal from before a format doesn't take a longer log for a damaged one" {
+  var journal = cutlog.format(512)
+  journal.append("aa")
+  var other = cutlog.format(512)
+  other.append("fuel 40%")
+  expect journal.entries() fails Problem.stale
+}
+
+test "a journal that has only fallen behind still reads the entries that it knows of" {
+  var journal = cutlog.format(each(0, 512))
+  journal.append("aa")
+  var other = cutlog.open()
+  Card.cut_power_after(each(0..600), 0x5a)
+  for entry in ["bb", "cc"] {
+    other.append(entry) catch Fault.power_cut {}
+  }
+
+  Card.restore_power()
+  before = copy Card.bytes
+  expect journal.entries() == [copy "aa".bytes]
+  expect Card.bytes == before
+}
+
+test "a journal still reads the entries before damage that came after it was opened" {
+  var journal = cutlog.format(512), seen = List<List<u8>>()
+  journal.append("aa")
+  second = 1023 - journal.free_bytes()
+  for entry in ["bb", "cc"] { journal.append(entry) }
+  Card.write(second, [Card.bytes[second] ^ 1])
+  expect journal.each(entry => seen.push(copy entry)) fails Problem.damaged(second)
+  expect seen == [copy "aa".bytes]
+}
