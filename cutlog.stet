@@ -88,6 +88,19 @@ pub fn format(replay_limit: Offset) -> Journal fails Problem | Fault uses Card {
   // All else is written while the card says that it isn't formatted, so `open` never sees it torn.
   claim before Card.write(at, _) { at == formatted_at or is_unformatted() }
 
+  // It only returns once it has written a whole empty log, and last of all said so.
+  claim if succeeds {
+    has_empty_log()
+      and last Card.write(at, bytes) returned _
+      and at == formatted_at
+      and bytes == [0]
+  }
+
+  // It only refuses a card that's too small, and then leaves it alone.
+  claim if fails Problem {
+    Card.write never called and any Card.size() returned size { size < min_card_size }
+  }
+
   card_size = Card.size()
   if card_size < min_card_size { fail Problem.card_too_small }
 
@@ -131,6 +144,18 @@ fn save(saved: Checkpoint, slot: Slot) {
 
 // Opens the card's log, and recovers from a cut if there was one.
 pub fn open() -> Journal fails Problem | Fault uses Card {
+  // All that it may write is one blank, at the end of the log that it found, over a torn mark.
+  claim Card.write.calls.size <= 1
+  claim before Card.write(at, bytes) {
+    bytes == [blank] and any find_log() returned found { found.1 and at == found.0.end }
+  }
+
+  claim if succeeds {
+    every Card.write(at, _) returned _ { at == result.end }
+  }
+
+  claim if fails Problem { Card.write never called }
+
   (journal, is_torn) = find_log()
 
   // The cut tore the last mark, so that entry was never acknowledged.
@@ -310,6 +335,8 @@ pub fn Journal.free_bytes(self) -> Offset { @card_size - @end - 1 }
 
 // Calls visit with each entry, oldest first, and stops at the first call that fails.
 pub fn Journal.each<E>(self, visit: fn([u8]) fails E) fails E | Problem | Fault uses Card {
+  claim never uses Card.write except [visit]
+
   is_behind = @is_behind()
   records = Card.read(log_start, @end - log_start)
   var at = 0, model = Model {}, entry = List<u8>()

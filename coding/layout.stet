@@ -20,6 +20,13 @@ pub table Slot | at: Size                      | selector: u8 {
   second       | header_size + checkpoint.size | 0xff
 }
 
+// Filling a slot can't touch the header or the records, and its selector picks it.
+claim every slot: Slot {
+  header_size <= slot.at and slot.at + checkpoint.size <= log_start
+}
+
+claim every slot: Slot { Slot.selected_by(slot.selector) == slot }
+
 // A cut can leave any value in the selector, so every value picks a slot. The bits vote, so that
 // one that's flipped later can't bring back the older checkpoint.
 pub fn Slot.selected_by(selector: u8) -> Slot {
@@ -27,9 +34,8 @@ pub fn Slot.selected_by(selector: u8) -> Slot {
 }
 
 pub fn Slot.other(self) -> Slot {
-  // Filling the other slot can't touch this one, the header or the records.
+  // Filling the other slot can't touch this one.
   claim result.at + checkpoint.size <= @at or @at + checkpoint.size <= result.at
-  claim header_size <= result.at and result.at + checkpoint.size <= log_start
 
   if self is :first { :second } else { :first }
 }
