@@ -4,48 +4,118 @@
 //
 // A code means the same whatever bytes follow it, and the decoder can tell where it ends. So codes
 // can be written end to end with no lengths, and appending one never changes an earlier one.
+part proofs/encoding
+
 import ./model { Shares, Symbol, end_of_entry }
+import ./plain_coder { Span, block, code_of, part_fits, share_fits, span_after, span_of }
 
 // The window moves on when the interval is narrower than this.
 const min_range: u64 = 1 << 32
 
 // Appends the entry's code to the output.
 pub fn encode(shares: Shares, entry: [u8], edit output: List<u8>) {
-  var interval = Interval {}
-  for byte in entry { interval.narrow(shares, byte, edit output) }
-  interval.narrow(shares, end_of_entry, edit output)
+  claim output == old output + code_of(shares.model, entry)
 
-  ending = shortest_ending(interval.low, interval.range)
-  interval.raise(ending.gap)
-  if interval.has_carry { carry(edit output) }
-  output.extend(interval.low.be_bytes()[..ending.size])
+  var interval = Interval {
+    span: proof_only(span_after(shares.model, [])),
+    before: proof_only(output),
+  }
+
+  for at, byte in entry {
+    invariant interval.span == span_after(shares.model, entry[..at])
+    invariant interval.before == old output and interval.follows_span(output)
+
+    interval.narrow(shares, byte, edit output)
+  }
+
+  interval.narrow(shares, end_of_entry, edit output)
+  interval.seal(edit output)
+  proof unfold code_of(shares.model, entry)
 }
 
 // The carry is the bit above low, which is owed to the bytes that have left the window. The
 // interval only shrinks, so there can't be a second one before the window moves.
-type Interval { low: u64 = 0, range: u64 = u64.max_value(), has_carry: Bool = false }
+type Interval {
+  low: u64 = 0,
+  range: u64 = u64.max_value(),
+  has_carry: Bool = false,
+  span: ProofOnly<Span>,
+  before: ProofOnly<List<u8>>,  // This is what the output held before the code.
+}
+
+// The code so far, the carry and the window together are the span's low end.
+spec fn Interval.follows_span(self, output: [u8]) -> Bool {
+  output.size == @before.size + @span.moved
+    and output[..@before.size] == @before
+    and @span.fits()
+    and @span.range == @range
+    and @span.low == (big_endian(output[@before.size..]) << 64) + @low_with_carry()
+    and @low_with_carry() + @range <= 2 << 64
+}
+
+spec fn Interval.low_with_carry(self) -> Int {
+  @low + if @has_carry { 1 << 64 } else { 0 }
+}
 
 inline fn Interval.narrow(edit self, shares: Shares, symbol: Symbol, edit output: List<u8>) {
+  proved require @follows_span(output)
+  claim @follows_span(output) and @before == old @before
+  claim @span == (old @span).part(shares.model, symbol)
+
+  spec part = @span.part(shares.model, symbol)
+  proof {
+    share_fits(shares.model, @range, symbol)
+    part_fits(shares.model, @span, symbol)
+    unfold @span.part(shares.model, symbol)
+  }
+
   unit = shares.unit_of(@range)
   @raise(unit * shares.start(symbol))
   @range = unit * shares.weight(symbol)
   if @range < min_range {
-    if @has_carry { carry(edit output) }
+    if @has_carry { carry(edit output, proof_only(@before.size)) }
+    proof word_extends(output, @before.size, u32(@low >> 32))
     output.put_be32(u32(@low >> 32))
-    self = Interval { low: @low <<% 32, range: @range << 32 }
+    (@low, @range, @has_carry) = (@low <<% 32, @range << 32, false)
   }
+
+  @span = proof_only(part)
+}
+
+inline fn Interval.seal(edit self, edit output: List<u8>) {
+  proved require @follows_span(output)
+  claim output == old @before + (old @span).code()
+
+  ending = shortest_ending(@low, @range)
+  proof ending_of_span(@span, @low, ending)
+  @raise(ending.gap)
+  if @has_carry { carry(edit output, proof_only(@before.size)) }
+  proof ending_completes(@span, output[@before.size..], @low, ending.size)
+  output.extend(@low.be_bytes()[..ending.size])
 }
 
 inline fn Interval.raise(edit self, amount: u64) {
+  proved require @low_with_carry() + amount < 2 << 64
+  claim @low_with_carry() == (old self).low_with_carry() + amount
+
   @low = @low +% amount
   @has_carry = @has_carry | (@low < amount)
 }
 
 // Adds one to the code so far. The code is a fraction below one, so this stops inside it.
-fn carry(edit output: List<u8>) {
-  for edit byte in reverse output {
-    byte = byte +% 1
-    if byte != 0 { return }
+fn carry(edit output: List<u8>, start: ProofOnly<Int>) {
+  proved require 0 <= start <= output.size
+  proved require big_endian(output[start..]) + 1 < pow256(output.size - start)
+  claim output.size == old output.size and output[..start] == (old output)[..start]
+  claim big_endian(output[start..]) == big_endian((old output)[start..]) + 1
+
+  proof carry_stops_inside(output, start)
+  for at in reverse 0..output.size {
+    invariant output.size == old output.size
+    invariant plus_one(old output) == plus_one(output[..at]) + output[at..]
+
+    output[at] +%= 1
+    if output[at] != 0 { return }
   }
 }
 
@@ -56,15 +126,16 @@ data Ending { size: Int, gap: u64 } where 1 <= size <= 5
 // aligned block of numbers. This finds the largest block that lies inside the interval.
 fn shortest_ending(low: u64, range: u64) -> Ending {
   require range >= min_range
+  claim is_ending_of(low, range, result)
   claim is_ending(low, range, result.size, Int(low) + result.gap)
   claim every size in 0..result.size {
     every gap: u64 { not is_ending(low, range, size, Int(low) + gap) }
   }
 
   for size in 1..5 {
-    block = u64(1) << (64 - 8 * size)
-    gap = gap_to_block(low, block)
-    if gap + block <= range { return Ending { size, gap } }
+    width = u64(1) << (64 - 8 * size)
+    gap = gap_to_block(low, width)
+    if gap + width <= range { return Ending { size, gap } }
   }
 
   Ending { size: 5, gap: gap_to_block(low, 1 << 24) }
@@ -79,8 +150,8 @@ spec fn is_ending(low: Int, range: Int, size: Int, number: Int) -> Bool {
     and number + (1 << (64 - 8 * size)) <= low + range
 }
 
-// Returns how far it is from low up to a multiple of block, which is a power of two.
-fn gap_to_block(low: u64, block: u64) -> u64 { (u64(0) -% low) & (block - 1) }
+// Returns how far it is from low up to a multiple of width, which is a power of two.
+fn gap_to_block(low: u64, width: u64) -> u64 { (u64(0) -% low) & (width - 1) }
 
 // Replaces `entry` with the one whose code starts the input, and returns the size of that code.
 // Returns none if there's no whole code there, or its entry has more than max_size bytes.
