@@ -4,10 +4,11 @@
 //
 // A code means the same whatever bytes follow it, and the decoder can tell where it ends. So codes
 // can be written end to end with no lengths, and appending one never changes an earlier one.
-part proofs/encoding
+part proofs/encoding, proofs/decoding
 
-import ./model { Shares, Symbol, end_of_entry }
+import ./model { Model, Shares, Symbol, end_of_entry, symbol_count }
 import ./plain_coder { Span, block, code_of, part_fits, share_fits, span_after, span_of }
+import ./unique_codes { is_in, is_reached, number, offset_in, picks, starts_with_code, word }
 
 // The window moves on when the interval is narrower than this.
 const min_range: u64 = 1 << 32
@@ -153,21 +154,42 @@ spec fn is_ending(low: Int, range: Int, size: Int, number: Int) -> Bool {
 // Returns how far it is from low up to a multiple of width, which is a power of two.
 fn gap_to_block(low: u64, width: u64) -> u64 { (u64(0) -% low) & (width - 1) }
 
+// Whether the input starts with the code of no entry of up to this size.
+pub spec fn has_no_code(input: [u8], model: Model, max_size: Int) -> Bool {
+  opaque
+
+  every entry: List<u8> {
+    entry.size > max_size or not starts_with_code(input, model, entry)
+  }
+}
+
 // Replaces `entry` with the one whose code starts the input, and returns the size of that code.
 // Returns none if there's no whole code there, or its entry has more than max_size bytes.
 pub simd fn decode(shares: Shares, input: [u8], max_size: Size, edit entry: List<u8>) -> Size? {
   claim entry.size <= max_size
   claim if result is some(size) { 1 <= size <= input.size }
+  claim if result is some(size) {
+    starts_with_code(input, shares.model, entry) and size == code_of(shares.model, entry).size
+  }
+
+  claim if result is none { has_no_code(input, shares.model, max_size) }
 
   entry.clear()
+  proof window_of_number(input, 0)
 
   // The offset is how far the input's number is above the interval's low end.
   var at: Size = 0, offset = window_at(input, 0), range = u64.max_value()
   loop {
+    spec span = span_after(shares.model, entry)
+
+    invariant at == span.moved and range == span.range and offset == offset_in(input, span)
+    invariant entry.size <= max_size and (entry.is_empty() or is_in(input, span))
     decreases max_size - entry.size
 
     unit = shares.unit_of(range)
+    proof past_all_symbols(input, shares.model, entry, max_size)
     symbol = try shares.owner(offset / unit)
+    proof symbol_is_read(input, shares.model, entry, symbol, max_size)
     offset -= unit * shares.start(symbol)
     range = unit * shares.weight(symbol)
     if range < min_range {
@@ -177,6 +199,8 @@ pub simd fn decode(shares: Shares, input: [u8], max_size: Size, edit entry: List
       range <<= 32
     }
 
+    spec part = span.part(shares.model, symbol)
+    prove at == part.moved and range == part.range and offset == offset_in(input, part)
     if symbol == end_of_entry { break }
     if entry.size == max_size { return none }
     entry.push(u8(symbol))
@@ -186,6 +210,7 @@ pub simd fn decode(shares: Shares, input: [u8], max_size: Size, edit entry: List
   window = window_at(input, at)
   low = window -% offset
   ending = shortest_ending(low, range)
+  proof ending_is_read(input, shares.model, entry, window, offset, ending)
   if (window ^ (low +% ending.gap)) >> (64 - 8 * ending.size) != 0 { return none }
   if at + ending.size <= input.size { at + ending.size } else { none }
 }
@@ -193,6 +218,7 @@ pub simd fn decode(shares: Shares, input: [u8], max_size: Size, edit entry: List
 // Reads eight bytes. Any that are past the input can't be part of a whole code, so zeros will do.
 inline fn window_at(input: [u8], at: Size) -> u64 {
   require at <= input.size
+  claim result == (word(input, at) << 32) + word(input, at + 4)
 
   input.be64(at) else input[at..].load_le64_padded().swap_bytes()
 }
