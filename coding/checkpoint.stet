@@ -13,7 +13,42 @@ const counts_at = 12
 const checksum_at = counts_at + symbol_count
 pub const size = checksum_at + 4
 
+// A checkpoint for proofs, whose numbers may be of any size.
+pub spec data Point { replay_limit: Int, end: Int, entry_count: Int, model: Model }
+
+pub spec fn Checkpoint.point(self) -> Point {
+  Point { replay_limit: @replay_limit, end: @end, entry_count: @entry_count, model: @model }
+}
+
+// Whether these bytes are the checkpoint, as it's kept on the card.
+pub spec fn holds(bytes: [u8], saved: Point) -> Bool {
+  opaque
+
+  claim if result { is_intact(bytes) }
+
+  is_intact(bytes)
+    and bytes.load_le32(replay_limit_at) == saved.replay_limit
+    and bytes.load_le32(end_at) == saved.end
+    and bytes.load_le32(entry_count_at) == saved.entry_count
+    and bytes[counts_at..checksum_at] == saved.model.counts
+}
+
+pub spec fn is_intact(bytes: [u8]) -> Bool {
+  opaque
+
+  claim if result { bytes.size == size }
+
+  bytes.size == size and bytes.load_le32(checksum_at) == crc.crc32c_of(0, bytes[..checksum_at])
+}
+
+pub proof fn holds_only_one(bytes: [u8], first: Point, second: Point) {
+  require holds(bytes, first), holds(bytes, second)
+  claim first == second
+}
+
 pub fn encode(saved: Checkpoint) -> [u8; size] {
+  claim holds(result, saved.point())
+
   var bytes = [u8(0); size]
   bytes.store_le32(replay_limit_at, u32(saved.replay_limit))
   bytes.store_le32(end_at, u32(saved.end))
@@ -26,6 +61,7 @@ pub fn encode(saved: Checkpoint) -> [u8; size] {
 // Returns none if the bytes are damaged.
 pub fn decode(bytes: [u8]) -> Checkpoint? {
   require bytes.size == size
+  claim if result is some(saved) { holds(bytes, saved.point()) } else { not is_intact(bytes) }
 
   if bytes.load_le32(checksum_at) != crc.crc32c(0, bytes[..checksum_at]) { return none }
   var model = Model {}
