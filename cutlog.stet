@@ -7,11 +7,16 @@
 
 pub module
 
+part proofs/replaying
+
 import ./card { Card, Fault, Offset, blank }
 import ./coding/checkpoint { Checkpoint }
 import ./coding/layout { Slot, formatted_at, log_start, selector_at, signature, signature_at }
 import ./coding/model { Model }
-import ./coding/record
+import ./coding/range_coder { has_no_code }
+import ./coding/recent { Recent }
+import ./coding/record { mark, record_of }
+import ./coding/unique_codes { starts_with_code }
 
 // The smallest card that can be formatted. It has no room for any entries.
 pub const min_card_size = log_start + 1
@@ -52,14 +57,20 @@ pub unique type Journal {
   saved: [u8; checkpoint.size],
   tail: List<u8> = [],
   buffer: List<u8> = [],
+  recent: ProofOnly<Recent>,
 }
   // The model is saved often enough that what's left to replay is always within the limit.
   claim @replay.card_bytes <= @replay_limit and @replay.text_bytes <= @replay_limit
   claim log_start <= @end < @card_size
-  claim @tail.size == @replay.card_bytes
+  claim @tail.size == @replay.card_bytes and @entry_count <= @end
+  // All that it knows follows from its checkpoint and the entries since, however it was made.
+  claim checkpoint.holds(@saved, @recent.saved) and @tail == @recent.records()
+  claim @replay_limit == @recent.saved.replay_limit and @replay.text_bytes == @recent.text_size()
+  claim @end == @recent.end() and log_start <= @recent.saved.end
+  claim @model == @recent.model() and @entry_count == @recent.entry_count()
 
 fn Journal.from(saved: Checkpoint, slot: Slot, card_size: Offset) -> Journal {
-  require log_start <= saved.end < card_size
+  require log_start <= saved.end < card_size, saved.entry_count <= saved.end
 
   Checkpoint { replay_limit, end, entry_count, model } = saved
   Journal {
@@ -70,6 +81,7 @@ fn Journal.from(saved: Checkpoint, slot: Slot, card_size: Offset) -> Journal {
     model,
     slot,
     saved: checkpoint.encode(saved),
+    recent: proof_only(Recent { saved: saved.point() }),
   }
 }
 
@@ -193,13 +205,39 @@ fn Journal.recover(edit self) -> Bool {
   claim Card.read.calls.size <= 1
   claim before Card.read(at, size) { at == old @end and size <= old @replay_limit + 1 }
 
-  tail = Card.read(@end, min(@replay_limit + 1, @card_size - @end))
-  var entry = List<u8>()
-  while tail[@replay.card_bytes] != blank {
-    invariant @end == old @end + @replay.card_bytes and @replay.card_bytes < tail.size
-    decreases tail.size - @replay.card_bytes
+  @add_records(Card.read(@end, min(@replay_limit + 1, @card_size - @end)))
+}
 
-    rest = tail[@replay.card_bytes..]
+fn Journal.add_records(edit self, bytes: [u8]) -> Bool fails Problem {
+  proved require @tail.is_empty() and 1 <= bytes.size <= min(@replay_limit + 1, @card_size - @end)
+  claim @slot == old @slot and @card_size == old @card_size
+  claim if succeeds {
+    @tail.size < bytes.size and result == (bytes[@tail.size] != blank)
+  }
+
+  // Whatever entries the bytes hold, it finds just those, even if a torn one follows them.
+  claim every all: Recent {
+    every pending: List<u8> {
+      if all.saved == old @recent.saved and all.is_in(bytes, pending) {
+        succeeds and @recent == all
+      }
+    }
+  } by {
+    if bytes[@tail.size] == blank {
+      stops_at_blank(@recent, all, bytes, pending)
+    } else {
+      goes_on_past_mark(@recent, all, bytes, pending)
+    }
+  }
+
+  var entry = List<u8>()
+  while bytes[@tail.size] != blank {
+    invariant @slot == old @slot and @card_size == old @card_size
+    invariant @recent.saved == old @recent.saved
+    invariant @tail.size < bytes.size and @tail == bytes[..@tail.size]
+    decreases bytes.size - @tail.size
+
+    rest = bytes[@tail.size..]
     found = record.decode(
       @model,
       rest[..rest.size - 1],
@@ -288,6 +326,7 @@ fn Journal.is_current(self) -> Bool {
 
 // The mark goes last, over the blank that has hidden the rest of the record until then.
 fn Journal.append_by_mark(edit self, entry: [u8]) {
+  proved require @buffer == record_of(@model, entry) + [blank]
   proved require @replay.card_bytes + @buffer.size - 1 <= @replay_limit
   proved require @replay.text_bytes + entry.size <= @replay_limit
 
@@ -303,6 +342,8 @@ fn Journal.append_by_mark(edit self, entry: [u8]) {
 // The blank stays in front of the record for good, so recovery from the old checkpoint stops short
 // of it, and the new checkpoint starts after it. So it's never replayed, however long it is.
 fn Journal.append_by_saving(edit self, entry: [u8]) {
+  proved require @buffer == record_of(@model, entry) + [blank]
+
   if 1 + @buffer.size > @card_size - @end { fail Problem.full }
 
   var saved = Checkpoint {
@@ -319,10 +360,12 @@ fn Journal.append_by_saving(edit self, entry: [u8]) {
 }
 
 fn Journal.add(edit self, bytes: [u8], entry: [u8]) {
-  proved require @end + bytes.size < @card_size
+  proved require bytes == record_of(@model, entry) and @end + bytes.size < @card_size
   proved require @replay.card_bytes + bytes.size <= @replay_limit
   proved require @replay.text_bytes + entry.size <= @replay_limit
+  claim @recent == (old @recent).plus(entry)
 
+  @recent = proof_only(@recent.plus(entry))
   @model.learn(entry)
   @tail.extend(bytes)
   @replay = @replay.plus(bytes.size, entry)

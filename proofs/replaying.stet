@@ -1,0 +1,57 @@
+// Lemmas for recovery: wherever it stops, the bytes can't hold any other entries.
+part of cutlog
+
+// The part of the bytes that's given to the decoder for the next record.
+spec fn next_code(done: Recent, bytes: [u8]) -> [u8] {
+  require done.records().size + 1 < bytes.size
+
+  bytes[done.records().size + 1..bytes.size - 1]
+}
+
+proof fn stops_at_blank(done: Recent, all: Recent, bytes: [u8], pending: [u8]) {
+  require done.saved == all.saved, done.records().is_prefix_of(bytes), all.is_in(bytes, pending)
+  require bytes.get(done.records().size) == blank
+  claim done == all
+
+  recent.reading_is_on_course(done, all, bytes, pending)
+}
+
+// Returns the entry whose code comes next, whether or not its mark is right.
+spec fn next_entry(done: Recent, all: Recent, pending: [u8]) -> [u8] {
+  all.entries.get(done.entries.size) else pending
+}
+
+proof fn goes_on_past_mark(done: Recent, all: Recent, bytes: [u8], pending: [u8]) {
+  spec entry = next_entry(done, all, pending)
+  spec at = done.records().size
+
+  require done.saved == all.saved, done.records().is_prefix_of(bytes), all.is_in(bytes, pending)
+  require at < bytes.size, bytes[at] != blank, done.saved.replay_limit < 1 << 32
+
+  claim at + 1 < bytes.size
+  claim not has_no_code(
+    next_code(done, bytes),
+    done.model(),
+    done.saved.replay_limit - done.text_size(),
+  )
+  claim every found: List<u8> {
+    if starts_with_code(next_code(done, bytes), done.model(), found) and bytes[at] != mark(found) {
+      done == all and bytes.get(at + record_of(done.model(), found).size) == blank
+    }
+  }
+
+  recent.reading_is_on_course(done, all, bytes, pending)
+  unfold all.is_in(bytes, pending)
+  prove done.is_followed_by(bytes, entry)
+  spec code = next_code(done, bytes)
+  prove starts_with_code(code, done.model(), entry) by {
+    unfold starts_with_code(code, done.model(), entry)
+  }
+
+  unfold has_no_code(code, done.model(), done.saved.replay_limit - done.text_size())
+  prove every found: List<u8> {
+    if starts_with_code(code, done.model(), found) { found == entry }
+  } by {
+    unique_codes.codes_are_unique(code, done.model(), found, entry)
+  }
+}
