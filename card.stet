@@ -92,5 +92,5 @@ fn SimulatedCard.store(edit self, at: Offset, bytes: [u8]) {
   require at + bytes.size <= @bytes.size
 
   @bytes[at..at + bytes.size].copy_from(bytes)
-  @bytes_written += bytes.size
+  @bytes_written = Size.of(@bytes_written + bytes.size) else panic("too many bytes to count")
 }

@@ -9,6 +9,9 @@ pub module
 
 part proofs/replaying
 
+// Every index and sum has to be proved, here and in the modules that this imports.
+must only panic explicitly
+
 import ./card { Card, Fault, Offset, blank }
 import ./coding/checkpoint { Checkpoint }
 import ./coding/layout { Slot, formatted_at, log_start, selector_at, signature, signature_at }
@@ -38,10 +41,6 @@ pub Problem is Shown {
 
 // The entries since the model was last saved, by their size on the card and their size as text.
 pub data Replay { card_bytes: Size = 0, text_bytes: Size = 0 }
-
-fn Replay.plus(self, record_size: Size, entry: [u8]) -> Replay {
-  Replay { card_bytes: @card_bytes + record_size, text_bytes: @text_bytes + entry.size }
-}
 
 // An open log. It can't be copied, since a copy would fall behind the card.
 pub unique type Journal {
@@ -305,8 +304,8 @@ pub fn Journal.append(edit self, entry: [u8]) fails Problem | Fault uses Card {
   if not @is_current() { fail Problem.stale }
 
   record.encode(@model, entry, edit @buffer)
-  replay = @replay.plus(@buffer.size - 1, entry)
-  if max(replay.card_bytes, replay.text_bytes) <= @replay_limit {
+  if @buffer.size - 1 <= @replay_limit - @replay.card_bytes
+      and entry.size <= @replay_limit - @replay.text_bytes {
     @append_by_mark(entry)
   } else {
     @append_by_saving(entry)
@@ -368,7 +367,8 @@ fn Journal.add(edit self, bytes: [u8], entry: [u8]) {
   @recent = proof_only(@recent.plus(entry))
   @model.learn(entry)
   @tail.extend(bytes)
-  @replay = @replay.plus(bytes.size, entry)
+  @replay.card_bytes += bytes.size
+  @replay.text_bytes += entry.size
   @entry_count += 1
   @end += bytes.size
 }

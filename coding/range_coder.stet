@@ -152,7 +152,11 @@ spec fn is_ending(low: Int, range: Int, size: Int, number: Int) -> Bool {
 }
 
 // Returns how far it is from low up to a multiple of width, which is a power of two.
-fn gap_to_block(low: u64, width: u64) -> u64 { (u64(0) -% low) & (width - 1) }
+fn gap_to_block(low: u64, width: u64) -> u64 {
+  require width >= 1
+
+  (u64(0) -% low) & (width - 1)
+}
 
 // Whether the input starts with the code of no entry of up to this size.
 pub spec fn has_no_code(input: [u8], model: Model, max_size: Int) -> Bool {
