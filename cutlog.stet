@@ -13,7 +13,9 @@ part proofs/replaying
 must only panic explicitly
 
 import ./card { Card, Fault, Offset, blank }
+import ./coding/card_lemmas
 import ./coding/checkpoint { Checkpoint }
+import ./coding/history { History }
 import ./coding/layout { Slot, formatted_at, log_start, selector_at, signature, signature_at }
 import ./coding/model { Model }
 import ./coding/range_coder { has_no_code }
@@ -68,8 +70,15 @@ pub unique type Journal {
   claim @end == @recent.end() and log_start <= @recent.saved.end
   claim @model == @recent.model() and @entry_count == @recent.entry_count()
 
+// Whether this is the journal of just these entries, with all that they taught the model.
+internal spec fn Journal.is_for(self, history: History, card: [u8]) -> Bool {
+  @recent == history.log().recent and @slot == history.log().slot and @card_size == card.size
+}
+
 fn Journal.from(saved: Checkpoint, slot: Slot, card_size: Offset) -> Journal {
   require log_start <= saved.end < card_size, saved.entry_count <= saved.end
+  claim result.recent == Recent { saved: saved.point() }
+  claim result.slot == slot and result.card_size == card_size
 
   Checkpoint { replay_limit, end, entry_count, model } = saved
   Journal {
@@ -227,6 +236,24 @@ fn Journal.add_records(edit self, bytes: [u8]) -> Bool fails Problem {
     } else {
       goes_on_past_mark(@recent, all, bytes, pending)
     }
+  }
+
+  claim if fails { recent.is_damaged(old @recent.saved, bytes) }
+  claim every history: History {
+    every card: List<u8> {
+      every pending: List<u8> {
+        if history.is_left_on(card, pending)
+            and history.log().recent.saved == old @recent.saved
+            and bytes == history.recovery_bytes(card) {
+          succeeds
+            and @recent == history.log().recent
+            and @end == history.log().end()
+            and result == (card[@end] != blank)
+        }
+      }
+    }
+  } by {
+    card_lemmas.recovery_reads_enough(history, card, pending)
   }
 
   var entry = List<u8>()

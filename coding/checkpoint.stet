@@ -43,6 +43,8 @@ pub spec fn is_intact(bytes: [u8]) -> Bool {
 
 pub proof fn holds_only_one(bytes: [u8], first: Point, second: Point) {
   require holds(bytes, first), holds(bytes, second)
+
+  about holds(bytes, first), holds(bytes, second)
   claim first == second
 }
 

@@ -70,6 +70,15 @@ pub spec fn Recent.is_followed_by(self, bytes: [u8], entry: [u8]) -> Bool {
     and bytes[@records().size + 1..@plus(entry).records().size] == code_of(@model(), entry)
 }
 
+// Whether no entries, and no cut, could have left these bytes after the checkpoint.
+pub spec fn is_damaged(saved: Point, bytes: [u8]) -> Bool {
+  opaque
+
+  every all: Recent {
+    every pending: List<u8> { all.saved != saved or not all.is_in(bytes, pending) }
+  }
+}
+
 // A reader that has got through some whole records is either at the end of those that the bytes
 // hold, or in front of the next of them.
 pub proof fn reading_is_on_course(done: Recent, all: Recent, bytes: [u8], pending: [u8]) {

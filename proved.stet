@@ -1,0 +1,51 @@
+// The log's main rules. Each function here makes one real call on a card whose power may be cut in
+// any write. What one claims of the card is what the next requires, so they cover any run of calls
+// and cuts. This file has no "pub module" line, so the package's users can't import it.
+import ./card { Card, Fault, Offset, blank }
+import ./coding/card_lemmas
+import ./coding/history { History }
+import ./coding/layout { formatted_at }
+import ./cutlog { Journal, Problem, min_card_size }
+import ./fragile_card { FragileCard }
+
+// The card may hold anything.
+pub fn format(edit card: FragileCard, replay_limit: Offset) -> Journal fails Problem | Fault {
+  spec empty = History { replay_limit }
+  claim never panics
+  claim if succeeds { empty.is_on(card.bytes) and result.is_for(empty, card.bytes) }
+  claim if old card.bytes.size >= min_card_size
+      and old card.has_power
+      and old card.writes_left >= 6 {
+    succeeds
+  }
+
+  // After a cut, the card is as it was, or isn't formatted, or holds the empty log.
+  claim card.bytes.size == old card.bytes.size
+  claim card.bytes == old card.bytes
+    or card.bytes[formatted_at] == blank
+    or empty.is_on(card.bytes)
+    or (old card.bytes[formatted_at] != blank and card.bytes[1..] == (old card.bytes)[1..])
+
+  proof unfold empty.log()
+  with Card = edit card { cutlog.format(replay_limit) }
+}
+
+pub fn open(edit card: FragileCard, history: ProofOnly<History>, pending: List<u8>) -> Journal
+    fails Problem | Fault {
+  proved require history.is_left_on(card.bytes, pending)
+  claim never fails Problem
+  claim if old card.has_power and old card.writes_left >= 1 { succeeds }
+  claim if history.is_on(old card.bytes) { card.bytes == old card.bytes }
+  claim if succeeds {
+    history.is_on(card.bytes) and result.is_for(history, card.bytes)
+  } by {
+    card_lemmas.clearing_decides(history, old card.bytes, card.bytes, pending)
+  }
+
+  claim history.is_left_on(card.bytes, pending) or history.plus(pending).is_on(card.bytes) by {
+    card_lemmas.clearing_decides(history, old card.bytes, card.bytes, pending)
+  }
+
+  proof card_lemmas.recovery_reads_enough(history, card.bytes, pending)
+  with Card = edit card { cutlog.open() }
+}
