@@ -7,7 +7,7 @@
 
 pub module
 
-part proofs/replaying
+part proofs/replaying, proofs/staleness
 
 // Every index and sum has to be proved, here and in the modules that this imports.
 must only panic explicitly
@@ -372,6 +372,16 @@ fn Journal.append_by_saving(edit self, entry: [u8]) {
 
   if 1 + @buffer.size > @card_size - @end { fail Problem.full }
 
+  saved = @saved_after(entry)
+  Card.write(@end + 1, @buffer)
+  save(saved, @slot.other())
+  self = Journal.from(saved, @slot.other(), @card_size)
+}
+
+fn Journal.saved_after(self, entry: [u8]) -> Checkpoint {
+  proved require @buffer == record_of(@model, entry) + [blank] and @end + @buffer.size < @card_size
+  claim result.point() == @recent.saved_after(entry)
+
   var saved = Checkpoint {
     replay_limit: @replay_limit,
     end: @end + @buffer.size,
@@ -380,9 +390,7 @@ fn Journal.append_by_saving(edit self, entry: [u8]) {
   }
 
   saved.model.learn(entry)
-  Card.write(@end + 1, @buffer)
-  save(saved, @slot.other())
-  self = Journal.from(saved, @slot.other(), @card_size)
+  saved
 }
 
 fn Journal.add(edit self, bytes: [u8], entry: [u8]) {

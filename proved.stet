@@ -49,3 +49,46 @@ pub fn open(edit card: FragileCard, history: ProofOnly<History>, pending: List<u
   proof card_lemmas.recovery_reads_enough(history, card.bytes, pending)
   with Card = edit card { cutlog.open() }
 }
+
+// The journal may be any at all, such as one from before a cut or a format.
+pub fn append(
+  edit card: FragileCard,
+  edit journal: Journal,
+  entry: List<u8>,
+  history: ProofOnly<History>,
+  pending: List<u8>,
+) fails Problem | Fault {
+  spec longer = history.plus(entry)
+  spec is_ready = (old journal).is_for(history, old card.bytes) and history.is_on(old card.bytes)
+  proved require history.is_left_on(card.bytes, pending)
+  claim if succeeds {
+    longer.is_on(card.bytes) and journal.is_for(longer, card.bytes)
+  } by {
+    card_lemmas.append_decides(history, old card.bytes, card.bytes, entry)
+  }
+
+  claim card.bytes == old card.bytes
+      or history.is_left_on(card.bytes, entry)
+      or longer.is_on(card.bytes) by {
+    if is_ready {
+      card_lemmas.append_decides(history, old card.bytes, card.bytes, entry)
+    }
+  }
+
+  claim if fails Problem(_) { card.bytes == old card.bytes }
+
+  claim if old card.has_power {
+    (fails Problem.stale) == not is_ready
+      and (fails Problem.full) == (is_ready and longer.log().end() >= old card.bytes.size)
+  }
+
+  claim if is_ready
+      and longer.log().end() < old card.bytes.size
+      and old card.has_power
+      and old card.writes_left >= 3 {
+    succeeds
+  }
+
+  proof cutlog.matches_just_when_current(journal, history, card.bytes, pending)
+  with Card = edit card { journal.append(entry) }
+}

@@ -1,9 +1,10 @@
 // Lemmas about a card that holds a log: what's read from it, and what each write does to it.
 import ../card { blank }
 import ./checkpoint
-import ./history { History }
+import ./history { History, Log }
+import ./layout { Slot, log_start, selector_at }
 import ./recent
-import ./record { mark }
+import ./record { mark, record_of }
 
 pub proof fn recovery_reads_enough(history: History, card: [u8], pending: [u8]) {
   spec log = history.log()
@@ -56,4 +57,85 @@ pub proof fn clearing_decides(history: History, before: [u8], after: [u8], pendi
 
   unfold history.is_left_on(before, pending)
   if after != before { mark_decides(history, before, after, pending) }
+}
+
+// Whether the header and the log's records are as they were, apart from the selector.
+spec fn keeps_records(log: Log, before: [u8], after: [u8]) -> Bool {
+  after.size == before.size
+    and log_start <= log.end() < before.size
+    and after[..selector_at] == before[..selector_at]
+    and after[log_start..log.end()] == before[log_start..log.end()]
+}
+
+spec fn keeps_checkpoint(log: Log, before: [u8], after: [u8]) -> Bool {
+  spec at = log.slot.at
+  keeps_records(log, before, after)
+    and Slot.selected_by(after[selector_at]) == log.slot
+    and after[at..at + checkpoint.size] == before[at..at + checkpoint.size]
+}
+
+// The record is behind the log's blank, and the selector picks a checkpoint from after it.
+spec fn has_saved(log: Log, before: [u8], after: [u8], entry: [u8]) -> Bool {
+  next = log.plus(entry)
+  keeps_records(log, before, after)
+    and not log.recent.plus(entry).is_within_limit()
+    and log.end() < next.end() < after.size
+    and after[log.end()] == blank
+    and after[log.end() + 1..next.end()] == record_of(log.recent.model(), entry)
+    and after[next.end()] == blank
+    and Slot.selected_by(after[selector_at]) == next.slot
+    and checkpoint.holds(after[next.slot.at..next.slot.at + checkpoint.size], next.recent.saved)
+}
+
+// These are all the ways in which an append may leave the card.
+pub spec fn is_step_of_append(log: Log, before: [u8], after: [u8], entry: [u8]) -> Bool {
+  (keeps_checkpoint(log, before, after)
+      and (after[log.end()] == blank or log.is_followed_on(after, entry)))
+    or has_saved(log, before, after, entry)
+}
+
+pub spec fn is_committed(log: Log, before: [u8], after: [u8], entry: [u8]) -> Bool {
+  (keeps_checkpoint(log, before, after)
+      and after[log.end()] == mark(entry)
+      and log.is_followed_on(after, entry))
+    or has_saved(log, before, after, entry)
+}
+
+pub proof fn append_decides(history: History, before: [u8], after: [u8], entry: [u8]) {
+  spec log = history.log()
+
+  require history.is_on(before), is_step_of_append(log, before, after, entry)
+
+  claim if is_committed(log, before, after, entry) {
+    history.plus(entry).is_on(after)
+  } else {
+    history.is_left_on(after, entry)
+  }
+
+  if keeps_checkpoint(log, before, after) {
+    records_stay(history, before, after)
+    if after[log.end()] != blank { mark_decides(history, after, after, entry) }
+    unfold history.is_left_on(after, entry)
+  } else {
+    saving_commits(history, before, after, entry)
+  }
+}
+
+proof fn records_stay(history: History, before: [u8], after: [u8]) {
+  require history.has_records_on(before), keeps_checkpoint(history.log(), before, after)
+  claim history.has_records_on(after)
+
+  unfold history.has_records_on(before)
+  unfold history.has_records_on(after)
+}
+
+proof fn saving_commits(history: History, before: [u8], after: [u8], entry: [u8]) {
+  require history.has_records_on(before), has_saved(history.log(), before, after, entry)
+  claim history.plus(entry).is_on(after)
+
+  spec log = history.log()
+  unfold history.has_records_on(before)
+  prove after[log_start..log.end()] == log.records()
+  prove after[log_start..log.plus(entry).end()] == log.plus(entry).older
+  unfold history.plus(entry).has_records_on(after)
 }

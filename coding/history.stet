@@ -56,15 +56,8 @@ pub spec fn Log.end(self) -> Int { @recent.end() }
 pub spec fn Log.plus(self, entry: [u8]) -> Log {
   more = @recent.plus(entry)
   if more.is_within_limit() { return Log { older: @older, slot: @slot, recent: more } }
-  saved = Point {
-    replay_limit: more.saved.replay_limit,
-    end: more.end() + 1,
-    entry_count: more.entry_count(),
-    model: more.model(),
-  }
-
   older = @records() + [blank] + record_of(@recent.model(), entry)
-  Log { older, slot: @slot.other(), recent: Recent { saved } }
+  Log { older, slot: @slot.other(), recent: Recent { saved: @recent.saved_after(entry) } }
 }
 
 // The card holds just these entries, and is ready for the next.

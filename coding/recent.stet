@@ -39,6 +39,12 @@ pub spec fn Recent.plus(self, entry: [u8]) -> Recent {
   Recent { saved: @saved, entries: @entries + [entry] }
 }
 
+// The checkpoint that commits one more entry, whose record goes behind the log's blank.
+pub spec fn Recent.saved_after(self, entry: [u8]) -> Point {
+  more = @plus(entry)
+  Point { ..@saved, end: more.end() + 1, entry_count: more.entry_count(), model: more.model() }
+}
+
 pub spec fn Recent.is_within_limit(self) -> Bool {
   @records().size <= @saved.replay_limit and @text_size() <= @saved.replay_limit
 }
