@@ -19,6 +19,7 @@ import ./coding/history { History }
 import ./coding/layout { Slot, formatted_at, log_start, selector_at, signature, signature_at }
 import ./coding/model { Model }
 import ./coding/range_coder { has_no_code }
+import ./coding/reader { Reader }
 import ./coding/recent { Recent }
 import ./coding/record { mark, record_of }
 import ./coding/unique_codes { starts_with_code }
@@ -416,19 +417,54 @@ pub fn Journal.each<E>(self, visit: fn([u8]) fails E) fails E | Problem | Fault 
   claim never uses Card.write except [visit]
 
   is_behind = @is_behind()
-  records = Card.read(log_start, @end - log_start)
-  var at = 0, model = Model {}, entry = List<u8>()
-  while at < records.size {
-    if records[at] == blank { at += 1 }  // This entry was added by saving the model.
-    found = record.decode(model, records[at..], Size.max_items(), edit entry) else {
-      // If the log is a newer one, our end may just fall inside a good record.
-      fail if is_behind { Problem.stale } else { Problem.damaged(log_start + at) }
+  var reader = @reader()
+  while read_next(edit reader, is_behind) {
+    decreases reader.bytes_left()
+
+    visit(reader.entry)
+  }
+}
+
+// Returns all the entries, oldest first.
+pub fn Journal.entries(self) -> List<List<u8>> fails Problem | Fault uses Card {
+  claim never uses Card.write
+
+  is_behind = @is_behind()
+  read_all(@reader(), is_behind)
+}
+
+fn Journal.reader(self) -> Reader { Reader.new(Card.read(log_start, @end - log_start)) }
+
+fn read_all(take reader: Reader, is_behind: Bool) -> List<List<u8>> fails Problem {
+  claim every history: History {
+    if reader.has_read(history, 0) { succeeds and result == history.entries }
+  }
+
+  spec start = reader
+  var entries = List<List<u8>>()
+  while read_next(edit reader, is_behind) {
+    invariant every history: History {
+      if start.has_read(history, 0) {
+        entries.is_prefix_of(history.entries) and reader.has_read(history, entries.size)
+      }
     }
 
-    if not found.has_right_mark { fail Problem.damaged(log_start + at) }
-    visit(entry)
-    model.learn(entry)
-    at += found.size
+    decreases reader.bytes_left()
+
+    entries.push(reader.entry)
+  }
+
+  entries
+}
+
+// Returns false at the log's end.
+fn read_next(edit reader: Reader, is_behind: Bool) -> Bool {
+  match reader.next() {
+    :entry => true
+    :end => false
+    // If the log is a newer one, our end may just fall inside a good record.
+    :no_record if is_behind => fail Problem.stale
+    :no_record | :wrong_mark => fail Problem.damaged(log_start + reader.at)
   }
 }
 
@@ -443,11 +479,4 @@ fn Journal.is_behind(self) -> Bool {
 
   if latest.end < @end { fail Problem.stale }
   latest.end > @end
-}
-
-// Returns all the entries, oldest first.
-pub fn Journal.entries(self) -> List<List<u8>> fails Problem | Fault uses Card {
-  var entries = List<List<u8>>()
-  @each(entry => entries.push(copy entry))
-  entries
 }

@@ -193,3 +193,14 @@ test "writers that share a card lose nothing, however they take turns" (
 
   expect open().entries() == kept
 }
+
+test "each visits just the entries that were added, in order" (limit: u8, entries: List<List<u8>>) {
+  var journal = format(limit), kept = List<List<u8>>(), seen = List<List<u8>>()
+  for entry in entries {
+    journal.append(entry) catch Problem.full { continue }
+    kept.push(entry)
+  }
+
+  journal.each(entry => seen.push(copy entry))
+  expect seen == kept
+}

@@ -4,7 +4,7 @@
 import ./card { Card, Fault, Offset, blank }
 import ./coding/card_lemmas
 import ./coding/history { History }
-import ./coding/layout { formatted_at }
+import ./coding/layout { formatted_at, log_start }
 import ./cutlog { Journal, Problem, min_card_size }
 import ./fragile_card { FragileCard }
 
@@ -91,4 +91,21 @@ pub fn append(
 
   proof cutlog.matches_just_when_current(journal, history, card.bytes, pending)
   with Card = edit card { journal.append(entry) }
+}
+
+// Reading gives every entry exactly, in order, and nothing else.
+pub fn entries(
+  card: FragileCard,
+  journal: Journal,
+  history: ProofOnly<History>,
+  pending: List<u8>,
+) -> List<List<u8>> fails Problem | Fault {
+  proved require history.is_left_on(card.bytes, pending) and journal.is_for(history, card.bytes)
+  claim never fails Problem
+  claim if card.has_power { succeeds and result == history.entries }
+
+  proof card_lemmas.recovery_reads_enough(history, card.bytes, pending)
+  proof unfold history.has_records_on(card.bytes)
+  prove card.bytes[log_start..history.log().end()] == history.log().records()
+  with Card = copy card { journal.entries() }
 }

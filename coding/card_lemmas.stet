@@ -3,8 +3,12 @@ import ../card { blank }
 import ./checkpoint
 import ./history { History, Log }
 import ./layout { Slot, log_start, selector_at }
-import ./recent
+import ./model { Model }
+import ./plain_coder { code_of }
+import ./range_coder { has_no_code }
+import ./recent { model_after }
 import ./record { mark, record_of }
+import ./unique_codes { codes_are_unique, starts_with_code }
 
 pub proof fn recovery_reads_enough(history: History, card: [u8], pending: [u8]) {
   spec log = history.log()
@@ -48,6 +52,7 @@ pub proof fn mark_decides(history: History, before: [u8], after: [u8], entry: [u
 pub proof fn clearing_decides(history: History, before: [u8], after: [u8], pending: [u8]) {
   spec end = history.log().end()
 
+  require pending.size <= Size.max_items()
   require history.is_left_on(before, pending), after.size == before.size, end < before.size
   require after == before
     or (before[end] != blank and after == before.with_item_at(end, after[end]))
@@ -104,6 +109,7 @@ pub spec fn is_committed(log: Log, before: [u8], after: [u8], entry: [u8]) -> Bo
 pub proof fn append_decides(history: History, before: [u8], after: [u8], entry: [u8]) {
   spec log = history.log()
 
+  require entry.size <= Size.max_items()
   require history.is_on(before), is_step_of_append(log, before, after, entry)
 
   claim if is_committed(log, before, after, entry) {
@@ -130,6 +136,7 @@ proof fn records_stay(history: History, before: [u8], after: [u8]) {
 }
 
 proof fn saving_commits(history: History, before: [u8], after: [u8], entry: [u8]) {
+  require entry.size <= Size.max_items()
   require history.has_records_on(before), has_saved(history.log(), before, after, entry)
   claim history.plus(entry).is_on(after)
 
@@ -138,4 +145,50 @@ proof fn saving_commits(history: History, before: [u8], after: [u8], entry: [u8]
   prove after[log_start..log.end()] == log.records()
   prove after[log_start..log.plus(entry).end()] == log.plus(entry).older
   unfold history.plus(entry).has_records_on(after)
+}
+
+proof fn records_only_grow(history: History, count: Int) {
+  require 0 <= count <= history.entries.size
+  decreases history.entries.size
+  claim history.first(count).log().records().is_prefix_of(history.log().records())
+
+  if count < history.entries.size {
+    spec shorter = history.first(history.entries.size - 1)
+    records_only_grow(shorter, count)
+    prove shorter.first(count) == history.first(count)
+    unfold history.log()
+  } else {
+    prove history.first(count) == history
+  }
+}
+
+// After some entries' records comes the next one's, perhaps behind a blank, and it decodes.
+pub proof fn next_record_is_read(history: History, count: Int, found: [u8]) {
+  require 0 <= count < history.entries.size
+
+  spec records = history.log().records()
+  spec entry = history.entries[count]
+  spec model = model_after(Model {}, history.entries[..count])
+  spec start = history.first(count).log().records().size
+  spec at = start + if records.get(start) == blank { 1 } else { 0 }
+  claim at < records.size and records[at] == mark(entry)
+  claim history.first(count + 1).log().records().size == at + record_of(model, entry).size
+  claim model_after(Model {}, history.entries[..count + 1]) == model.after(entry)
+  claim not has_no_code(records[at + 1..], model, Size.max_items())
+  claim if starts_with_code(records[at + 1..], model, found) { found == entry }
+
+  spec next = history.first(count + 1)
+  records_only_grow(history, count + 1)
+  prove next.first(count) == history.first(count)
+  prove next.log() == history.first(count).log().plus(entry) by { unfold next.log() }
+  prove at + record_of(model, entry).size == next.log().records().size
+  prove records[at..next.log().records().size] == record_of(model, entry)
+  prove starts_with_code(records[at + 1..], model, entry) by {
+    unfold starts_with_code(records[at + 1..], model, entry)
+  }
+
+  unfold has_no_code(records[at + 1..], model, Size.max_items())
+  if starts_with_code(records[at + 1..], model, found) {
+    codes_are_unique(records[at + 1..], model, found, entry)
+  }
 }

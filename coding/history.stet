@@ -10,10 +10,12 @@ import ./record { mark, record_of }
 
 // The limit that a card was formatted with, and the entries that have been added since.
 pub spec data History { replay_limit: Int, entries: List<List<u8>> = [] }
-  where 0 <= replay_limit < 1 << 32
+  where 0 <= replay_limit < 1 << 32, every entry in entries { entry.size <= Size.max_items() }
 
 pub spec fn History.plus(self, entry: [u8]) -> History {
   opaque
+
+  require entry.size <= Size.max_items()
 
   claim result.replay_limit == @replay_limit and result.entries == @entries + [entry]
   claim result.log() == @log().plus(entry)

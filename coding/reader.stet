@@ -1,0 +1,74 @@
+// Goes through a log's records from its start, learning from each entry as the writer did.
+import ../card { Offset, blank }
+import ./card_lemmas
+import ./history { History }
+import ./layout { log_start }
+import ./model { Model }
+import ./recent { model_after }
+import ./record
+
+pub type Reader {
+  records: List<u8>,
+  // Where the next record starts, or the one that couldn't be read.
+  pub readonly at: Offset = 0,
+  pub readonly entry: List<u8> = [],
+  model: Model = Model {},
+} where at <= records.size, log_start + records.size < 1 << 32
+
+// Whether it has read this many of the history's entries, from the history's own records.
+pub spec fn Reader.has_read(self, history: History, count: Int) -> Bool {
+  opaque
+
+  0 <= count <= history.entries.size
+    and @records == history.log().records()
+    and @at == history.first(count).log().records().size
+    and @model == model_after(Model {}, history.entries[..count])
+}
+
+pub fn Reader.new(take records: List<u8>) -> Reader {
+  require log_start + records.size < 1 << 32
+  claim every history: History {
+    if records == history.log().records() { result.has_read(history, 0) }
+  } by {
+    unfold history.first(0).log()
+  }
+
+  Reader { records }
+}
+
+pub type Step = entry | end | no_record | wrong_mark
+
+// Reads the next record into `entry`.
+pub fn Reader.next(edit self) -> Step {
+  claim if result is :entry { @bytes_left() < (old self).bytes_left() }
+  claim every history: History {
+    every count in 0..=history.entries.size {
+      if (old self).has_read(history, count) {
+        if count == history.entries.size {
+          result is :end
+        } else {
+          result is :entry and @entry == history.entries[count] and @has_read(history, count + 1)
+        }
+      }
+    }
+  } by {
+    unfold (old self).has_read(history, count)
+    unfold @has_read(history, count + 1)
+    if count < history.entries.size {
+      card_lemmas.next_record_is_read(history, count, @entry)
+    } else {
+      prove history.first(count) == history
+    }
+  }
+
+  if @at == @records.size { return :end }
+  if @records[@at] == blank { @at += 1 }  // This entry was added by saving the model.
+  found =
+    record.decode(@model, @records[@at..], Size.max_items(), edit @entry) else return :no_record
+  if not found.has_right_mark { return :wrong_mark }
+  @model.learn(@entry)
+  @at += found.size
+  :entry
+}
+
+pub fn Reader.bytes_left(self) -> Size { @records.size - @at }
