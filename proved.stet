@@ -13,21 +13,94 @@ pub fn format(edit card: FragileCard, replay_limit: Offset) -> Journal fails Pro
   spec empty = History { replay_limit }
   claim never panics
   claim if succeeds { empty.is_on(card.bytes) and result.is_for(empty, card.bytes) }
-  claim if old card.bytes.size >= min_card_size
-      and old card.has_power
-      and old card.writes_left >= 6 {
+  claim if old card.bytes.size >= min_card_size and card.has_power and old card.writes_left >= 6 {
     succeeds
   }
 
-  // After a cut, the card is as it was, or isn't formatted, or holds the empty log.
+  // After a cut, the card says what it did before, or isn't formatted, or holds the empty log.
   claim card.bytes.size == old card.bytes.size
-  claim card.bytes == old card.bytes
+  claim says_the_same(old card.bytes, card.bytes)
     or card.bytes[formatted_at] == blank
     or empty.is_on(card.bytes)
-    or (old card.bytes[formatted_at] != blank and card.bytes[1..] == (old card.bytes)[1..])
 
   proof unfold empty.log()
   with Card = edit card { cutlog.format(replay_limit) }
+}
+
+// At most the byte that says "formatted" has changed, to another value that says so too.
+spec fn says_the_same(before: [u8], after: [u8]) -> Bool {
+  after == before
+    or (after.size == before.size
+      and before[formatted_at] != blank
+      and after[formatted_at] != blank
+      and after[formatted_at + 1..] == before[formatted_at + 1..])
+}
+
+// So a format that's cut in its first write leaves a log whole, unless it drops all of it.
+pub proof fn log_stays(history: History, pending: List<u8>, before: [u8], after: [u8]) {
+  require history.is_left_on(before, pending), says_the_same(before, after)
+  claim history.is_left_on(after, pending)
+
+  unfold history.is_left_on(before, pending)
+  card_lemmas.records_stay(history, before, after)
+  unfold history.is_left_on(after, pending)
+}
+
+// Only a format changes a card that isn't formatted, and no journal can read from one.
+pub fn use_unformatted(edit card: FragileCard, edit journal: Journal, entry: [u8]) -> Bool
+    fails Fault {
+  require card.bytes.size >= min_card_size and card.bytes[formatted_at] == blank
+  claim card.bytes == old card.bytes
+  claim if card.has_power { succeeds and result }
+
+  var refusals = 0
+  with Card = edit card {
+    _ = cutlog.open() catch Problem(problem) {
+      if problem is :not_formatted { refusals += 1 }
+    }
+
+    _ = journal.entries() catch Problem(problem) {
+      if problem is :stale { refusals += 1 }
+    }
+
+    journal.append(entry) catch Problem(problem) {
+      if problem is :stale { refusals += 1 }
+    }
+  }
+
+  refusals == 3
+}
+
+// Whatever the card holds, no call panics or hangs, or goes past the card's end.
+pub fn open_any(edit card: FragileCard) -> Journal fails Problem | Fault {
+  claim never panics
+  claim terminates
+
+  with Card = edit card { cutlog.open() }
+}
+
+pub fn append_to_any(edit card: FragileCard, edit journal: Journal, entry: [u8])
+    fails Problem | Fault {
+  claim never panics
+  claim terminates
+
+  with Card = edit card { journal.append(entry) }
+}
+
+pub fn entries_of_any(card: FragileCard, journal: Journal) -> List<List<u8>> fails Problem | Fault {
+  claim never panics
+  claim terminates
+
+  with Card = copy card { journal.entries() }
+}
+
+// What a journal says of its log is true.
+pub proof fn journal_is_right(journal: Journal, history: History, card: [u8]) {
+  require journal.is_for(history, card)
+  claim journal.entry_count == history.entries.size and journal.replay_limit == history.replay_limit
+  claim journal.free_bytes() == card.size - history.log().end() - 1
+  claim journal.replay.card_bytes == history.log().recent.records().size
+  claim journal.replay.text_bytes == history.log().recent.text_size()
 }
 
 pub fn open(edit card: FragileCard, history: ProofOnly<History>, pending: List<u8>) -> Journal

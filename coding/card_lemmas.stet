@@ -2,7 +2,7 @@
 import ../card { blank }
 import ./checkpoint
 import ./history { History, Log }
-import ./layout { Slot, log_start, selector_at }
+import ./layout { Slot, formatted_at, log_start, selector_at, signature_at }
 import ./model { Model }
 import ./plain_coder { code_of }
 import ./range_coder { has_no_code }
@@ -68,7 +68,8 @@ pub proof fn clearing_decides(history: History, before: [u8], after: [u8], pendi
 spec fn keeps_records(log: Log, before: [u8], after: [u8]) -> Bool {
   after.size == before.size
     and log_start <= log.end() < before.size
-    and after[..selector_at] == before[..selector_at]
+    and (after[formatted_at] == blank) == (before[formatted_at] == blank)
+    and after[signature_at..selector_at] == before[signature_at..selector_at]
     and after[log_start..log.end()] == before[log_start..log.end()]
 }
 
@@ -127,7 +128,7 @@ pub proof fn append_decides(history: History, before: [u8], after: [u8], entry: 
   }
 }
 
-proof fn records_stay(history: History, before: [u8], after: [u8]) {
+pub proof fn records_stay(history: History, before: [u8], after: [u8]) {
   require history.has_records_on(before), keeps_checkpoint(history.log(), before, after)
   claim history.has_records_on(after)
 
