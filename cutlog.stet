@@ -259,7 +259,6 @@ fn Journal.add_records(edit self, bytes: [u8]) -> Bool fails Problem {
 
   var entry = List<u8>()
   while bytes[@tail.size] != blank {
-    invariant @slot == old @slot and @card_size == old @card_size
     invariant @recent.saved == old @recent.saved
     invariant @tail.size < bytes.size and @tail == bytes[..@tail.size]
     decreases bytes.size - @tail.size

@@ -40,10 +40,6 @@ spec fn says_the_same(before: [u8], after: [u8]) -> Bool {
 pub proof fn log_stays(history: History, pending: List<u8>, before: [u8], after: [u8]) {
   require history.is_left_on(before, pending), says_the_same(before, after)
   claim history.is_left_on(after, pending)
-
-  unfold history.is_left_on(before, pending)
-  card_lemmas.records_stay(history, before, after)
-  unfold history.is_left_on(after, pending)
 }
 
 // Only a format changes a card that isn't formatted, and no journal can read from one.
@@ -111,8 +107,6 @@ pub fn open(edit card: FragileCard, history: ProofOnly<History>, pending: List<u
   claim if history.is_on(old card.bytes) { card.bytes == old card.bytes }
   claim if succeeds {
     history.is_on(card.bytes) and result.is_for(history, card.bytes)
-  } by {
-    card_lemmas.clearing_decides(history, old card.bytes, card.bytes, pending)
   }
 
   claim history.is_left_on(card.bytes, pending) or history.plus(pending).is_on(card.bytes) by {

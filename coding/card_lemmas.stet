@@ -20,10 +20,6 @@ pub proof fn recovery_reads_enough(history: History, card: [u8], pending: [u8]) 
   claim log.recent.is_in(bytes, pending) and bytes[log.recent.records().size] == card[log.end()]
 
   claim not recent.is_damaged(log.recent.saved, bytes)
-
-  unfold history.is_left_on(card, pending)
-  unfold history.has_records_on(card)
-  unfold log.recent.is_in(bytes, pending)
 }
 
 // Whatever a write leaves in the place of a mark, the entry after it is whole or isn't there.
@@ -40,11 +36,7 @@ pub proof fn mark_decides(history: History, before: [u8], after: [u8], entry: [u
     history.is_left_on(after, entry)
   }
 
-  spec slot = history.log().slot
-  prove after[slot.at..slot.at + checkpoint.size] == before[slot.at..slot.at + checkpoint.size]
   unfold history.has_records_on(before)
-  unfold history.has_records_on(after)
-  unfold history.plus(entry).has_records_on(after)
   unfold history.is_left_on(after, entry)
 }
 
@@ -60,7 +52,6 @@ pub proof fn clearing_decides(history: History, before: [u8], after: [u8], pendi
   claim history.has_records_on(after)
   claim history.is_left_on(after, pending) or history.plus(pending).is_on(after)
 
-  unfold history.is_left_on(before, pending)
   if after != before { mark_decides(history, before, after, pending) }
 }
 
@@ -121,8 +112,6 @@ pub proof fn append_decides(history: History, before: [u8], after: [u8], entry: 
 
   if keeps_checkpoint(log, before, after) {
     records_stay(history, before, after)
-    if after[log.end()] != blank { mark_decides(history, after, after, entry) }
-    unfold history.is_left_on(after, entry)
   } else {
     saving_commits(history, before, after, entry)
   }
@@ -131,9 +120,6 @@ pub proof fn append_decides(history: History, before: [u8], after: [u8], entry: 
 pub proof fn records_stay(history: History, before: [u8], after: [u8]) {
   require history.has_records_on(before), keeps_checkpoint(history.log(), before, after)
   claim history.has_records_on(after)
-
-  unfold history.has_records_on(before)
-  unfold history.has_records_on(after)
 }
 
 proof fn saving_commits(history: History, before: [u8], after: [u8], entry: [u8]) {
@@ -142,10 +128,7 @@ proof fn saving_commits(history: History, before: [u8], after: [u8], entry: [u8]
   claim history.plus(entry).is_on(after)
 
   spec log = history.log()
-  unfold history.has_records_on(before)
   prove after[log_start..log.end()] == log.records()
-  prove after[log_start..log.plus(entry).end()] == log.plus(entry).older
-  unfold history.plus(entry).has_records_on(after)
 }
 
 proof fn records_only_grow(history: History, count: Int) {
@@ -157,9 +140,6 @@ proof fn records_only_grow(history: History, count: Int) {
     spec shorter = history.first(history.entries.size - 1)
     records_only_grow(shorter, count)
     prove shorter.first(count) == history.first(count)
-    unfold history.log()
-  } else {
-    prove history.first(count) == history
   }
 }
 

@@ -51,12 +51,6 @@ pub proof fn holds_only_one(bytes: [u8], first: Point, second: Point) {
 pub proof fn is_held_in_one_way(first: [u8], second: [u8], saved: Point) {
   require holds(first, saved), holds(second, saved)
   claim first == second
-
-  unfold holds(first, saved)
-  unfold holds(second, saved)
-  prove first[..checksum_at] == second[..checksum_at]
-  unfold is_intact(first)
-  unfold is_intact(second)
 }
 
 pub fn encode(saved: Checkpoint) -> [u8; size] {

@@ -106,8 +106,6 @@ pub fn Model.shares(self) -> Shares {
 
   var starts = [u32(0); symbol_count + 1], total = u32(0)
   for symbol, count in @counts {
-    invariant total == @start(symbol) and every done in 0..=symbol { starts[done] == @start(done) }
-
     total += u32(count) * weight_per_count + 1
     starts[symbol + 1] = total
   }
@@ -150,9 +148,7 @@ pub inline fn Shares.owner(self, unit: u64) -> Symbol? {
 
   first = 16 * last_at_or_below(@group_starts, u32(unit))
   prove 0 <= first <= 240 and @starts[first] <= unit < @starts[first + 16]
-  owner = first + last_at_or_below(@starts[first..first + 16], u32(unit))
-  prove @starts[owner] <= unit < @starts[owner + 1]
-  owner
+  first + last_at_or_below(@starts[first..first + 16], u32(unit))
 }
 
 // Comparing all 16 starts at once is faster than a binary search, whose loads wait for each other.

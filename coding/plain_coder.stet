@@ -99,9 +99,8 @@ pub proof fn code_is_shortest(model: Model, entry: [u8], other: [u8]) {
 
   spec span = span_of(model, entry)
   code_is_its_block(model, entry)
-  prove every size in 0..=5 { pow256(8 - size) == block(size) } by { unfold pow256 9 }
+  prove every size in 0..=5 { pow256(8 - size) == block(size) }
   if other.size < span.moved { power_grows(8, span.moved + 8 - other.size) }
-  cases span.ending_size(), other.size - span.moved
 }
 
 proof fn power_grows(low: Int, high: Int) {
@@ -120,13 +119,7 @@ pub proof fn code_is_its_block(model: Model, entry: [u8]) {
 
   span_fits(model, entry)
   part_fits(model, span_after(model, entry), end_of_entry)
-  prove span.first_block(size) < pow256(span.moved + size) by {
-    cases size
-    unfold pow256 6
-  }
-
-  unfold code_of(model, entry)
-  unfold span.code()
+  prove span.first_block(size) < pow256(span.moved + size) by { unfold pow256 6 }
 }
 
 // A symbol's share of a range isn't empty, and lies inside it.
@@ -148,7 +141,6 @@ pub proof fn part_fits(model: Model, span: Span, symbol: Symbol) {
   claim span.part(model, symbol).fits()
 
   share_fits(model, span.range, symbol)
-  unfold span.part(model, symbol)
   unfold pow256(span.moved + 4) 4
 }
 

@@ -24,6 +24,8 @@ pub fn encode(shares: Shares, entry: [u8], edit output: List<u8>) {
 
   for at, byte in entry {
     invariant interval.span == span_after(shares.model, entry[..at])
+
+    // The output so far and the window stand for that span, and nothing before them has changed.
     invariant interval.before == old output and interval.follows_span(output)
 
     interval.narrow(shares, byte, edit output)
@@ -31,7 +33,6 @@ pub fn encode(shares: Shares, entry: [u8], edit output: List<u8>) {
 
   interval.narrow(shares, end_of_entry, edit output)
   interval.seal(edit output)
-  proof unfold code_of(shares.model, entry)
 }
 
 // The carry is the bit above low, which is owed to the bytes that have left the window. The
@@ -67,7 +68,6 @@ inline fn Interval.narrow(edit self, shares: Shares, symbol: Symbol, edit output
   proof {
     share_fits(shares.model, @range, symbol)
     part_fits(shares.model, @span, symbol)
-    unfold @span.part(shares.model, symbol)
   }
 
   unit = shares.unit_of(@range)
@@ -112,7 +112,6 @@ fn carry(edit output: List<u8>, start: ProofOnly<Int>) {
 
   proof carry_stops_inside(output, start)
   for at in reverse 0..output.size {
-    invariant output.size == old output.size
     invariant plus_one(old output) == plus_one(output[..at]) + output[at..]
 
     output[at] +%= 1
@@ -179,7 +178,6 @@ pub simd fn decode(shares: Shares, input: [u8], max_size: Size, edit entry: List
   claim if result is none { has_no_code(input, shares.model, max_size) }
 
   entry.clear()
-  proof window_of_number(input, 0)
 
   // The offset is how far the input's number is above the interval's low end.
   var at: Size = 0, offset = window_at(input, 0), range = u64.max_value()
@@ -187,7 +185,9 @@ pub simd fn decode(shares: Shares, input: [u8], max_size: Size, edit entry: List
     spec span = span_after(shares.model, entry)
 
     invariant at == span.moved and range == span.range and offset == offset_in(input, span)
-    invariant entry.size <= max_size and (entry.is_empty() or is_in(input, span))
+
+    // The input's number is in the span of the bytes that have been read, so no others would do.
+    invariant entry.is_empty() or is_in(input, span)
     decreases max_size - entry.size
 
     unit = shares.unit_of(range)

@@ -29,8 +29,6 @@ pub fn Reader.new(take records: List<u8>) -> Reader {
   require log_start + records.size < 1 << 32
   claim every history: History {
     if records == history.log().records() { result.has_read(history, 0) }
-  } by {
-    unfold history.first(0).log()
   }
 
   Reader { records }
@@ -52,13 +50,8 @@ pub fn Reader.next(edit self) -> Step {
       }
     }
   } by {
-    unfold (old self).has_read(history, count)
     unfold @has_read(history, count + 1)
-    if count < history.entries.size {
-      card_lemmas.next_record_is_read(history, count, @entry)
-    } else {
-      prove history.first(count) == history
-    }
+    if count < history.entries.size { card_lemmas.next_record_is_read(history, count, @entry) }
   }
 
   if @at == @records.size { return :end }

@@ -95,7 +95,6 @@ pub proof fn reading_is_on_course(done: Recent, all: Recent, bytes: [u8], pendin
       and bytes[done.records().size] == mark(all.entries[done.entries.size]))
 
   spec model = all.saved.model
-  unfold all.is_in(bytes, pending)
   if done.entries.size <= all.entries.size {
     records_are_unique(bytes, model, done.entries, all.entries)
     if done.entries.size < all.entries.size {
@@ -105,7 +104,6 @@ pub proof fn reading_is_on_course(done: Recent, all: Recent, bytes: [u8], pendin
     records_are_unique(bytes, model, all.entries, done.entries)
     next_record(bytes, model, done.entries, all.entries.size)
     spec rest = bytes[all.records().size + 1..]
-    unfold starts_with_code(rest, all.model(), pending)
     codes_are_unique(rest, all.model(), pending, done.entries[all.entries.size])
   }
 }
@@ -123,10 +121,7 @@ proof fn next_record(bytes: [u8], model: Model, entries: [List<u8>], count: Int)
     <= entries.sum(entry => entry.size)
 
   spec earlier = entries[..entries.size - 1]
-  if count < earlier.size {
-    next_record(bytes, model, earlier, count)
-    prove earlier[..count] == entries[..count]
-  }
+  if count < earlier.size { next_record(bytes, model, earlier, count) }
 }
 
 proof fn records_are_unique(bytes: [u8], model: Model, fewer: [List<u8>], more: [List<u8>]) {
@@ -138,7 +133,6 @@ proof fn records_are_unique(bytes: [u8], model: Model, fewer: [List<u8>], more: 
   if fewer.last() is some(last) {
     spec earlier = fewer[..fewer.size - 1]
     records_are_unique(bytes, model, earlier, more)
-    next_record(bytes, model, fewer, earlier.size)
     next_record(bytes, model, more, earlier.size)
     spec rest = bytes[records_of(model, earlier).size + 1..]
     codes_are_unique(rest, model_after(model, earlier), last, more[earlier.size])

@@ -53,8 +53,6 @@ pub spec fn word(input: [u8], at: Int) -> Int {
 pub proof fn number_grows(input: [u8], size: Int) {
   require size >= 0
   claim number(input, size + 4) == (number(input, size) << 32) + word(input, size)
-
-  unfold number(input, size + 4) 4
 }
 
 pub proof fn part_is_inside(input: [u8], model: Model, span: Span, symbol: Symbol) {
@@ -64,7 +62,6 @@ pub proof fn part_is_inside(input: [u8], model: Model, span: Span, symbol: Symbo
 
   share_fits(model, span.range, symbol)
   number_grows(input, span.moved + 8)
-  unfold span.part(model, symbol)
 }
 
 proof fn one_symbol_is_picked(
@@ -90,7 +87,6 @@ proof fn earlier_spans_hold(input: [u8], model: Model, bytes: [u8], size: Int) {
     spec rest = bytes[..bytes.size - 1]
     part_is_inside(input, model, span_after(model, rest), bytes[bytes.size - 1])
     earlier_spans_hold(input, model, rest, size)
-    prove rest[..size] == bytes[..size]
   }
 }
 
@@ -115,12 +111,10 @@ pub proof fn code_leads_the_way(input: [u8], model: Model, done: [u8], entry: [u
     one_symbol_is_picked(input, model, span, last, symbol_at(entry, rest.size))
   }
 
-  prove done.size <= entry.size and done == entry[..done.size]
   code_is_in_span(input, model, entry)
   if done.size < entry.size {
     part_is_inside(input, model, span_after(model, entry), end_of_entry)
     earlier_spans_hold(input, model, entry, done.size + 1)
-    prove entry[..done.size + 1][..done.size] == done
   }
 }
 
@@ -165,24 +159,16 @@ pub proof fn code_is_in_span(input: [u8], model: Model, entry: [u8]) {
   claim if starts_with_code(input, model, entry) { is_in(input, span) }
 
   code_is_its_block(model, entry)
-  unfold starts_with_code(input, model, entry)
   if span.moved + size <= input.size {
     number_is_big_endian(input, span.moved + size)
     big_endian_order(input[..span.moved + size], code_of(model, entry))
     number_is_in_block(input, span.moved, size)
-    prove starts_with_code(input, model, entry)
-      == (number(input, span.moved + size) == span.first_block(size))
   }
-
-  cases size
 }
 
 proof fn number_is_in_block(input: [u8], moved: Int, size: Int) {
   require moved >= 0, 1 <= size <= 5
   claim 0 <= number(input, moved + 8) - number(input, moved + size) * block(size) < block(size)
-
-  cases size
-  unfold number(input, moved + 8) 8
 }
 
 proof fn number_is_big_endian(input: [u8], size: Int) {

@@ -41,14 +41,10 @@ proof fn goes_on_past_mark(done: Recent, all: Recent, bytes: [u8], pending: [u8]
   }
 
   recent.reading_is_on_course(done, all, bytes, pending)
-  unfold all.is_in(bytes, pending)
   prove done.is_followed_by(bytes, entry)
   spec code = next_code(done, bytes)
-  prove starts_with_code(code, done.model(), entry) by {
-    unfold starts_with_code(code, done.model(), entry)
-  }
+  prove starts_with_code(code, done.model(), entry)
 
-  unfold has_no_code(code, done.model(), done.saved.replay_limit - done.text_size())
   prove every found: List<u8> {
     if starts_with_code(code, done.model(), found) { found == entry }
   } by {

@@ -24,12 +24,10 @@ internal proof fn matches_just_when_current(
   spec saved = card[log.slot.at..log.slot.at + checkpoint.size]
   card_lemmas.recovery_reads_enough(history, card, pending)
   if journal.matches(card) {
-    checkpoint.holds_only_one(saved, journal.recent.saved, log.recent.saved)
     stops_at_blank(journal.recent, log.recent, history.recovery_bytes(card), pending)
   }
 
   if journal.is_for(history, card) {
     checkpoint.is_held_in_one_way(saved, journal.saved, log.recent.saved)
-    unfold history.has_records_on(card)
   }
 }

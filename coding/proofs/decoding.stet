@@ -5,9 +5,6 @@ proof fn window_of_number(input: [u8], at: Int) {
   require at >= 0
   claim number(input, at + 8)
     == (number(input, at) << 64) + (word(input, at) << 32) + word(input, at + 4)
-
-  unique_codes.number_grows(input, at)
-  unique_codes.number_grows(input, at + 4)
 }
 
 proof fn past_all_symbols(input: [u8], model: Model, done: [u8], max_size: Int) {
@@ -26,8 +23,6 @@ proof fn past_all_symbols(input: [u8], model: Model, done: [u8], max_size: Int) 
   } by {
     unique_codes.some_symbol_is_picked(input, model, done, entry)
   }
-
-  unfold has_no_code(input, model, max_size)
 }
 
 proof fn symbol_is_read(input: [u8], model: Model, done: [u8], symbol: Symbol, max_size: Int) {
@@ -60,7 +55,6 @@ proof fn symbol_is_read(input: [u8], model: Model, done: [u8], symbol: Symbol, m
     has_no_code(input, model, max_size)
   }
 
-  prove picks(input, model, span, symbol)
   share_fits(model, span.range, symbol)
   unique_codes.number_grows(input, span.moved + 8)
   prove every entry: List<u8> {
@@ -71,9 +65,6 @@ proof fn symbol_is_read(input: [u8], model: Model, done: [u8], symbol: Symbol, m
   } by {
     unique_codes.next_symbol_is_forced(input, model, done, symbol, entry)
   }
-
-  unfold span.part(model, symbol)
-  unfold has_no_code(input, model, max_size)
 }
 
 proof fn ending_is_read(
@@ -98,7 +89,6 @@ proof fn ending_is_read(
 
   window_of_number(input, span.moved)
   ending_of_span(span, low, ending)
-  plain_coder.code_is_its_block(model, entry)
   unique_codes.code_is_in_span(input, model, entry)
   same_block(window, offset, ending.gap, ending.size)
 }

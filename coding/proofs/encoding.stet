@@ -18,7 +18,6 @@ proof fn carry_stops_inside(bytes: [u8], start: Int) {
 
   if start < bytes.size {
     spec rest = bytes[..bytes.size - 1]
-    prove big_endian(bytes[start..]) == big_endian(rest[start..]) * 256 + bytes[bytes.size - 1]
     if bytes[bytes.size - 1] == 255 { carry_stops_inside(rest, start) }
   }
 }
@@ -29,8 +28,6 @@ proof fn word_extends(output: [u8], start: Int, word: u32) {
     == (big_endian(output[start..]) << 32) + word
 
   prove (output + big_endian_bytes(word, 4))[start..] == output[start..] + big_endian_bytes(word, 4)
-
-  big_endian_join(output[start..], big_endian_bytes(word, 4))
 }
 
 // Whether this is the plain version's ending, for a span that's no more than a window.
@@ -56,7 +53,6 @@ proof fn ending_of_span(span: Span, low: u64, ending: Ending) {
   prove span.first_block(3) == window.first_block(3) + (high << 24)
   prove span.first_block(4) == window.first_block(4) + (high << 32)
   prove span.first_block(5) == window.first_block(5) + (high << 40)
-  cases ending.size
 }
 
 proof fn ending_completes(span: Span, code: [u8], window: u64, size: Int) {
@@ -65,17 +61,10 @@ proof fn ending_completes(span: Span, code: [u8], window: u64, size: Int) {
   claim code + window.be_bytes()[..size] == span.code()
 
   spec ending = window.be_bytes()[..size]
-  prove big_endian(ending) == window / block(size) by {
-    cases size
-    unfold big_endian 6
-  }
+  prove big_endian(ending) == window / block(size)
 
   big_endian_join(code, ending)
-  prove big_endian(code + ending) == span.first_block(size) by {
-    cases size
-    unfold pow256 6
-  }
+  prove big_endian(code + ending) == span.first_block(size)
 
   big_endian_order(code + ending, big_endian_bytes(span.first_block(size), span.moved + size))
-  unfold span.code()
 }
