@@ -177,12 +177,19 @@ pub fn open() -> Journal fails Problem | Fault uses Card {
 
   claim if fails Problem { Card.write never called }
 
+  // It reads the header, one checkpoint, and no more of the records than the limit and one byte.
+  claim if succeeds {
+    bytes_read() <= layout.header_size + checkpoint.size + result.replay_limit + 1
+  }
+
   (journal, is_torn) = find_log()
 
   // The cut tore the last mark, so that entry was never acknowledged.
   if is_torn { Card.write(journal.end, [blank]) }
   journal
 }
+
+spec fn bytes_read() -> Int { Card.read.calls.sum(call => call.args.size) }
 
 // Returns the card's log, and whether it ends in a torn mark where its blank should be.
 fn find_log() -> (Journal, Bool) {
@@ -343,6 +350,8 @@ pub fn Journal.append(edit self, entry: [u8]) fails Problem | Fault uses Card {
 // entry, another Journal may have added one, or the card may have been formatted again. A new log
 // can match the old one in all but one record, so nothing less than all that `open` reads will do.
 fn Journal.is_current(self) -> Bool {
+  claim bytes_read() <= layout.header_size + checkpoint.size + @replay_limit + 1
+
   if Card.size() != @card_size { return false }
   slot = current_slot() catch Problem(_) { return false }
   if slot != @slot or Card.read(slot.at, checkpoint.size) != @saved { return false }
