@@ -59,7 +59,7 @@ pub unique type Journal {
   saved: [u8; checkpoint.size],
   tail: List<u8> = [],
   buffer: List<u8> = [],
-  recent: ProofOnly<Recent>,
+  recent: ProofOnly<Recent>,  // This is what those two stand for.
 }
   // The model is saved often enough that what's left to replay is always within the limit.
   claim @replay.card_bytes <= @replay_limit and @replay.text_bytes <= @replay_limit
@@ -224,6 +224,8 @@ fn Journal.recover(edit self) -> Bool {
   @add_records(Card.read(@end, min(@replay_limit + 1, @card_size - @end)))
 }
 
+// Adds the records that start these bytes. Returns whether they end at a torn mark, and not a
+// blank.
 fn Journal.add_records(edit self, bytes: [u8]) -> Bool fails Problem {
   proved require @tail.is_empty() and 1 <= bytes.size <= min(@replay_limit + 1, @card_size - @end)
   claim @slot == old @slot and @card_size == old @card_size
@@ -246,6 +248,7 @@ fn Journal.add_records(edit self, bytes: [u8]) -> Bool fails Problem {
     }
   }
 
+  // The next two say the same in the terms that proved.stet needs, of a whole card.
   claim if fails { recent.is_damaged(old @recent.saved, bytes) }
   claim every history: History {
     every card: List<u8> {
@@ -369,6 +372,8 @@ fn Journal.append_by_mark(edit self, entry: [u8]) {
 
   Card.write(@end + 1, @buffer[1..])
   Card.write(@end, @buffer[..1])
+
+  // Passing our own field to `add` would copy it.
   buffer = replace(edit @buffer, [])
   @add(buffer[..buffer.size - 1], entry)
   @buffer = buffer
@@ -387,6 +392,7 @@ fn Journal.append_by_saving(edit self, entry: [u8]) {
   self = Journal.from(saved, @slot.other(), @card_size)
 }
 
+// The checkpoint that commits the entry whose record is in the buffer.
 fn Journal.saved_after(self, entry: [u8]) -> Checkpoint {
   proved require @buffer == record_of(@model, entry) + [blank] and @end + @buffer.size < @card_size
   claim result.point() == @recent.saved_after(entry)

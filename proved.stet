@@ -42,6 +42,101 @@ pub proof fn log_stays(history: History, pending: List<u8>, before: [u8], after:
   claim history.is_left_on(after, pending)
 }
 
+// The card holds the history's entries, and a cut may have fallen in appending `pending`.
+pub fn open(edit card: FragileCard, history: ProofOnly<History>, pending: List<u8>) -> Journal
+    fails Problem | Fault {
+  proved require history.is_left_on(card.bytes, pending)
+
+  // Only another cut can stop it, and it finds just those entries, with their model.
+  claim never fails Problem
+  claim if old card.has_power and old card.writes_left >= 1 { succeeds }
+  claim if history.is_on(old card.bytes) { card.bytes == old card.bytes }
+  claim if succeeds {
+    history.is_on(card.bytes) and result.is_for(history, card.bytes)
+  }
+
+  // A cut in recovery loses nothing. It may tear a torn mark to the right one.
+  claim history.is_left_on(card.bytes, pending) or history.plus(pending).is_on(card.bytes) by {
+    card_lemmas.clearing_decides(history, old card.bytes, card.bytes, pending)
+  }
+
+  proof card_lemmas.recovery_reads_enough(history, card.bytes, pending)
+  with Card = edit card { cutlog.open() }
+}
+
+// The journal may be any at all, such as one from before a cut or a format.
+pub fn append(
+  edit card: FragileCard,
+  edit journal: Journal,
+  entry: List<u8>,
+  history: ProofOnly<History>,
+  pending: List<u8>,
+) fails Problem | Fault {
+  spec longer = history.plus(entry)
+  spec is_ready = (old journal).is_for(history, old card.bytes) and history.is_on(old card.bytes)
+  proved require history.is_left_on(card.bytes, pending)
+
+  // An entry that's acknowledged is on the card, after all the earlier ones.
+  claim if succeeds {
+    longer.is_on(card.bytes) and journal.is_for(longer, card.bytes)
+  } by {
+    card_lemmas.append_decides(history, old card.bytes, card.bytes, entry)
+  }
+
+  // A cut leaves the earlier entries, and either the whole of this one or none of it.
+  claim card.bytes == old card.bytes
+      or history.is_left_on(card.bytes, entry)
+      or longer.is_on(card.bytes) by {
+    if is_ready {
+      card_lemmas.append_decides(history, old card.bytes, card.bytes, entry)
+    }
+  }
+
+  // A refusal changes nothing. It's only for a stale journal, or an entry that has no room.
+  claim if fails Problem(_) { card.bytes == old card.bytes }
+  claim if old card.has_power {
+    (fails Problem.stale) == not is_ready
+      and (fails Problem.full) == (is_ready and longer.log().end() >= old card.bytes.size)
+  }
+
+  // Any other entry is accepted, if the power lasts.
+  claim if is_ready
+      and longer.log().end() < old card.bytes.size
+      and old card.has_power
+      and old card.writes_left >= 3 {
+    succeeds
+  }
+
+  proof cutlog.matches_just_when_current(journal, history, card.bytes, pending)
+  with Card = edit card { journal.append(entry) }
+}
+
+// Reading gives every entry exactly, in order, and nothing else.
+pub fn entries(
+  card: FragileCard,
+  journal: Journal,
+  history: ProofOnly<History>,
+  pending: List<u8>,
+) -> List<List<u8>> fails Problem | Fault {
+  proved require history.is_left_on(card.bytes, pending) and journal.is_for(history, card.bytes)
+  claim never fails Problem
+  claim if card.has_power { succeeds and result == history.entries }
+
+  proof card_lemmas.recovery_reads_enough(history, card.bytes, pending)
+  proof unfold history.has_records_on(card.bytes)
+  prove card.bytes[log_start..history.log().end()] == history.log().records()
+  with Card = copy card { journal.entries() }
+}
+
+// What a journal says of its log is true.
+pub proof fn journal_is_right(journal: Journal, history: History, card: [u8]) {
+  require journal.is_for(history, card)
+  claim journal.entry_count == history.entries.size and journal.replay_limit == history.replay_limit
+  claim journal.free_bytes() == card.size - history.log().end() - 1
+  claim journal.replay.card_bytes == history.log().recent.records().size
+  claim journal.replay.text_bytes == history.log().recent.text_size()
+}
+
 // Only a format changes a card that isn't formatted, and no journal can read from one.
 pub fn use_unformatted(edit card: FragileCard, edit journal: Journal, entry: [u8]) -> Bool
     fails Fault {
@@ -87,92 +182,5 @@ pub fn entries_of_any(card: FragileCard, journal: Journal) -> List<List<u8>> fai
   claim never panics
   claim terminates
 
-  with Card = copy card { journal.entries() }
-}
-
-// What a journal says of its log is true.
-pub proof fn journal_is_right(journal: Journal, history: History, card: [u8]) {
-  require journal.is_for(history, card)
-  claim journal.entry_count == history.entries.size and journal.replay_limit == history.replay_limit
-  claim journal.free_bytes() == card.size - history.log().end() - 1
-  claim journal.replay.card_bytes == history.log().recent.records().size
-  claim journal.replay.text_bytes == history.log().recent.text_size()
-}
-
-pub fn open(edit card: FragileCard, history: ProofOnly<History>, pending: List<u8>) -> Journal
-    fails Problem | Fault {
-  proved require history.is_left_on(card.bytes, pending)
-  claim never fails Problem
-  claim if old card.has_power and old card.writes_left >= 1 { succeeds }
-  claim if history.is_on(old card.bytes) { card.bytes == old card.bytes }
-  claim if succeeds {
-    history.is_on(card.bytes) and result.is_for(history, card.bytes)
-  }
-
-  claim history.is_left_on(card.bytes, pending) or history.plus(pending).is_on(card.bytes) by {
-    card_lemmas.clearing_decides(history, old card.bytes, card.bytes, pending)
-  }
-
-  proof card_lemmas.recovery_reads_enough(history, card.bytes, pending)
-  with Card = edit card { cutlog.open() }
-}
-
-// The journal may be any at all, such as one from before a cut or a format.
-pub fn append(
-  edit card: FragileCard,
-  edit journal: Journal,
-  entry: List<u8>,
-  history: ProofOnly<History>,
-  pending: List<u8>,
-) fails Problem | Fault {
-  spec longer = history.plus(entry)
-  spec is_ready = (old journal).is_for(history, old card.bytes) and history.is_on(old card.bytes)
-  proved require history.is_left_on(card.bytes, pending)
-  claim if succeeds {
-    longer.is_on(card.bytes) and journal.is_for(longer, card.bytes)
-  } by {
-    card_lemmas.append_decides(history, old card.bytes, card.bytes, entry)
-  }
-
-  claim card.bytes == old card.bytes
-      or history.is_left_on(card.bytes, entry)
-      or longer.is_on(card.bytes) by {
-    if is_ready {
-      card_lemmas.append_decides(history, old card.bytes, card.bytes, entry)
-    }
-  }
-
-  claim if fails Problem(_) { card.bytes == old card.bytes }
-
-  claim if old card.has_power {
-    (fails Problem.stale) == not is_ready
-      and (fails Problem.full) == (is_ready and longer.log().end() >= old card.bytes.size)
-  }
-
-  claim if is_ready
-      and longer.log().end() < old card.bytes.size
-      and old card.has_power
-      and old card.writes_left >= 3 {
-    succeeds
-  }
-
-  proof cutlog.matches_just_when_current(journal, history, card.bytes, pending)
-  with Card = edit card { journal.append(entry) }
-}
-
-// Reading gives every entry exactly, in order, and nothing else.
-pub fn entries(
-  card: FragileCard,
-  journal: Journal,
-  history: ProofOnly<History>,
-  pending: List<u8>,
-) -> List<List<u8>> fails Problem | Fault {
-  proved require history.is_left_on(card.bytes, pending) and journal.is_for(history, card.bytes)
-  claim never fails Problem
-  claim if card.has_power { succeeds and result == history.entries }
-
-  proof card_lemmas.recovery_reads_enough(history, card.bytes, pending)
-  proof unfold history.has_records_on(card.bytes)
-  prove card.bytes[log_start..history.log().end()] == history.log().records()
   with Card = copy card { journal.entries() }
 }

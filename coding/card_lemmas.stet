@@ -10,6 +10,7 @@ import ./recent { model_after }
 import ./record { mark, record_of }
 import ./unique_codes { codes_are_unique, starts_with_code }
 
+// What `open` reads of such a card is enough to find its entries.
 pub proof fn recovery_reads_enough(history: History, card: [u8], pending: [u8]) {
   spec log = history.log()
   spec bytes = history.recovery_bytes(card)
@@ -23,7 +24,7 @@ pub proof fn recovery_reads_enough(history: History, card: [u8], pending: [u8]) 
 }
 
 // Whatever a write leaves in the place of a mark, the entry after it is whole or isn't there.
-pub proof fn mark_decides(history: History, before: [u8], after: [u8], entry: [u8]) {
+proof fn mark_decides(history: History, before: [u8], after: [u8], entry: [u8]) {
   spec end = history.log().end()
 
   require history.has_records_on(before), history.log().is_followed_on(before, entry)
@@ -85,19 +86,20 @@ spec fn has_saved(log: Log, before: [u8], after: [u8], entry: [u8]) -> Bool {
 }
 
 // These are all the ways in which an append may leave the card.
-pub spec fn is_step_of_append(log: Log, before: [u8], after: [u8], entry: [u8]) -> Bool {
+spec fn is_step_of_append(log: Log, before: [u8], after: [u8], entry: [u8]) -> Bool {
   (keeps_checkpoint(log, before, after)
       and (after[log.end()] == blank or log.is_followed_on(after, entry)))
     or has_saved(log, before, after, entry)
 }
 
-pub spec fn is_committed(log: Log, before: [u8], after: [u8], entry: [u8]) -> Bool {
+spec fn is_committed(log: Log, before: [u8], after: [u8], entry: [u8]) -> Bool {
   (keeps_checkpoint(log, before, after)
       and after[log.end()] == mark(entry)
       and log.is_followed_on(after, entry))
     or has_saved(log, before, after, entry)
 }
 
+// Each of those ways leaves the earlier entries, and either all of the new one or none of it.
 pub proof fn append_decides(history: History, before: [u8], after: [u8], entry: [u8]) {
   spec log = history.log()
 
@@ -117,7 +119,7 @@ pub proof fn append_decides(history: History, before: [u8], after: [u8], entry: 
   }
 }
 
-pub proof fn records_stay(history: History, before: [u8], after: [u8]) {
+proof fn records_stay(history: History, before: [u8], after: [u8]) {
   require history.has_records_on(before), keeps_checkpoint(history.log(), before, after)
   claim history.has_records_on(after)
 }

@@ -21,6 +21,7 @@ spec fn next_entry(done: Recent, all: Recent, pending: [u8]) -> [u8] {
   all.entries.get(done.entries.size) else pending
 }
 
+// Behind a mark there's always a whole code, and a wrong mark can only be the last.
 proof fn goes_on_past_mark(done: Recent, all: Recent, bytes: [u8], pending: [u8]) {
   spec entry = next_entry(done, all, pending)
   spec at = done.records().size

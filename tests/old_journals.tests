@@ -47,7 +47,7 @@ test "a journal can't append to a card of another size" {
   }
 }
 
-test "a journal doesn't acknowledge an entry that damage would hide" {
+test "a journal doesn't acknowledge an entry that damage would hide from recovery" {
   var journal = cutlog.format(512)
   journal.append("aa")
 
