@@ -5,10 +5,11 @@
 - **What does a cut do to the card?** We assume a card whose bytes can be rewritten one by one, like an EEPROM. A write that's cut may leave anything in the bytes that it was given, and changes no others. Flash that must be erased in blocks would need another layout.
 - **May an entry appear if its append was cut?** Yes, but only whole. The power can go between the last byte and the acknowledgement, and no format can rule that out.
 - **What happens when the card fills up?** The entry is refused. Old entries are never dropped to make room.
+- **May an append read as much as recovery does?** It does, since nothing less shows that the card wasn't formatted again behind a journal's back. A count of formats on the card would be cheaper with a large limit, but would change the bytes of existing cards.
 - **What if a card holds something else, but its first byte is 0xff?** It opens as "not formatted", so a device formats over it. A cut while formatting can leave anything in the rest of the header, so only the first byte can say.
 
 ## Rules that must always hold
-1. An entry that was acknowledged reads back exactly, and in order, wherever the power is cut.
+1. An entry that was acknowledged reads back exactly, and in order, wherever the power is cut, and whichever journal acknowledged it. Only a later format drops it.
 2. A half-written entry never appears.
 3. Recovery never replays more than the chosen number of bytes.
 4. A cut costs nothing that was learned: later entries take the same bytes as if the power had stayed on.
@@ -17,6 +18,8 @@
 7. After a cut while formatting, a card opens exactly as it did just before that format, or as "not formatted", or as the empty log with the new limit. That goes for any card, and any number of cuts in a row.
 8. However often the power goes, a device that begins with a new card and starts as the README shows gets a working log once the power stays on.
 9. Once a card has said that it isn't formatted, no earlier entry comes back.
+10. An entry that has room is accepted, unless the journal is stale or the card fails.
+11. No card's contents make a call panic.
 
 ## Other rules
 - The replay limit is chosen when the card is formatted, and is kept on it. It may be 0, and then every entry saves the model.
@@ -26,6 +29,6 @@
 - `open` writes only to clear a mark that a cut has torn.
 - An entry that one `open` has left out never appears later.
 - A journal only appends if `open` would give that same journal. After another journal's entry, a format, or damage to what recovery reads, it fails with `:stale`.
-- Formatting doesn't wipe the old records' bytes, but nothing reads them. A journal from before a format fails with `:stale`, or reads entries of the new log. One that has only fallen behind reads the entries that it knows of.
+- Formatting doesn't wipe the old records' bytes, but nothing reads them unless the new log is damaged. When it's read, a journal from before a format fails with `:stale`, or gives entries of the new log. One that has only fallen behind reads the entries that it knows of.
 - A card has from 553 bytes to just under 4 GiB.
 - Damage that isn't from a cut is reported as `:damaged` or `:not_a_log`, and isn't repaired. A record's checksum is one byte, so about one damaged record in 255 passes. Since the last save, damage to the last record, or a mark that turns blank, can look like a cut, and the log then ends there.
