@@ -119,6 +119,26 @@ test "a journal from before a format doesn't take a longer log for a damaged one
   expect journal.entries() fails Problem.stale
 }
 
+test "a journal from before a format doesn't give the new log's entries as its own" {
+  limit = each(0, 512)
+  var journal = cutlog.format(limit)
+  journal.append("fuel 40%")
+  var other = cutlog.format(limit)
+  other.append("fuel 10%")
+  expect other.free_bytes() == journal.free_bytes()
+  if each(false, true) { other.append("gauze") }
+  expect journal.entries() fails Problem.stale
+}
+
+test "a journal from before a format visits none of the new log's entries before it fails" {
+  var journal = cutlog.format(512), seen = List<List<u8>>()
+  journal.append("fuel 40%")
+  var other = cutlog.format(512)
+  for entry in ["aa", "delivery: 40 gloves"] { other.append(entry) }
+  expect journal.each(entry => seen.push(copy entry)) fails Problem.stale
+  expect seen == []
+}
+
 test "a journal that has only fallen behind still reads the entries that it knows of" {
   var journal = cutlog.format(each(0, 512))
   journal.append("aa")
