@@ -20,7 +20,7 @@ import ./coding/layout { Slot, formatted_at, log_start, selector_at, signature, 
 import ./coding/model { Model }
 import ./coding/range_coder { has_no_code }
 import ./coding/reader { Reader }
-import ./coding/recent { Recent }
+import ./coding/recent { Recent, model_after }
 import ./coding/record { mark, record_of }
 import ./coding/unique_codes { starts_with_code }
 
@@ -442,6 +442,12 @@ pub fn Journal.each<E>(self, visit: fn([u8]) fails E) fails E | Problem | Fault 
 // Returns all the entries, oldest first.
 pub fn Journal.entries(self) -> List<List<u8>> fails Problem | Fault uses Card {
   claim never uses Card.write
+
+  // Whatever the card holds now, these are as many entries as it knows of, and teach the same
+  // model.
+  claim if succeeds {
+    result.size == @entry_count and model_after(Model {}, result) == @model
+  }
 
   is_behind = @is_behind()
   read_all(@reader(), is_behind)

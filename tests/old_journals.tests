@@ -1,5 +1,5 @@
 // Keeps a journal while its card is formatted again, and checks that it does no harm.
-import cutlog { Problem }
+import cutlog { Journal, Problem }
 import cutlog/card { Card, Fault, SimulatedCard }
 
 with Card = SimulatedCard.new(1024)
@@ -162,4 +162,70 @@ test "a journal still reads the entries before damage that came after it was ope
   Card.write(second, [Card.bytes[second] ^ 1])
   expect journal.each(entry => seen.push(copy entry)) fails Problem.damaged(second)
   expect seen == [copy "aa".bytes]
+}
+
+// Returns none if the journal is stale, and then `each` mustn't have visited anything.
+fn read_through(journal: Journal) -> List<List<u8>>? {
+  var seen = List<List<u8>>()
+  journal.each(entry => seen.push(copy entry)) catch Problem.stale {
+    expect seen == []
+    expect journal.entries() fails Problem.stale
+    return none
+  }
+
+  expect journal.entries() == seen
+  seen
+}
+
+// Of the text before its last save, a journal only knows how often each byte came up.
+fn looks_the_same(journal: Journal, own: [List<u8>], other: [List<u8>]) -> Bool {
+  (own_text, other_text) = (own.join([]), other.join([]))
+  own.size == other.size
+    and own_text.sorted() == other_text.sorted()
+    and other_text.ends_with(own_text.last_items(journal.replay.text_bytes))
+}
+
+type Words = List<Word> where it.size <= 6
+
+fn entries_of(picks: Words) -> List<List<u8>> { picks.map(word => copy words[word].bytes) }
+
+test "after a format, a journal reads its own entries or says that it's stale" (
+  old_limit: Limit,
+  old_words: Words,
+  new_limit: Limit,
+  other_words: Words,
+  later_words: Words,
+) {
+  own = entries_of(old_words)
+  var journal = cutlog.format(limits[old_limit])
+  for entry in own { journal.append(entry) }
+
+  // Unrelated logs seldom end in the same place, so the new one may reuse the old one's entries.
+  start = each(entries_of(other_words), own.reversed(), own[..own.size / 2], own)
+  kept = start + entries_of(later_words)
+  var other = cutlog.format(limits[each(old_limit, new_limit)])
+  for entry in kept { other.append(entry) }
+
+  if read_through(journal) is some(found) {
+    expect found == kept.first_items(found.size)
+    expect looks_the_same(journal, own, found)
+  }
+}
+
+test "with no format, a journal reads its own entries, however far behind it is" (
+  limit: Limit,
+  own_words: Words,
+  later_words: Words,
+  cut_at: Cut,
+  torn: u8?,
+) {
+  var journal = cutlog.format(limits[limit])
+  for entry in entries_of(own_words) { journal.append(entry) }
+
+  var other = cutlog.open()
+  for entry in entries_of(later_words) { other.append(entry) }
+  Card.cut_power_after(cut_at, torn)
+  other.append("aa") catch Fault.power_cut {}
+  Card.restore_power()
+  expect read_through(journal) == entries_of(own_words)
 }
