@@ -6,6 +6,7 @@
 - **May an entry appear if its append was cut?** Yes, but only whole. The power can go between the last byte and the acknowledgement, and no format can rule that out.
 - **What happens when the card fills up?** The entry is refused. Old entries are never dropped to make room.
 - **May an append read as much as recovery does?** It does, since nothing less shows that the card wasn't formatted again behind a journal's back. A count of formats on the card would be cheaper with a large limit, but would change the bytes of existing cards.
+- **Must a journal notice every format when it reads?** It misses one if the new log starts with as many entries in as many bytes, with the same byte frequencies and the same records since the last save. So with a limit of 0, it can read "fuel 14%" from the new log where it wrote "fuel 41%". If the new log is damaged, it may read entries of either log. A count of formats on the card would settle the first case.
 - **What if a card holds something else, but its first byte is 0xff?** It opens as "not formatted", so a device formats over it. A cut while formatting can leave anything in the rest of the header, so only the first byte can say.
 
 ## Rules that must always hold
@@ -29,6 +30,6 @@
 - `open` writes only to clear a mark that a cut has torn.
 - An entry that one `open` has left out never appears later.
 - A journal only appends if `open` would give that same journal. After another journal's entry, a format, or damage to what recovery reads, it fails with `:stale`.
-- Formatting doesn't wipe the old records' bytes, but nothing reads them unless the new log is damaged. When it's read, a journal from before a format fails with `:stale`, or gives entries of the new log. One that has only fallen behind reads the entries that it knows of.
+- Formatting doesn't wipe the old records' bytes, but nothing reads them unless the new log is damaged. A journal that has only fallen behind reads the entries that it knows of, which takes twice as long. If one of those is damaged, it may fail with `:stale` and visit none.
 - A card has from 553 bytes to just under 4 GiB.
 - Damage that isn't from a cut is reported as `:damaged` or `:not_a_log`, and isn't repaired. A record's checksum is one byte, so about one damaged record in 255 passes. Since the last save, damage to the last record, or a mark that turns blank, can look like a cut, and the log then ends there.

@@ -430,9 +430,9 @@ pub fn Journal.free_bytes(self) -> Offset { @card_size - @end - 1 }
 pub fn Journal.each<E>(self, visit: fn([u8]) fails E) fails E | Problem | Fault uses Card {
   claim never uses Card.write except [visit]
 
-  is_behind = @is_behind()
+  if @was_dropped() { fail Problem.stale }
   var reader = @reader()
-  while read_next(edit reader, is_behind) {
+  while @read_next(edit reader) {
     decreases reader.bytes_left()
 
     visit(reader.entry)
@@ -443,26 +443,35 @@ pub fn Journal.each<E>(self, visit: fn([u8]) fails E) fails E | Problem | Fault 
 pub fn Journal.entries(self) -> List<List<u8>> fails Problem | Fault uses Card {
   claim never uses Card.write
 
-  // Whatever the card holds now, these are as many entries as it knows of, and teach the same
-  // model.
+  // Whatever the card holds now, they're as many as the journal knows of, and teach the same model.
   claim if succeeds {
     result.size == @entry_count and model_after(Model {}, result) == @model
   }
 
-  is_behind = @is_behind()
-  read_all(@reader(), is_behind)
+  if @was_dropped() { fail Problem.stale }
+  @read_all(@reader())
 }
 
 fn Journal.reader(self) -> Reader { Reader.new(Card.read(log_start, @end - log_start)) }
 
-fn read_all(take reader: Reader, is_behind: Bool) -> List<List<u8>> fails Problem {
+// Whether these entries would give it just the count and the model that it has.
+spec fn Journal.has_learned(self, entries: [List<u8>]) -> Bool {
+  entries.size == @entry_count and model_after(Model {}, entries) == @model
+}
+
+fn Journal.read_all(self, take reader: Reader) -> List<List<u8>> fails Problem {
+  proved require reader.has_learned([])
+  claim if succeeds { @has_learned(result) }
   claim every history: History {
-    if reader.has_read(history, 0) { succeeds and result == history.entries }
+    if reader.has_read(history, 0) and @has_learned(history.entries) {
+      succeeds and result == history.entries
+    }
   }
 
   spec start = reader
   var entries = List<List<u8>>()
-  while read_next(edit reader, is_behind) {
+  while @read_next(edit reader) {
+    invariant reader.has_learned(entries)
     invariant every history: History {
       if start.has_read(history, 0) {
         entries.is_prefix_of(history.entries) and reader.has_read(history, entries.size)
@@ -478,25 +487,43 @@ fn read_all(take reader: Reader, is_behind: Bool) -> List<List<u8>> fails Proble
 }
 
 // Returns false at the log's end.
-fn read_next(edit reader: Reader, is_behind: Bool) -> Bool {
+fn Journal.read_next(self, edit reader: Reader) -> Bool {
   match reader.next() {
     :entry => true
-    :end => false
-    // If the log is a newer one, our end may just fall inside a good record.
-    :no_record if is_behind => fail Problem.stale
-    :no_record | :wrong_mark => fail Problem.damaged(log_start + reader.at)
+    :end if reader.entry_count == @entry_count and reader.model == @model => false
+    // Each record was good, but they aren't the ones that this journal knows of.
+    :end => fail Problem.damaged(log_start)
+    :no_record => fail Problem.damaged(log_start + reader.at)
   }
 }
 
-// Whether the card's log goes on past our end. If it stops short of that, the card has been
-// formatted again, and what's there has been dropped. Damage is left for the reading to find.
-fn Journal.is_behind(self) -> Bool {
-  if Card.size() != @card_size { fail Problem.stale }
-  (latest, _) = find_log() catch Problem(problem) {
-    if problem is :damaged(_) { return false }
-    fail Problem.stale
+// Whether a format has dropped this journal's entries. Damage that `open` would report is left for
+// the reading to find, so that the entries before it can still be read.
+fn Journal.was_dropped(self) -> Bool {
+  if @is_current() { return false }
+  if Card.size() != @card_size { return true }
+  (latest, _) = find_log() catch Problem(problem) { return problem is not :damaged(_) }
+
+  // A format leaves the old records past the new log's end.
+  if latest.end < @end { return true }
+
+  // The card's log is either this one with more entries, or another. Only its records can say.
+  Card.read(@end - @tail.size, @tail.size) != @tail or not @reads_to_end(@reader())
+}
+
+fn Journal.reads_to_end(self, take reader: Reader) -> Bool {
+  claim every history: History {
+    if reader.has_read(history, 0) and @has_learned(history.entries) { result }
   }
 
-  if latest.end < @end { fail Problem.stale }
-  latest.end > @end
+  spec start = reader
+  while @read_next(edit reader) catch Problem(_) { return false } {
+    invariant every history: History {
+      if start.has_read(history, 0) { reader.has_read(history, reader.entry_count) }
+    }
+
+    decreases reader.bytes_left()
+  }
+
+  true
 }

@@ -12,21 +12,31 @@ pub type Reader {
   // Where the next record starts, or the one that couldn't be read.
   pub readonly at: Offset = 0,
   pub readonly entry: List<u8> = [],
-  model: Model = Model {},
-} where at <= records.size, log_start + records.size < 1 << 32
+  pub readonly entry_count: Offset = 0,
+  pub readonly model: Model = Model {},
+} where entry_count <= at <= records.size, log_start + records.size < 1 << 32
+
+pub spec fn Reader.has_learned(self, entries: [List<u8>]) -> Bool {
+  @entry_count == entries.size and @model == model_after(Model {}, entries)
+}
 
 // Whether it has read this many of the history's entries, from the history's own records.
 pub spec fn Reader.has_read(self, history: History, count: Int) -> Bool {
   opaque
 
+  claim if result {
+    0 <= count <= history.entries.size and @has_learned(history.entries[..count])
+  }
+
   0 <= count <= history.entries.size
     and @records == history.log().records()
     and @at == history.first(count).log().records().size
-    and @model == model_after(Model {}, history.entries[..count])
+    and @has_learned(history.entries[..count])
 }
 
 pub fn Reader.new(take records: List<u8>) -> Reader {
   require log_start + records.size < 1 << 32
+  claim result.has_learned([])
   claim every history: History {
     if records == history.log().records() { result.has_read(history, 0) }
   }
@@ -34,11 +44,13 @@ pub fn Reader.new(take records: List<u8>) -> Reader {
   Reader { records }
 }
 
-pub type Step = entry | end | no_record | wrong_mark
+pub type Step = entry | end | no_record
 
 // Reads the next record into `entry`.
 pub fn Reader.next(edit self) -> Step {
   claim if result is :entry { @bytes_left() < (old self).bytes_left() }
+  claim @entry_count == old @entry_count + if result is :entry { 1 } else { 0 }
+  claim @model == if result is :entry { (old @model).after(@entry) } else { old @model }
   claim every history: History {
     every count in 0..=history.entries.size {
       if (old self).has_read(history, count) {
@@ -58,9 +70,10 @@ pub fn Reader.next(edit self) -> Step {
   if @records[@at] == blank { @at += 1 }  // This entry was added by saving the model.
   found =
     record.decode(@model, @records[@at..], Size.max_items(), edit @entry) else return :no_record
-  if not found.has_right_mark { return :wrong_mark }
+  if not found.has_right_mark { return :no_record }
   @model.learn(@entry)
   @at += found.size
+  @entry_count += 1
   :entry
 }
 

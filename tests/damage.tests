@@ -65,6 +65,12 @@ test "damage says where it is, and the entries before it can still be read" {
   expect seen == entries[..2]
 }
 
+test "damage that passes for a good record is reported, if the saved model knows better" {
+  good = card_bytes(0, [copy "fuel 40%".bytes])
+  other = card_bytes(0, [copy "fuel 10%".bytes])
+  expect read_all(good[..log_start] + other[log_start..]) fails Problem.damaged(log_start)
+}
+
 test "a card that was copied onto a smaller one is reported" {
   bytes = card_bytes(each(0, 1000), clinic.entries(8))
   expect read_all(bytes[..600]) fails Problem.damaged(_)
