@@ -52,7 +52,8 @@ pub fn SimulatedCard.holding(take bytes: List<u8>) -> SimulatedCard {
 }
 
 // Lets this many more bytes be written, and cuts the power during the next one. That byte is left
-// holding `torn`, or else as it was. Every call then fails until the power is restored.
+// holding `torn`, or else as it was. Reads and writes then fail until the power is restored, which
+// calling this again does too.
 pub fn SimulatedCard.cut_power_after(edit self, bytes: Size, torn: u8? = none) {
   @power = :failing(Cut { bytes_left: bytes, torn })
 }

@@ -28,7 +28,7 @@ claim every slot: Slot {
 claim every slot: Slot { Slot.selected_by(slot.selector) == slot }
 
 // A cut can leave any value in the selector, so every value picks a slot. The bits vote, so that
-// one that's flipped later can't bring back the older checkpoint.
+// one that's flipped later can't bring back the older checkpoint, unless a cut tore the selector.
 pub fn Slot.selected_by(selector: u8) -> Slot {
   claim every slot: Slot {
     if (selector ^ slot.selector).count_ones() <= 1 { result == slot }
