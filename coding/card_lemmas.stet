@@ -53,6 +53,7 @@ pub proof fn clearing_decides(history: History, before: [u8], after: [u8], pendi
   claim history.has_records_on(after)
   claim history.is_left_on(after, pending) or history.plus(pending).is_on(after)
 
+  // Clearing is one more write in the place of the mark, so it can only decide for or against it.
   if after != before { mark_decides(history, before, after, pending) }
 }
 

@@ -62,7 +62,6 @@ pub fn Reader.next(edit self) -> Step {
       }
     }
   } by {
-    unfold @has_read(history, count + 1)
     if count < history.entries.size { card_lemmas.next_record_is_read(history, count, @entry) }
   }
 
