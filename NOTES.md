@@ -3,7 +3,7 @@
 ## Open questions about the spec
 - **Must the log survive damage that isn't from a cut?** The spec only names cuts, so the layout spends no bytes on it. These cases lose acknowledged entries, and closing them would take more bytes or writes:
   - A damaged record since the last save can look just like a cut one, wherever it is. `open` then drops it and all that follow, with no warning. With the demo's entries, one flipped bit does that about 12% of the time in the last record, 2.5% in the one before, 1% in the one before that, and less further back. A mark that turns blank always does. Cure: a length or a longer checksum in each record.
-  - A damaged selector can pick the older saved model, which drops the entry that last saved it and all that follow, with no warning. That takes four or more flipped bits, but only one may do if a cut tore the selector at the last save. Cure: `open` could copy the current model to the other slot and mend a torn selector.
+  - A damaged selector can pick the older saved model, which drops the entry that made the last save and all that follow, with no warning. That takes four or more flipped bits, but only one may do if a cut tore the selector at the last save. Cure: `open` could copy the current model to the other slot and mend a torn selector.
   - A first byte that turns to 0xff says "not formatted", so a device formats over its log.
   - A damaged record before the last save hides every later entry, yet `open` and `append` still succeed. Only reading reports it, so a device that never reads won't know. Cure: keep saved models among the records, to start again from.
 - **May two tasks use one card at once?** No, and nothing stops them. Two cores that appended together were acknowledged, and left the log damaged. A lock would have to be part of `Card`.
