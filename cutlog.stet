@@ -22,6 +22,7 @@ import ./coding/range_coder { has_no_code }
 import ./coding/reader { Reader }
 import ./coding/recent { Recent, model_after }
 import ./coding/record { mark, record_of }
+import ./coding/ring { Ring }
 import ./coding/unique_codes { starts_with_code }
 
 // The smallest card that can be formatted. It has no room for any entries.
@@ -51,8 +52,8 @@ pub unique type Journal {
   // What recovery would replay now. Just after `open`, that's what it did replay.
   pub readonly replay: Replay = Replay {},
   pub readonly entry_count: Offset,
-  card_size: Offset,
-  end: Offset,  // This is where the blank after the last record is.
+  ring: Ring,
+  end: Offset,  // This is the place in the ring of the blank after the last record.
   model: Model,
   slot: Slot,
   // These two are a copy of what recovery would read: the checkpoint, and the records after it.
@@ -63,29 +64,30 @@ pub unique type Journal {
 }
   // The model is saved often enough that what's left to replay is always within the limit.
   claim @replay.card_bytes <= @replay_limit and @replay.text_bytes <= @replay_limit
-  claim log_start <= @end < @card_size
-  claim @tail.size == @replay.card_bytes and @entry_count <= @end
+  claim @tail.size <= @end < @ring.size()
+  claim @tail.size == @replay.card_bytes
   // All that it knows follows from its checkpoint and the entries since, however it was made.
   claim checkpoint.holds(@saved, @recent.saved) and @tail == @recent.records()
   claim @replay_limit == @recent.saved.replay_limit and @replay.text_bytes == @recent.text_size()
-  claim @end == @recent.end() and log_start <= @recent.saved.end
+  claim @recent.saved.end == @ring.address(@end - @tail.size)
   claim @model == @recent.model() and @entry_count == @recent.entry_count()
 
 // Whether this is the journal of just these entries, with all that they taught the model.
 internal spec fn Journal.is_for(self, history: History, card: [u8]) -> Bool {
-  @recent == history.log().recent and @slot == history.log().slot and @card_size == card.size
+  @recent == history.log().recent and @slot == history.log().slot and @ring.card_size == card.size
 }
 
-fn Journal.from(saved: Checkpoint, slot: Slot, card_size: Offset) -> Journal {
-  require log_start <= saved.end < card_size, saved.entry_count <= saved.end
+// The journal of a log that ends at this checkpoint, which is at the place `end` in the ring.
+fn Journal.from(saved: Checkpoint, slot: Slot, ring: Ring, end: Offset) -> Journal {
+  proved require end < ring.size() and saved.end == ring.address(end)
   claim result.recent == Recent { saved: saved.point() }
-  claim result.slot == slot and result.card_size == card_size
+  claim result.slot == slot and result.ring == ring and result.end == end
 
-  Checkpoint { replay_limit, end, entry_count, model } = saved
+  Checkpoint { replay_limit, entry_count, model, .. } = saved
   Journal {
     replay_limit,
     entry_count,
-    card_size,
+    ring,
     end,
     model,
     slot,
@@ -133,7 +135,7 @@ pub fn format(replay_limit: Offset) -> Journal fails Problem | Fault uses Card {
   save(saved, :first)
   Card.write(log_start, [blank])
   Card.write(formatted_at, [0])
-  Journal.from(saved, :first, card_size)
+  Journal.from(saved, :first, Ring { start: log_start, oldest: log_start, card_size }, 0)
 }
 
 // These three say what `format` knows of the card, from the calls that it has made so far.
@@ -168,11 +170,11 @@ pub fn open() -> Journal fails Problem | Fault uses Card {
   // All that it may write is one blank, at the end of the log that it found, over a torn mark.
   claim Card.write.calls.size <= 1
   claim before Card.write(at, bytes) {
-    bytes == [blank] and any find_log() returned found { found.1 and at == found.0.end }
+    bytes == [blank] and any find_log() returned found { found.1 and at == found.0.end_address() }
   }
 
   claim if succeeds {
-    every Card.write(at, _) returned _ { at == result.end }
+    every Card.write(at, _) returned _ { at == result.end_address() }
   }
 
   claim if fails Problem { Card.write never called }
@@ -185,9 +187,11 @@ pub fn open() -> Journal fails Problem | Fault uses Card {
   (journal, is_torn) = find_log()
 
   // The cut tore the last mark, so that entry was never acknowledged.
-  if is_torn { Card.write(journal.end, [blank]) }
+  if is_torn { Card.write(journal.end_address(), [blank]) }
   journal
 }
+
+fn Journal.end_address(self) -> Offset { @ring.address(@end) }
 
 spec fn bytes_read() -> Int { Card.read.calls.sum(call => call.args.size) }
 
@@ -198,11 +202,11 @@ fn find_log() -> (Journal, Bool) {
 
   slot = current_slot()
   saved = checkpoint.decode(Card.read(slot.at, checkpoint.size)) else fail Problem.damaged(slot.at)
-  if not (log_start <= saved.end < card_size) or saved.entry_count > saved.end {
-    fail Problem.damaged(slot.at)
-  }
+  ring = Ring { start: log_start, oldest: log_start, card_size }
+  end = ring.place_of(saved.end) else fail Problem.damaged(slot.at)
+  if saved.entry_count > saved.end { fail Problem.damaged(slot.at) }
 
-  var journal = Journal.from(saved, slot, card_size)
+  var journal = Journal.from(saved, slot, ring, end)
   is_torn = journal.recover()
   (journal, is_torn)
 }
@@ -218,17 +222,17 @@ fn current_slot() -> Slot {
 // after that which says that the log has ended. Returns whether that byte is a torn mark.
 fn Journal.recover(edit self) -> Bool {
   require @replay == Replay {}
-  claim Card.read.calls.size <= 1
-  claim before Card.read(at, size) { at == old @end and size <= old @replay_limit + 1 }
+  claim Ring.read.calls.size <= 1
+  claim before Ring.read(_, place, size) { place == old @end and size <= old @replay_limit + 1 }
 
-  @add_records(Card.read(@end, min(@replay_limit + 1, @card_size - @end)))
+  @add_records(@ring.read(@end, min(@replay_limit + 1, @ring.size() - @end)))
 }
 
 // Adds the records that start these bytes. Returns whether they end at a torn mark, and not a
 // blank.
 fn Journal.add_records(edit self, bytes: [u8]) -> Bool fails Problem {
-  proved require @tail.is_empty() and 1 <= bytes.size <= min(@replay_limit + 1, @card_size - @end)
-  claim @slot == old @slot and @card_size == old @card_size
+  proved require @tail.is_empty() and 1 <= bytes.size <= min(@replay_limit + 1, @ring.size() - @end)
+  claim @slot == old @slot and @ring == old @ring
   claim if succeeds {
     @tail.size < bytes.size and result == (bytes[@tail.size] != blank)
   }
@@ -279,10 +283,10 @@ fn Journal.add_records(edit self, bytes: [u8]) -> Bool fails Problem {
       rest[..rest.size - 1],
       @replay_limit - @replay.text_bytes,
       edit entry,
-    ) else fail Problem.damaged(@end)
+    ) else fail Problem.damaged(@end_address())
 
     if not found.has_right_mark {
-      if rest[found.size] != blank { fail Problem.damaged(@end) }
+      if rest[found.size] != blank { fail Problem.damaged(@end_address()) }
       return true
     }
 
@@ -295,17 +299,19 @@ fn Journal.add_records(edit self, bytes: [u8]) -> Bool fails Problem {
 // Adds an entry. Returning acknowledges it: from then on it survives any cut. If the card fails
 // first, the next `open` finds either the whole entry or none of it, and `entry_count` says which.
 pub fn Journal.append(edit self, entry: [u8]) fails Problem | Fault uses Card {
+  spec mark_at = old @end_address()
+
   // It never writes over an earlier entry, the current checkpoint or the format's header.
   claim before Card.write(at, bytes) {
-    (at >= old @end and at + bytes.size <= old @card_size)
+    (old @ring).is_past(old @end, at, bytes.size)
       or (at == (old @slot).other().at and bytes.size == checkpoint.size)
       or at == selector_at
   }
 
   // The write that commits an entry is of one byte, and comes after all that it depends on.
   claim before Card.write(at, bytes) {
-    if at == old @end or at == selector_at {
-      bytes.size == 1 and any Card.write(record_at, _) returned _ { record_at == old @end + 1 }
+    if at == mark_at or at == selector_at {
+      bytes.size == 1 and any Ring.write(_, place, _) returned _ { place == old @end + 1 }
     }
   }
 
@@ -319,7 +325,7 @@ pub fn Journal.append(edit self, entry: [u8]) fails Problem | Fault uses Card {
   claim if succeeds {
     @entry_count == old @entry_count + 1
       and last Card.write(at, _) returned _
-      and (at == old @end or at == selector_at)
+      and (at == mark_at or at == selector_at)
   }
 
   // Each entry counts in full toward the replay, unless the model was saved after it.
@@ -355,10 +361,10 @@ pub fn Journal.append(edit self, entry: [u8]) fails Problem | Fault uses Card {
 fn Journal.is_current(self) -> Bool {
   claim bytes_read() <= layout.header_size + checkpoint.size + @replay_limit + 1
 
-  if Card.size() != @card_size { return false }
+  if Card.size() != @ring.card_size { return false }
   slot = current_slot() catch Problem(_) { return false }
   if slot != @slot or Card.read(slot.at, checkpoint.size) != @saved { return false }
-  found = Card.read(@end - @tail.size, @tail.size + 1)
+  found = @ring.read(@end - @tail.size, @tail.size + 1)
   found[..@tail.size] == @tail and found[@tail.size] == blank
 }
 
@@ -368,10 +374,10 @@ fn Journal.append_by_mark(edit self, entry: [u8]) {
   proved require @replay.card_bytes + @buffer.size - 1 <= @replay_limit
   proved require @replay.text_bytes + entry.size <= @replay_limit
 
-  if @buffer.size > @card_size - @end { fail Problem.full }
+  if @buffer.size - 1 > @free_bytes() { fail Problem.full }
 
-  Card.write(@end + 1, @buffer[1..])
-  Card.write(@end, @buffer[..1])
+  @ring.write(@end + 1, @buffer[1..])
+  Card.write(@end_address(), @buffer[..1])
 
   // Passing our own field to `add` would copy it.
   buffer = replace(edit @buffer, [])
@@ -384,22 +390,23 @@ fn Journal.append_by_mark(edit self, entry: [u8]) {
 fn Journal.append_by_saving(edit self, entry: [u8]) {
   proved require @buffer == record_of(@model, entry) + [blank]
 
-  if 1 + @buffer.size > @card_size - @end { fail Problem.full }
+  if @buffer.size > @free_bytes() { fail Problem.full }
 
   saved = @saved_after(entry)
-  Card.write(@end + 1, @buffer)
+  @ring.write(@end + 1, @buffer)
   save(saved, @slot.other())
-  self = Journal.from(saved, @slot.other(), @card_size)
+  self = Journal.from(saved, @slot.other(), @ring, @end + @buffer.size)
 }
 
 // The checkpoint that commits the entry whose record is in the buffer.
 fn Journal.saved_after(self, entry: [u8]) -> Checkpoint {
-  proved require @buffer == record_of(@model, entry) + [blank] and @end + @buffer.size < @card_size
+  proved require @buffer == record_of(@model, entry) + [blank]
+    and @end + @buffer.size < @ring.size()
   claim result.point() == @recent.saved_after(entry)
 
   var saved = Checkpoint {
     replay_limit: @replay_limit,
-    end: @end + @buffer.size,
+    end: @ring.address(@end + @buffer.size),
     entry_count: @entry_count + 1,
     model: @model,
   }
@@ -409,7 +416,7 @@ fn Journal.saved_after(self, entry: [u8]) -> Checkpoint {
 }
 
 fn Journal.add(edit self, bytes: [u8], entry: [u8]) {
-  proved require bytes == record_of(@model, entry) and @end + bytes.size < @card_size
+  proved require bytes == record_of(@model, entry) and @end + bytes.size < @ring.size()
   proved require @replay.card_bytes + bytes.size <= @replay_limit
   proved require @replay.text_bytes + entry.size <= @replay_limit
   claim @recent == (old @recent).plus(entry)
@@ -424,7 +431,7 @@ fn Journal.add(edit self, bytes: [u8], entry: [u8]) {
 }
 
 // How many bytes of the card are left. An entry typically takes fewer than its own size.
-pub fn Journal.free_bytes(self) -> Offset { @card_size - @end - 1 }
+pub fn Journal.free_bytes(self) -> Offset { @ring.size() - @end - 1 }
 
 // Calls visit with each entry, oldest first, and stops at the first call that fails.
 pub fn Journal.each<E>(self, visit: fn([u8]) fails E) fails E | Problem | Fault uses Card {
@@ -452,7 +459,7 @@ pub fn Journal.entries(self) -> List<List<u8>> fails Problem | Fault uses Card {
   @read_all(@reader())
 }
 
-fn Journal.reader(self) -> Reader { Reader.new(Card.read(log_start, @end - log_start)) }
+fn Journal.reader(self) -> Reader { Reader.new(@ring.read(0, @end)) }
 
 // Whether these entries would give it just the count and the model that it has.
 spec fn Journal.has_learned(self, entries: [List<u8>]) -> Bool {
@@ -492,8 +499,8 @@ fn Journal.read_next(self, edit reader: Reader) -> Bool {
     :entry => true
     :end if reader.entry_count == @entry_count and reader.model == @model => false
     // Each record was good, but they aren't the ones that this journal knows of.
-    :end => fail Problem.damaged(log_start)
-    :no_record => fail Problem.damaged(log_start + reader.at)
+    :end => fail Problem.damaged(@ring.oldest)
+    :no_record => fail Problem.damaged(@ring.address(reader.at))
   }
 }
 
@@ -501,14 +508,14 @@ fn Journal.read_next(self, edit reader: Reader) -> Bool {
 // the reading to find, so that the entries before it can still be read.
 fn Journal.was_dropped(self) -> Bool {
   if @is_current() { return false }
-  if Card.size() != @card_size { return true }
+  if Card.size() != @ring.card_size { return true }
   (latest, _) = find_log() catch Problem(problem) { return problem is not :damaged(_) }
 
   // A format leaves the old records past the new log's end.
   if latest.end < @end { return true }
 
   // The card's log is either this one with more entries, or another. Only its records can say.
-  Card.read(@end - @tail.size, @tail.size) != @tail or not @reads_to_end(@reader())
+  @ring.read(@end - @tail.size, @tail.size) != @tail or not @reads_to_end(@reader())
 }
 
 fn Journal.reads_to_end(self, take reader: Reader) -> Bool {

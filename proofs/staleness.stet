@@ -2,7 +2,7 @@
 part of cutlog
 
 internal spec fn Journal.matches(self, card: [u8]) -> Bool {
-  card.size == @card_size
+  card.size == @ring.card_size
     and card[formatted_at] != blank
     and card[signature_at..selector_at] == signature
     and Slot.selected_by(card[selector_at]) == @slot
