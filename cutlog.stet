@@ -16,19 +16,27 @@ import ./card { Card, Fault, Offset, blank }
 import ./coding/card_lemmas
 import ./coding/checkpoint { Checkpoint }
 import ./coding/history { History }
-import ./coding/layout { Slot, formatted_at, log_start, selector_at, signature, signature_at }
+import ./coding/layout { Side, Slot, formatted_at, log_start, selector_at, signature, signature_at }
 import ./coding/model { Model }
 import ./coding/range_coder { has_no_code }
 import ./coding/reader { Reader }
 import ./coding/recent { Recent, model_after }
 import ./coding/record { mark, record_of }
 import ./coding/ring { Ring }
+import ./coding/root { Root }
 import ./coding/unique_codes { starts_with_code }
 
 // The smallest card that can be formatted. It has no room for any entries.
 pub const min_card_size = log_start + 1
 
-pub type Problem = not_formatted | not_a_log | card_too_small | full | stale | damaged(Offset)
+pub type Problem =
+  | not_formatted
+  | not_a_log
+  | card_too_small
+  | older_card
+  | full
+  | stale
+  | damaged(Offset)
 
 pub Problem is Shown {
   fn text(self) -> Text {
@@ -36,6 +44,7 @@ pub Problem is Shown {
       :not_formatted => "the card hasn't been formatted"
       :not_a_log => "the card holds something other than a log"
       :card_too_small => "a log needs a card of at least {min_card_size} bytes"
+      :older_card => "an older version wrote the card, so it can only be read or formatted"
       :full => "the card has no room for the entry"
       :stale => "the log has changed since it was opened, so it has to be opened again"
       :damaged(at) => "the card is damaged, in the part that starts at byte {at}"
@@ -52,10 +61,9 @@ pub unique type Journal {
   // What recovery would replay now. Just after `open`, that's what it did replay.
   pub readonly replay: Replay = Replay {},
   pub readonly entry_count: Offset,
-  ring: Ring,
+  root: Root,
   end: Offset,  // This is the place in the ring of the blank after the last record.
   model: Model,
-  slot: Slot,
   // These two are a copy of what recovery would read: the checkpoint, and the records after it.
   saved: [u8; checkpoint.size],
   tail: List<u8> = [],
@@ -64,33 +72,34 @@ pub unique type Journal {
 }
   // The model is saved often enough that what's left to replay is always within the limit.
   claim @replay.card_bytes <= @replay_limit and @replay.text_bytes <= @replay_limit
-  claim @tail.size <= @end < @ring.size()
+  claim @tail.size <= @end < @root.ring.size()
   claim @tail.size == @replay.card_bytes
   // All that it knows follows from its checkpoint and the entries since, however it was made.
   claim checkpoint.holds(@saved, @recent.saved) and @tail == @recent.records()
   claim @replay_limit == @recent.saved.replay_limit and @replay.text_bytes == @recent.text_size()
-  claim @recent.saved.end == @ring.address(@end - @tail.size)
+  claim @recent.saved.end == @root.ring.address(@end - @tail.size)
   claim @model == @recent.model() and @entry_count == @recent.entry_count()
 
 // Whether this is the journal of just these entries, with all that they taught the model.
 internal spec fn Journal.is_for(self, history: History, card: [u8]) -> Bool {
-  @recent == history.log().recent and @slot == history.log().slot and @ring.card_size == card.size
+  @recent == history.log().recent
+    and @root.saved == history.log().slot
+    and @root.ring.card_size == card.size
 }
 
 // The journal of a log that ends at this checkpoint, which is at the place `end` in the ring.
-fn Journal.from(saved: Checkpoint, slot: Slot, ring: Ring, end: Offset) -> Journal {
-  proved require end < ring.size() and saved.end == ring.address(end)
+fn Journal.from(saved: Checkpoint, root: Root, end: Offset) -> Journal {
+  proved require end < root.ring.size() and saved.end == root.ring.address(end)
   claim result.recent == Recent { saved: saved.point() }
-  claim result.slot == slot and result.ring == ring and result.end == end
+  claim result.root == root and result.end == end
 
   Checkpoint { replay_limit, entry_count, model, .. } = saved
   Journal {
     replay_limit,
     entry_count,
-    ring,
+    root,
     end,
     model,
-    slot,
     saved: checkpoint.encode(saved),
     recent: proof_only(Recent { saved: saved.point() }),
   }
@@ -128,14 +137,15 @@ pub fn format(replay_limit: Offset) -> Journal fails Problem | Fault uses Card {
   if card_size < min_card_size { fail Problem.card_too_small }
 
   saved = Checkpoint { replay_limit, end: log_start, entry_count: 0, model: Model {} }
+  first = Root.new(card_size)
 
   // A cut could tear a blank that's written again, and `open` would then trust what's behind it.
   if Card.read(formatted_at, 1)[0] != blank { Card.write(formatted_at, [blank]) }
   Card.write(signature_at, signature)
-  save(saved, :first)
+  save(saved, first.saved, first)
   Card.write(log_start, [blank])
   Card.write(formatted_at, [0])
-  Journal.from(saved, :first, Ring { start: log_start, oldest: log_start, card_size }, 0)
+  Journal.from(saved, first, 0)
 }
 
 // These three say what `format` knows of the card, from the calls that it has made so far.
@@ -155,14 +165,16 @@ spec fn is_unformatted() -> Bool {
 spec fn has_empty_log() -> Bool {
   Card.write(signature_at, signature) returned _
     and Card.write(Slot.first.at) returned _
-    and Card.write(selector_at, [Slot.first.selector]) returned _
+    and Card.write(Side.left.at) returned _
+    and Card.write(selector_at, [Side.left.selector]) returned _
     and Card.write(log_start, [blank]) returned _
 }
 
-// Fills a slot, and only then makes it the current one.
-fn save(saved: Checkpoint, slot: Slot) {
+// Fills a slot, writes a root that names it, and only then makes that root the current one.
+fn save(saved: Checkpoint, slot: Slot, next: Root) {
   Card.write(slot.at, checkpoint.encode(saved))
-  Card.write(selector_at, [slot.selector])
+  Card.write(next.side.at, root.encode(next))
+  Card.write(selector_at, [next.side.selector])
 }
 
 // Opens the card's log, and recovers from a cut if there was one.
@@ -170,7 +182,7 @@ pub fn open() -> Journal fails Problem | Fault uses Card {
   // All that it may write is one blank, at the end of the log that it found, over a torn mark.
   claim Card.write.calls.size <= 1
   claim before Card.write(at, bytes) {
-    bytes == [blank] and any find_log() returned found { found.1 and at == found.0.end_address() }
+    bytes == [blank] and any find_log(_) returned found { found.1 and at == found.0.end_address() }
   }
 
   claim if succeeds {
@@ -179,43 +191,52 @@ pub fn open() -> Journal fails Problem | Fault uses Card {
 
   claim if fails Problem { Card.write never called }
 
-  // It reads the header, one checkpoint, and no more of the records than the limit and one byte.
-  claim if succeeds {
-    bytes_read() <= layout.header_size + checkpoint.size + result.replay_limit + 1
-  }
+  claim if succeeds { bytes_read() <= most_to_read(result.replay_limit) }
 
-  (journal, is_torn) = find_log()
+  (journal, is_torn) = find_log(current_root())
 
   // The cut tore the last mark, so that entry was never acknowledged.
   if is_torn { Card.write(journal.end_address(), [blank]) }
   journal
 }
 
-fn Journal.end_address(self) -> Offset { @ring.address(@end) }
+fn Journal.end_address(self) -> Offset { @root.ring.address(@end) }
 
 spec fn bytes_read() -> Int { Card.read.calls.sum(call => call.args.size) }
 
+// The header, a root, a checkpoint, and no more of the records than the limit and one byte.
+spec fn most_to_read(replay_limit: Int) -> Int {
+  layout.header_size + layout.root_size + checkpoint.size + replay_limit + 1
+}
+
 // Returns the card's log, and whether it ends in a torn mark where its blank should be.
-fn find_log() -> (Journal, Bool) {
-  card_size = Card.size()
-  if card_size < min_card_size { fail Problem.card_too_small }
+fn find_log(current: Root) -> (Journal, Bool) {
+  at = current.saved.at
+  saved = checkpoint.decode(Card.read(at, checkpoint.size)) else fail Problem.damaged(at)
+  end = current.ring.place_of(saved.end) else fail Problem.damaged(at)
+  if saved.entry_count > saved.end { fail Problem.damaged(at) }
 
-  slot = current_slot()
-  saved = checkpoint.decode(Card.read(slot.at, checkpoint.size)) else fail Problem.damaged(slot.at)
-  ring = Ring { start: log_start, oldest: log_start, card_size }
-  end = ring.place_of(saved.end) else fail Problem.damaged(slot.at)
-  if saved.entry_count > saved.end { fail Problem.damaged(slot.at) }
-
-  var journal = Journal.from(saved, slot, ring, end)
+  var journal = Journal.from(saved, current, end)
   is_torn = journal.recover()
   (journal, is_torn)
 }
 
-fn current_slot() -> Slot {
+fn current_root() -> Root {
+  card_size = Card.size()
+  if card_size <= layout.older_log_start { fail Problem.card_too_small }
+
   header = Card.read(0, layout.header_size)
-  if header[formatted_at] == blank { fail Problem.not_formatted }
-  if header[signature_at..selector_at] != signature { fail Problem.not_a_log }
-  Slot.selected_by(header[selector_at])
+  side = Side.selected_by(header[selector_at])
+  is_formatted = header[formatted_at] != blank
+  if is_formatted and header[signature_at..selector_at] != signature {
+    if header[signature_at..selector_at] != layout.older_signature { fail Problem.not_a_log }
+    return Root.of_older_card(side, card_size)
+  }
+
+  if card_size < min_card_size { fail Problem.card_too_small }
+  if not is_formatted { fail Problem.not_formatted }
+  root.decode(Card.read(side.at, layout.root_size), side, card_size)
+    else fail Problem.damaged(side.at)
 }
 
 // Replays the records after the checkpoint. It reads no further than the limit, and the one byte
@@ -225,14 +246,15 @@ fn Journal.recover(edit self) -> Bool {
   claim Ring.read.calls.size <= 1
   claim before Ring.read(_, place, size) { place == old @end and size <= old @replay_limit + 1 }
 
-  @add_records(@ring.read(@end, min(@replay_limit + 1, @ring.size() - @end)))
+  @add_records(@root.ring.read(@end, min(@replay_limit + 1, @root.ring.size() - @end)))
 }
 
 // Adds the records that start these bytes. Returns whether they end at a torn mark, and not a
 // blank.
 fn Journal.add_records(edit self, bytes: [u8]) -> Bool fails Problem {
-  proved require @tail.is_empty() and 1 <= bytes.size <= min(@replay_limit + 1, @ring.size() - @end)
-  claim @slot == old @slot and @ring == old @ring
+  proved require @tail.is_empty()
+    and 1 <= bytes.size <= min(@replay_limit + 1, @root.ring.size() - @end)
+  claim @root == old @root
   claim if succeeds {
     @tail.size < bytes.size and result == (bytes[@tail.size] != blank)
   }
@@ -301,11 +323,9 @@ fn Journal.add_records(edit self, bytes: [u8]) -> Bool fails Problem {
 pub fn Journal.append(edit self, entry: [u8]) fails Problem | Fault uses Card {
   spec mark_at = old @end_address()
 
-  // It never writes over an earlier entry, the current checkpoint or the format's header.
+  // It never writes over a kept entry, the current root, its checkpoints or the format's header.
   claim before Card.write(at, bytes) {
-    (old @ring).is_past(old @end, at, bytes.size)
-      or (at == (old @slot).other().at and bytes.size == checkpoint.size)
-      or at == selector_at
+    (old @root.ring).is_past(old @end, at, bytes.size) or (old @root).can_spare(at, bytes.size)
   }
 
   // The write that commits an entry is of one byte, and comes after all that it depends on.
@@ -316,9 +336,7 @@ pub fn Journal.append(edit self, entry: [u8]) fails Problem | Fault uses Card {
   }
 
   claim before Card.write(at, _) {
-    if at == selector_at {
-      any Card.write(slot_at, _) returned _ { slot_at == (old @slot).other().at }
-    }
+    if at == selector_at { has_filled_spares(old @root) }
   }
 
   // An entry is only acknowledged after that write.
@@ -330,7 +348,7 @@ pub fn Journal.append(edit self, entry: [u8]) fails Problem | Fault uses Card {
 
   // Each entry counts in full toward the replay, unless the model was saved after it.
   claim if succeeds {
-    if @slot != old @slot {
+    if @root != old @root {
       @replay == Replay {} and last Card.write(at, _) returned _ and at == selector_at
     } else {
       @replay.text_bytes == old @replay.text_bytes + entry.size
@@ -344,8 +362,7 @@ pub fn Journal.append(edit self, entry: [u8]) fails Problem | Fault uses Card {
     @model == old @model and @end == old @end and @entry_count == old @entry_count
   }
 
-  if not @is_current() { fail Problem.stale }
-
+  @check_writable()
   record.encode(@model, entry, edit @buffer)
   if @buffer.size - 1 <= @replay_limit - @replay.card_bytes
       and entry.size <= @replay_limit - @replay.text_bytes {
@@ -355,16 +372,24 @@ pub fn Journal.append(edit self, entry: [u8]) fails Problem | Fault uses Card {
   }
 }
 
+spec fn has_filled_spares(current: Root) -> Bool {
+  Card.write(current.spare().at) returned _ and Card.write(current.side.other().at) returned _
+}
+
+fn Journal.check_writable(self) {
+  if not @is_current() { fail Problem.stale }
+  if @root.is_of_older_card() { fail Problem.older_card }
+}
+
 // Whether `open` would give this very journal. A write that failed may still have committed its
 // entry, another Journal may have added one, or the card may have been formatted again. A new log
 // can match the old one in all but one record, so nothing less than all that `open` reads will do.
 fn Journal.is_current(self) -> Bool {
-  claim bytes_read() <= layout.header_size + checkpoint.size + @replay_limit + 1
+  claim bytes_read() <= most_to_read(@replay_limit)
 
-  if Card.size() != @ring.card_size { return false }
-  slot = current_slot() catch Problem(_) { return false }
-  if slot != @slot or Card.read(slot.at, checkpoint.size) != @saved { return false }
-  found = @ring.read(@end - @tail.size, @tail.size + 1)
+  current = current_root() catch Problem(_) { return false }
+  if current != @root or Card.read(current.saved.at, checkpoint.size) != @saved { return false }
+  found = @root.ring.read(@end - @tail.size, @tail.size + 1)
   found[..@tail.size] == @tail and found[@tail.size] == blank
 }
 
@@ -376,7 +401,7 @@ fn Journal.append_by_mark(edit self, entry: [u8]) {
 
   if @buffer.size - 1 > @free_bytes() { fail Problem.full }
 
-  @ring.write(@end + 1, @buffer[1..])
+  @root.ring.write(@end + 1, @buffer[1..])
   Card.write(@end_address(), @buffer[..1])
 
   // Passing our own field to `add` would copy it.
@@ -393,20 +418,21 @@ fn Journal.append_by_saving(edit self, entry: [u8]) {
   if @buffer.size > @free_bytes() { fail Problem.full }
 
   saved = @saved_after(entry)
-  @ring.write(@end + 1, @buffer)
-  save(saved, @slot.other())
-  self = Journal.from(saved, @slot.other(), @ring, @end + @buffer.size)
+  @root.ring.write(@end + 1, @buffer)
+  next = @root.after_save()
+  save(saved, next.saved, next)
+  self = Journal.from(saved, next, @end + @buffer.size)
 }
 
 // The checkpoint that commits the entry whose record is in the buffer.
 fn Journal.saved_after(self, entry: [u8]) -> Checkpoint {
   proved require @buffer == record_of(@model, entry) + [blank]
-    and @end + @buffer.size < @ring.size()
+    and @end + @buffer.size < @root.ring.size()
   claim result.point() == @recent.saved_after(entry)
 
   var saved = Checkpoint {
     replay_limit: @replay_limit,
-    end: @ring.address(@end + @buffer.size),
+    end: @root.ring.address(@end + @buffer.size),
     entry_count: @entry_count + 1,
     model: @model,
   }
@@ -416,7 +442,7 @@ fn Journal.saved_after(self, entry: [u8]) -> Checkpoint {
 }
 
 fn Journal.add(edit self, bytes: [u8], entry: [u8]) {
-  proved require bytes == record_of(@model, entry) and @end + bytes.size < @ring.size()
+  proved require bytes == record_of(@model, entry) and @end + bytes.size < @root.ring.size()
   proved require @replay.card_bytes + bytes.size <= @replay_limit
   proved require @replay.text_bytes + entry.size <= @replay_limit
   claim @recent == (old @recent).plus(entry)
@@ -431,7 +457,7 @@ fn Journal.add(edit self, bytes: [u8], entry: [u8]) {
 }
 
 // How many bytes of the card are left. An entry typically takes fewer than its own size.
-pub fn Journal.free_bytes(self) -> Offset { @ring.size() - @end - 1 }
+pub fn Journal.free_bytes(self) -> Offset { @root.ring.size() - @end - 1 }
 
 // Calls visit with each entry, oldest first, and stops at the first call that fails.
 pub fn Journal.each<E>(self, visit: fn([u8]) fails E) fails E | Problem | Fault uses Card {
@@ -459,7 +485,7 @@ pub fn Journal.entries(self) -> List<List<u8>> fails Problem | Fault uses Card {
   @read_all(@reader())
 }
 
-fn Journal.reader(self) -> Reader { Reader.new(@ring.read(0, @end)) }
+fn Journal.reader(self) -> Reader { Reader.new(@root.ring.read(0, @end)) }
 
 // Whether these entries would give it just the count and the model that it has.
 spec fn Journal.has_learned(self, entries: [List<u8>]) -> Bool {
@@ -499,8 +525,8 @@ fn Journal.read_next(self, edit reader: Reader) -> Bool {
     :entry => true
     :end if reader.entry_count == @entry_count and reader.model == @model => false
     // Each record was good, but they aren't the ones that this journal knows of.
-    :end => fail Problem.damaged(@ring.oldest)
-    :no_record => fail Problem.damaged(@ring.address(reader.at))
+    :end => fail Problem.damaged(@root.ring.oldest)
+    :no_record => fail Problem.damaged(@root.ring.address(reader.at))
   }
 }
 
@@ -508,14 +534,15 @@ fn Journal.read_next(self, edit reader: Reader) -> Bool {
 // the reading to find, so that the entries before it can still be read.
 fn Journal.was_dropped(self) -> Bool {
   if @is_current() { return false }
-  if Card.size() != @ring.card_size { return true }
-  (latest, _) = find_log() catch Problem(problem) { return problem is not :damaged(_) }
+  current = current_root() catch Problem(_) { return true }
+  if current.ring != @root.ring { return true }
+  (latest, _) = find_log(current) catch Problem(_) { return false }
 
   // A format leaves the old records past the new log's end.
   if latest.end < @end { return true }
 
   // The card's log is either this one with more entries, or another. Only its records can say.
-  @ring.read(@end - @tail.size, @tail.size) != @tail or not @reads_to_end(@reader())
+  @root.ring.read(@end - @tail.size, @tail.size) != @tail or not @reads_to_end(@reader())
 }
 
 fn Journal.reads_to_end(self, take reader: Reader) -> Bool {

@@ -19,10 +19,12 @@ test "entries read back, and the log carries on when it's opened again" {
 test "the bytes on the card are the same as ever" {
   var journal = format(11)
   for entry in ["fuel 40%", "fuel 35%", "fuel 30%"] { journal.append(entry) }
-  expect Card.bytes[..6] == [0, 'C', 'U', 'T', '1', 0xff]
-  expect codec.hex(Card.bytes[279..291]) == "0b0000003c02000002000000"
-  expect codec.hex(Card.bytes[548..552]) == "9ca933b7"
-  expect codec.hex(Card.bytes[552..579]) == "70660ee13561b901bc555cff477a962c40be29621085314aa50fff"
+  expect Card.bytes[..6] == [0, 'C', 'U', 'T', '2', 0xff]
+  expect codec.hex(Card.bytes[279..291]) == "0b0000007103000002000000"
+  expect codec.hex(Card.bytes[548..552]) == "d067440d"
+  expect codec.hex(Card.bytes[825..843]) == "5d0300000000000000100000000000454c1d"
+  expect codec.hex(Card.bytes[843..861]) == "5d0300000000000000100000010077ddee0e"
+  expect codec.hex(Card.bytes[861..888]) == "70660ee13561b901bc555cff477a962c40be29621085314aa50fff"
 }
 
 test "a card that has no log says why" {
@@ -76,9 +78,9 @@ test "what's learned from earlier entries shrinks later ones" {
 test "the model is saved by the first entry that would pass the limit, and no sooner" {
   var journal = format(300)
   for entry in clinic.entries(100) {
-    (replay, slot) = (journal.replay, journal.slot)
+    (replay, slot) = (journal.replay, journal.root.saved)
     journal.append(entry)
-    expect (journal.slot != slot) == (replay.text_bytes + entry.size > 300)
+    expect (journal.root.saved != slot) == (replay.text_bytes + entry.size > 300)
   }
 }
 
@@ -168,7 +170,7 @@ test "after a failed append, the same journal either carries on or says that it'
 fn committing_byte(limit: Offset) -> u8 {
   var bytes = List<u8>()
   record.encode(Model {}, "fuel 40%", edit bytes)
-  if limit == 0 { Slot.second.selector } else { bytes[0] }
+  if limit == 0 { Side.right.selector } else { bytes[0] }
 }
 
 type Writer = ann | bo | cy

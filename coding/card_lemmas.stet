@@ -2,7 +2,7 @@
 import ../card { blank }
 import ./checkpoint
 import ./history { History, Log }
-import ./layout { Slot, formatted_at, log_start, selector_at, signature_at }
+import ./layout { Side, formatted_at, log_start, selector_at, signature_at }
 import ./model { Model }
 import ./plain_coder { code_of }
 import ./range_coder { has_no_code }
@@ -69,7 +69,7 @@ spec fn keeps_records(log: Log, before: [u8], after: [u8]) -> Bool {
 spec fn keeps_checkpoint(log: Log, before: [u8], after: [u8]) -> Bool {
   spec at = log.slot.at
   keeps_records(log, before, after)
-    and Slot.selected_by(after[selector_at]) == log.slot
+    and Side.selected_by(after[selector_at]) == log.side
     and after[at..at + checkpoint.size] == before[at..at + checkpoint.size]
 }
 
@@ -82,7 +82,7 @@ spec fn has_saved(log: Log, before: [u8], after: [u8], entry: [u8]) -> Bool {
     and after[log.end()] == blank
     and after[log.end() + 1..next.end()] == record_of(log.recent.model(), entry)
     and after[next.end()] == blank
-    and Slot.selected_by(after[selector_at]) == next.slot
+    and Side.selected_by(after[selector_at]) == next.side
     and checkpoint.holds(after[next.slot.at..next.slot.at + checkpoint.size], next.recent.saved)
 }
 

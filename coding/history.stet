@@ -2,7 +2,7 @@
 // proved.stet are stated in its words.
 import ../card { blank }
 import ./checkpoint { Point }
-import ./layout { Slot, formatted_at, log_start, selector_at, signature, signature_at }
+import ./layout { Side, Slot, formatted_at, log_start, selector_at, signature, signature_at }
 import ./model { Model }
 import ./plain_coder { code_of }
 import ./recent { Recent, model_after }
@@ -36,7 +36,7 @@ pub spec fn History.log(self) -> Log {
 
   last = @entries.last() else {
     saved = Point { replay_limit: @replay_limit, end: log_start, entry_count: 0, model: Model {} }
-    return Log { older: [], slot: :first, recent: Recent { saved } }
+    return Log { older: [], side: :left, slot: :first, recent: Recent { saved } }
   }
 
   @first(@entries.size - 1).log().plus(last)
@@ -49,7 +49,7 @@ pub spec fn History.first(self, count: Int) -> History {
 }
 
 // The records before the current checkpoint, the slot that it's in, and the entries after it.
-pub spec data Log { older: List<u8>, slot: Slot, recent: Recent }
+pub spec data Log { older: List<u8>, side: Side, slot: Slot, recent: Recent }
 
 pub spec fn Log.records(self) -> List<u8> { @older + @recent.records() }
 pub spec fn Log.end(self) -> Int { @recent.end() }
@@ -57,9 +57,13 @@ pub spec fn Log.end(self) -> Int { @recent.end() }
 // An entry that would pass the limit goes behind a blank, and the model is saved after it.
 pub spec fn Log.plus(self, entry: [u8]) -> Log {
   more = @recent.plus(entry)
-  if more.is_within_limit() { return Log { older: @older, slot: @slot, recent: more } }
+  if more.is_within_limit() {
+    return Log { older: @older, side: @side, slot: @slot, recent: more }
+  }
+
   older = @records() + [blank] + record_of(@recent.model(), entry)
-  Log { older, slot: @slot.other(), recent: Recent { saved: @recent.saved_after(entry) } }
+  slot: Slot = if @slot is :second { :third } else { :second }
+  Log { older, side: @side.other(), slot, recent: Recent { saved: @recent.saved_after(entry) } }
 }
 
 // The card holds just these entries, and is ready for the next.
@@ -90,7 +94,7 @@ pub spec fn Log.has_header_on(self, card: [u8]) -> Bool {
   card.size >= log_start
     and card[formatted_at] != blank
     and card[signature_at..selector_at] == signature
-    and Slot.selected_by(card[selector_at]) == @slot
+    and Side.selected_by(card[selector_at]) == @side
     and checkpoint.holds(card[@slot.at..@slot.at + checkpoint.size], @recent.saved)
 }
 

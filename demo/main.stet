@@ -35,7 +35,7 @@ fn report(entries: [List<u8>]) {
 }
 
 fn main() {
-  entries = clinic.entries(140)
+  entries = clinic.entries(125)
   var card = SimulatedCard.new(card_size), blackouts = random.new(7)
   loop {
     card.cut_power_after(blackouts.below(1500), torn: u8(blackouts.below(256)))

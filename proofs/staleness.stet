@@ -2,11 +2,11 @@
 part of cutlog
 
 internal spec fn Journal.matches(self, card: [u8]) -> Bool {
-  card.size == @ring.card_size
+  card.size == @root.ring.card_size
     and card[formatted_at] != blank
     and card[signature_at..selector_at] == signature
-    and Slot.selected_by(card[selector_at]) == @slot
-    and card[@slot.at..@slot.at + checkpoint.size] == @saved
+    and Side.selected_by(card[selector_at]) == @root.side
+    and card[@root.saved.at..@root.saved.at + checkpoint.size] == @saved
     and card[@end - @tail.size..@end] == @tail
     and card[@end] == blank
 }

@@ -5,10 +5,11 @@ import cutlog/card { Card, SimulatedCard }
 import ../demo/clinic
 
 const slot_at = 6
-const log_start = 552
+const log_start = 861
+const card_size = log_start + 472
 
 fn card_bytes(limit: u16, entries: [List<u8>]) -> List<u8> {
-  var card = SimulatedCard.new(1024)
+  var card = SimulatedCard.new(card_size)
   with Card = edit card {
     var journal = cutlog.format(limit)
     for entry in entries { journal.append(entry) }
@@ -35,7 +36,7 @@ test "a flipped bit in a record is nearly always reported, unless it's in the la
   entries = clinic.entries(8)
   good = card_bytes(each(100, 1000), entries)
   last_record = with Card = SimulatedCard.holding(card_bytes(1000, entries[..7])) {
-    1023 - cutlog.open().free_bytes()
+    card_size - 1 - cutlog.open().free_bytes()
   }
 
   var unreported = 0
@@ -53,7 +54,7 @@ test "damage says where it is, and the entries before it can still be read" {
   entries = clinic.entries(3)
   var bytes = card_bytes(0, entries)
   third = with Card = SimulatedCard.holding(card_bytes(0, entries[..2])) {
-    1024 - cutlog.open().free_bytes()
+    card_size - cutlog.open().free_bytes()
   }
 
   bytes[third + 3] ^= 1
@@ -73,7 +74,7 @@ test "damage that passes for a good record is reported, if the saved model knows
 
 test "a card that was copied onto a smaller one is reported" {
   bytes = card_bytes(each(0, 1000), clinic.entries(8))
-  expect read_all(bytes[..600]) fails Problem.damaged(_)
+  expect read_all(bytes[..log_start + 48]) fails Problem.damaged(_)
 }
 
 // The checkpoint is given a good checksum, so that its numbers are believed as far as they can be.

@@ -2,6 +2,7 @@
 import cutlog { Journal, Problem }
 import cutlog/card { Card, Fault, Offset, SimulatedCard, blank }
 import ../demo/clinic
+import ./older_cards { older_card }
 import ./spoiler { Spoiler }
 
 const card_size = 4096
@@ -13,7 +14,7 @@ type Answer = log(Log) | refused(Problem)
 const not_formatted = Answer.refused(:not_formatted)
 
 fn empty_log(replay_limit: Offset) -> Answer {
-  :log(Log { replay_limit, entries: [], free_bytes: 3543 })
+  :log(Log { replay_limit, entries: [], free_bytes: 3234 })
 }
 
 // Opening may write to the card, so this opens a copy.
@@ -39,6 +40,8 @@ fn fuel_log() -> SimulatedCard {
 
   card
 }
+
+fn either_fuel_log() -> SimulatedCard { each(fuel_log(), older_card(card_size, 11, fuel)) }
 
 fn formatted(take card: SimulatedCard) -> SimulatedCard {
   with Card = edit card { _ = cutlog.format(512) }
@@ -74,7 +77,7 @@ test "a second cut doesn't make a half-formatted card look damaged" {
 }
 
 test "a second cut doesn't bring back any of a half-formatted log" {
-  var card = fuel_log()
+  var card = either_fuel_log()
   old_log = answer_of(card)
   expect old_log is :log(log) and log.entries == fuel and log.replay_limit == 11
 
@@ -87,7 +90,7 @@ test "a second cut doesn't bring back any of a half-formatted log" {
 }
 
 test "a format that isn't cut leaves the empty log, with the new limit" {
-  expect answer_of(formatted(fuel_log())) == empty_log(512)
+  expect answer_of(formatted(either_fuel_log())) == empty_log(512)
 }
 
 test "a card that holds something else never looks damaged while it's formatted" {
@@ -102,7 +105,7 @@ test "a card that holds something else never looks damaged while it's formatted"
 }
 
 test "the bytes that drop the old log and start the new one may be torn to any value" {
-  var card = fuel_log()
+  var card = either_fuel_log()
   old_log = answer_of(card)
   (is_first, torn) = (each(true, false), u8(each(0..256)))
   cut_format(edit card, if is_first { 0 } else { bytes_to_format(card) - 1 }, torn)
@@ -113,8 +116,8 @@ test "the bytes that drop the old log and start the new one may be torn to any v
   }
 }
 
-type FewWrites = Int where 0 <= it <= 8
-type FewBytes = Int where 0 <= it <= 300
+type FewWrites = Int where 0 <= it <= 9
+type FewBytes = Int where 0 <= it <= 320
 
 // A cut either spoils the whole of a write, or tears one byte. It may come too late to matter.
 type Cut = spoils(FewWrites, u8) | tears(FewBytes, u8?)
@@ -130,8 +133,8 @@ fn arrange(cut: Cut, edit card: SimulatedCard) -> Spoiler {
   }
 }
 
-type Start = new | holding_a_log | filled(u8)
-type Place = Int where 0 <= it < 600
+type Start = new | holding_a_log | older | filled(u8)
+type Place = Int where 0 <= it < 909
 
 test "on any card, cut after cut, a format changes nothing, or leaves no log or the empty one" (
   start: Start,
@@ -141,6 +144,7 @@ test "on any card, cut after cut, a format changes nothing, or leaves no log or 
   var bytes = match start {
     :new => copy SimulatedCard.new(card_size).bytes
     :holding_a_log => copy fuel_log().bytes
+    :older => copy older_card(card_size, 11, fuel).bytes
     :filled(byte) => List.filled(card_size, byte)
   }
 

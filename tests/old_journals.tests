@@ -2,7 +2,9 @@
 import cutlog { Journal, Problem }
 import cutlog/card { Card, Fault, SimulatedCard }
 
-with Card = SimulatedCard.new(1024)
+const card_size = 1333
+
+with Card = SimulatedCard.new(card_size)
 
 test "a journal from before a format can't append past the new log's end" {
   var journal = cutlog.format(512)
@@ -34,7 +36,7 @@ test "a journal from before a format can't append to another log that ends in th
 
 test "a journal can't append to a card whose format was cut" {
   var journal = cutlog.format(512)
-  Card.cut_power_after(each(1..281))
+  Card.cut_power_after(each(1..299))
   expect cutlog.format(512) fails Fault.power_cut
   Card.restore_power()
   expect journal.append("aa") fails Problem.stale
@@ -51,8 +53,8 @@ test "a journal doesn't acknowledge an entry that damage would hide from recover
   var journal = cutlog.format(512)
   journal.append("aa")
 
-  // These are in the signature, the saved model and the record.
-  at = each(2, 100, 553)
+  // These are in the signature, the saved model, the root and the record.
+  at = each(2, 100, 830, 862)
   Card.write(at, [Card.bytes[at] ^ 1])
   expect journal.append("bb") fails Problem.stale
 }
@@ -61,7 +63,7 @@ test "a journal doesn't acknowledge an entry that damage would hide from recover
 type Writer = ann | bo
 type Word = Int where 0 <= it < 4
 type Limit = Int where 0 <= it < 3
-type Cut = Int where 0 <= it < 300
+type Cut = Int where 0 <= it < 320
 type Action = append(Word) | open | format(Limit) | cut_format(Limit, Cut)
 
 const words: List<Text> = ["", "aa", "cc", "fuel 40%"]
@@ -157,7 +159,7 @@ test "a journal that has only fallen behind still reads the entries that it know
 test "a journal still reads the entries before damage that came after it was opened" {
   var journal = cutlog.format(512), seen = List<List<u8>>()
   journal.append("aa")
-  second = 1023 - journal.free_bytes()
+  second = card_size - 1 - journal.free_bytes()
   for entry in ["bb", "cc"] { journal.append(entry) }
   Card.write(second, [Card.bytes[second] ^ 1])
   expect journal.each(entry => seen.push(copy entry)) fails Problem.damaged(second)

@@ -4,7 +4,7 @@ import cutlog/card { Card, Fault, Offset, SimulatedCard, blank }
 import ../demo/clinic
 import ./spoiler { Spoiler }
 
-const card_size = 1200
+const card_size = 1509
 
 fn new_log(limit: Offset, entries: [List<u8>] = []) -> SimulatedCard {
   var card = SimulatedCard.new(card_size)
@@ -31,7 +31,7 @@ fn recover(limit: Offset) -> Journal {
   reads_before = Card.read.calls.size
   journal = cutlog.open()
   expect journal.replay.card_bytes <= limit and journal.replay.text_bytes <= limit
-  expect Card.read.calls[reads_before..].sum(call => call.args.size) <= 6 + 273 + limit + 1
+  expect Card.read.calls[reads_before..].sum(call => call.args.size) <= 6 + 18 + 273 + limit + 1
   journal
 }
 

@@ -1,0 +1,93 @@
+// Cards from the version before releases can still be read, but not added to.
+import codec
+import cutlog { Problem }
+import cutlog/card { Card, Offset, SimulatedCard, blank }
+import ../coding/checkpoint { Checkpoint }
+import ../coding/model { Model }
+import ../coding/record
+import ../demo/clinic
+
+// Lays the entries out as that version did.
+pub fn older_card(size: Offset, replay_limit: Offset, entries: [List<u8>]) -> SimulatedCard {
+  var bytes = List.filled(size, blank), buffer = List<u8>(), card_bytes = 0, text_bytes = 0
+  var log = Checkpoint { replay_limit, end: 552, entry_count: 0, model: Model {} }
+  bytes[..6].copy_from([0, 'C', 'U', 'T', '1', 0])
+  bytes[6..279].copy_from(checkpoint.encode(log))
+  for entry in entries {
+    record.encode(log.model, entry, edit buffer)
+    card_bytes += buffer.size - 1
+    text_bytes += entry.size
+    is_saved = max(card_bytes, text_bytes) > replay_limit
+    if is_saved { log.end += 1 }
+    bytes[log.end..log.end + buffer.size].copy_from(buffer)
+    log.end += buffer.size - 1
+    log.entry_count += 1
+    log.model.learn(entry)
+    if is_saved {
+      bytes[5] = ~bytes[5]
+      at = if bytes[5] == 0 { 6 } else { 279 }
+      bytes[at..at + 273].copy_from(checkpoint.encode(log))
+      (card_bytes, text_bytes) = (0, 0)
+    }
+  }
+
+  SimulatedCard.holding(bytes)
+}
+
+fn one_and_two() -> SimulatedCard { older_card(600, 512, [copy "one".bytes, copy "two".bytes]) }
+
+// Cards outlive programs, so these bytes mustn't change. The older version wrote them.
+test "older_card gives the bytes that the older version wrote" {
+  expect codec.hex(one_and_two().bytes)
+    == "004355543100000200002802"
+      + "00".repeat(263)
+      + "42b1d230"
+      + "ff".repeat(273)
+      + "5b6efef8a91d82833518eb"
+      + "ff".repeat(37)
+
+  card = older_card(4096, 11, ["fuel 40%", "fuel 35%", "fuel 30%"].map(text => copy text.bytes))
+  expect card.bytes[..6] == [0, 'C', 'U', 'T', '1', 0xff]
+  expect codec.hex(card.bytes[279..291]) == "0b0000003c02000002000000"
+  expect codec.hex(card.bytes[548..552]) == "9ca933b7"
+  expect codec.hex(card.bytes[552..579]) == "70660ee13561b901bc555cff477a962c40be29621085314aa50fff"
+}
+
+test "an older card of 600 bytes is read, and refuses all that would change it" {
+  with Card = one_and_two() {
+    var journal = cutlog.open()
+    expect journal.entry_count == 2
+    expect journal.entries() == [copy "one".bytes, copy "two".bytes]
+    expect journal.append("three") fails Problem.older_card
+    expect cutlog.format(512) fails Problem.card_too_small
+    expect Card.bytes == one_and_two().bytes
+  }
+}
+
+test "an older card gives its entries, however full it is and whichever slot is current" {
+  entries = clinic.entries(each(0..20))
+  roomy = older_card(4096, each(0, 100, 10_000), entries)
+  used = with Card = copy roomy { 4096 - cutlog.open().free_bytes() }
+  with Card = SimulatedCard.holding(roomy.bytes[..each(used, 4096)]) {
+    expect cutlog.open().entries() == entries
+  }
+}
+
+test "an older card is recovered from a cut that tore its last mark" {
+  var bytes = one_and_two().bytes
+  bytes[558] ^= 1
+  with Card = SimulatedCard.holding(bytes) {
+    expect cutlog.open().entries() == [copy "one".bytes]
+    expect Card.bytes[558] == blank
+  }
+}
+
+test "an older card takes entries once it's formatted, and its journal is then stale" {
+  with Card = older_card(4096, 512, clinic.entries(3)) {
+    var older = cutlog.open(), journal = cutlog.format(512)
+    for entry in clinic.entries(3) { journal.append(entry) }
+    expect cutlog.open().entries() == clinic.entries(3)
+    expect older.entries() fails Problem.stale
+    expect older.append("late") fails Problem.stale
+  }
+}
