@@ -3,7 +3,8 @@
 // Each change is first written where nothing reads it, and then takes effect by a write of one
 // byte. Whatever a cut leaves in that byte means either "before" or "after", so no checksum has to
 // catch a cut. For most entries that byte is the record's mark. For one that would take recovery
-// past its limit, it's the selector, which switches to a model that was saved after the entry.
+// past its limit, it's the selector, which switches to a model that was saved after the entry. A
+// release is committed by the selector too, once it has saved the model that the kept entries need.
 
 pub module
 
@@ -14,7 +15,7 @@ must only panic explicitly
 
 import ./card { Card, Fault, Offset, blank }
 import ./coding/card_lemmas
-import ./coding/checkpoint { Checkpoint }
+import ./coding/checkpoint { Checkpoint, max_count }
 import ./coding/history { History }
 import ./coding/layout { Side, Slot, formatted_at, log_start, selector_at, signature, signature_at }
 import ./coding/model { Model }
@@ -26,6 +27,8 @@ import ./coding/ring { Ring }
 import ./coding/root { Root }
 import ./coding/unique_codes { starts_with_code }
 
+pub type Count = checkpoint.Count
+
 // The smallest card that can be formatted. It has no room for any entries.
 pub const min_card_size = log_start + 1
 
@@ -36,6 +39,7 @@ pub type Problem =
   | older_card
   | full
   | stale
+  | no_such_entry
   | damaged(Offset)
 
 pub Problem is Shown {
@@ -45,8 +49,9 @@ pub Problem is Shown {
       :not_a_log => "the card holds something other than a log"
       :card_too_small => "a log needs a card of at least {min_card_size} bytes"
       :older_card => "an older version wrote the card, so it can only be read or formatted"
-      :full => "the card has no room for the entry"
+      :full => "the card has no room, or no number, for the entry"
       :stale => "the log has changed since it was opened, so it has to be opened again"
+      :no_such_entry => "no entry has that number"
       :damaged(at) => "the card is damaged, in the part that starts at byte {at}"
     }
   }
@@ -60,7 +65,9 @@ pub unique type Journal {
   pub readonly replay_limit: Offset,
   // What recovery would replay now. Just after `open`, that's what it did replay.
   pub readonly replay: Replay = Replay {},
-  pub readonly entry_count: Offset,
+  // This counts every entry since the format, so it's also the number of the newest.
+  pub readonly entry_count: Count,
+  pub readonly released_count: Count,
   root: Root,
   end: Offset,  // This is the place in the ring of the blank after the last record.
   model: Model,
@@ -74,6 +81,7 @@ pub unique type Journal {
   claim @replay.card_bytes <= @replay_limit and @replay.text_bytes <= @replay_limit
   claim @tail.size <= @end < @root.ring.size()
   claim @tail.size == @replay.card_bytes
+  claim @released_count == @root.released_count <= @recent.saved.entry_count
   // All that it knows follows from its checkpoint and the entries since, however it was made.
   claim checkpoint.holds(@saved, @recent.saved) and @tail == @recent.records()
   claim @replay_limit == @recent.saved.replay_limit and @replay.text_bytes == @recent.text_size()
@@ -90,6 +98,7 @@ internal spec fn Journal.is_for(self, history: History, card: [u8]) -> Bool {
 // The journal of a log that ends at this checkpoint, which is at the place `end` in the ring.
 fn Journal.from(saved: Checkpoint, root: Root, end: Offset) -> Journal {
   proved require end < root.ring.size() and saved.end == root.ring.address(end)
+  proved require root.released_count <= saved.entry_count
   claim result.recent == Recent { saved: saved.point() }
   claim result.root == root and result.end == end
 
@@ -97,6 +106,7 @@ fn Journal.from(saved: Checkpoint, root: Root, end: Offset) -> Journal {
   Journal {
     replay_limit,
     entry_count,
+    released_count: root.released_count,
     root,
     end,
     model,
@@ -214,7 +224,7 @@ fn find_log(current: Root) -> (Journal, Bool) {
   at = current.saved.at
   saved = checkpoint.decode(Card.read(at, checkpoint.size)) else fail Problem.damaged(at)
   end = current.ring.place_of(saved.end) else fail Problem.damaged(at)
-  if saved.entry_count > saved.end { fail Problem.damaged(at) }
+  if saved.entry_count < current.released_count { fail Problem.damaged(at) }
 
   var journal = Journal.from(saved, current, end)
   is_torn = journal.recover()
@@ -312,6 +322,7 @@ fn Journal.add_records(edit self, bytes: [u8]) -> Bool fails Problem {
       return true
     }
 
+    if @entry_count == max_count { fail Problem.damaged(@end_address()) }
     @add(rest[..found.size], entry)
   }
 
@@ -363,6 +374,8 @@ pub fn Journal.append(edit self, entry: [u8]) fails Problem | Fault uses Card {
   }
 
   @check_writable()
+  if @entry_count == max_count { fail Problem.full }
+
   record.encode(@model, entry, edit @buffer)
   if @buffer.size - 1 <= @replay_limit - @replay.card_bytes
       and entry.size <= @replay_limit - @replay.text_bytes {
@@ -395,7 +408,7 @@ fn Journal.is_current(self) -> Bool {
 
 // The mark goes last, over the blank that has hidden the rest of the record until then.
 fn Journal.append_by_mark(edit self, entry: [u8]) {
-  proved require @buffer == record_of(@model, entry) + [blank]
+  proved require @buffer == record_of(@model, entry) + [blank] and @entry_count < max_count
   proved require @replay.card_bytes + @buffer.size - 1 <= @replay_limit
   proved require @replay.text_bytes + entry.size <= @replay_limit
 
@@ -413,7 +426,7 @@ fn Journal.append_by_mark(edit self, entry: [u8]) {
 // The blank stays in front of the record for good, so recovery from the old checkpoint stops short
 // of it, and the new checkpoint starts after it. So it's never replayed, however long it is.
 fn Journal.append_by_saving(edit self, entry: [u8]) {
-  proved require @buffer == record_of(@model, entry) + [blank]
+  proved require @buffer == record_of(@model, entry) + [blank] and @entry_count < max_count
 
   if @buffer.size > @free_bytes() { fail Problem.full }
 
@@ -427,7 +440,7 @@ fn Journal.append_by_saving(edit self, entry: [u8]) {
 // The checkpoint that commits the entry whose record is in the buffer.
 fn Journal.saved_after(self, entry: [u8]) -> Checkpoint {
   proved require @buffer == record_of(@model, entry) + [blank]
-    and @end + @buffer.size < @root.ring.size()
+  proved require @buffer.size <= @free_bytes() and @entry_count < max_count
   claim result.point() == @recent.saved_after(entry)
 
   var saved = Checkpoint {
@@ -442,7 +455,8 @@ fn Journal.saved_after(self, entry: [u8]) -> Checkpoint {
 }
 
 fn Journal.add(edit self, bytes: [u8], entry: [u8]) {
-  proved require bytes == record_of(@model, entry) and @end + bytes.size < @root.ring.size()
+  proved require bytes == record_of(@model, entry)
+  proved require bytes.size <= @free_bytes() and @entry_count < max_count
   proved require @replay.card_bytes + bytes.size <= @replay_limit
   proved require @replay.text_bytes + entry.size <= @replay_limit
   claim @recent == (old @recent).plus(entry)
@@ -456,10 +470,75 @@ fn Journal.add(edit self, bytes: [u8], entry: [u8]) {
   @end += bytes.size
 }
 
+// Releases every entry up to and including this number, so that its room can be used again.
+// Returning acknowledges that. If the card fails first, the next `open` finds either all of them
+// released or none, and `released_count` says which. Asking again is safe.
+pub fn Journal.release(edit self, through: Int) fails Problem | Fault uses Card {
+  // It needs no room, and writes over nothing that the log uses. The selector goes last.
+  claim before Card.write(at, bytes) { (old @root).can_spare(at, bytes.size) }
+  claim before Card.write(at, _) {
+    if at == selector_at { has_filled_spares(old @root) }
+  }
+
+  // A release is only acknowledged after that write, unless it had been made already.
+  claim if succeeds and through > old @released_count {
+    @released_count == through and last Card.write(at, _) returned _ and at == selector_at
+  }
+
+  claim if fails Problem or through <= old @released_count { Card.write never called }
+  claim if fails or through <= old @released_count { identical(self, old self) }
+
+  // It forgets nothing.
+  claim @model == old @model and @entry_count == old @entry_count
+
+  @check_writable()
+  if through > @entry_count { fail Problem.no_such_entry }
+  if through <= @released_count { return }
+
+  (base, next) = @after_release(@reader(), through)
+  save(base, next.root.base, next.root)
+  self = next
+}
+
+// Returns the checkpoint just after the entry `through`, and the journal that starts there.
+fn Journal.after_release(self, take reader: Reader, through: Count) -> (Checkpoint, Journal)
+    fails Problem {
+  while @released_count + reader.entry_count < through {
+    decreases reader.bytes_left()
+
+    if reader.next() is not :entry { fail Problem.damaged(@root.ring.address(reader.at)) }
+  }
+
+  base = Checkpoint {
+    replay_limit: @replay_limit,
+    end: @root.ring.address(reader.at),
+    entry_count: through,
+    model: reader.model,
+  }
+
+  // Recovery can't start among the released records, since their room will be used again.
+  saved = checkpoint.decode(@saved) else never
+  saved_at = @end - @tail.size
+  keeps_saved = through < saved.entry_count
+  if keeps_saved != (reader.at < saved_at) { fail Problem.damaged(@root.ring.oldest) }
+
+  next_root = @root.after_release(through, base.end, keeps_saved)
+  start = max(saved_at, reader.at)
+  var next = Journal.from(if keeps_saved { saved } else { base }, next_root, start - reader.at)
+
+  // A damaged record can pass for a good one, and recovery mustn't start from what that taught.
+  _ = next.add_records(@tail[start - saved_at..] + [blank])
+  if next.model != @model or next.entry_count != @entry_count or next.end != @end - reader.at {
+    fail Problem.damaged(@root.ring.oldest)
+  }
+
+  (base, next)
+}
+
 // How many bytes of the card are left. An entry typically takes fewer than its own size.
 pub fn Journal.free_bytes(self) -> Offset { @root.ring.size() - @end - 1 }
 
-// Calls visit with each entry, oldest first, and stops at the first call that fails.
+// Calls visit with each kept entry, oldest first, and stops at the first call that fails.
 pub fn Journal.each<E>(self, visit: fn([u8]) fails E) fails E | Problem | Fault uses Card {
   claim never uses Card.write except [visit]
 
@@ -472,31 +551,42 @@ pub fn Journal.each<E>(self, visit: fn([u8]) fails E) fails E | Problem | Fault 
   }
 }
 
-// Returns all the entries, oldest first.
+// Returns all the kept entries, oldest first.
 pub fn Journal.entries(self) -> List<List<u8>> fails Problem | Fault uses Card {
   claim never uses Card.write
 
   // Whatever the card holds now, they're as many as the journal knows of, and teach the same model.
   claim if succeeds {
-    result.size == @entry_count and model_after(Model {}, result) == @model
+    any Journal.base_model returned base { @has_learned(base, result) }
   }
 
   if @was_dropped() { fail Problem.stale }
   @read_all(@reader())
 }
 
-fn Journal.reader(self) -> Reader { Reader.new(@root.ring.read(0, @end)) }
+fn Journal.reader(self) -> Reader { Reader.new(@base_model(), @root.ring.read(0, @end)) }
+
+// The model that has learned just the released entries.
+fn Journal.base_model(self) -> Model {
+  claim if @released_count == 0 { succeeds and result == Model {} }
+
+  if @released_count == 0 { return Model {} }
+  at = @root.base.at
+  base = checkpoint.decode(Card.read(at, checkpoint.size)) else fail Problem.damaged(at)
+  if base.entry_count != @released_count { fail Problem.damaged(at) }
+  base.model
+}
 
 // Whether these entries would give it just the count and the model that it has.
-spec fn Journal.has_learned(self, entries: [List<u8>]) -> Bool {
-  entries.size == @entry_count and model_after(Model {}, entries) == @model
+spec fn Journal.has_learned(self, base: Model, entries: [List<u8>]) -> Bool {
+  @released_count + entries.size == @entry_count and model_after(base, entries) == @model
 }
 
 fn Journal.read_all(self, take reader: Reader) -> List<List<u8>> fails Problem {
   proved require reader.has_learned([])
-  claim if succeeds { @has_learned(result) }
+  claim if succeeds { @has_learned(reader.base, result) }
   claim every history: History {
-    if reader.has_read(history, 0) and @has_learned(history.entries) {
+    if reader.has_read(history, 0) and @has_learned(reader.base, history.entries) {
       succeeds and result == history.entries
     }
   }
@@ -523,31 +613,33 @@ fn Journal.read_all(self, take reader: Reader) -> List<List<u8>> fails Problem {
 fn Journal.read_next(self, edit reader: Reader) -> Bool {
   match reader.next() {
     :entry => true
-    :end if reader.entry_count == @entry_count and reader.model == @model => false
+    :end if @released_count + reader.entry_count == @entry_count and reader.model == @model => false
     // Each record was good, but they aren't the ones that this journal knows of.
     :end => fail Problem.damaged(@root.ring.oldest)
     :no_record => fail Problem.damaged(@root.ring.address(reader.at))
   }
 }
 
-// Whether a format has dropped this journal's entries. Damage that `open` would report is left for
-// the reading to find, so that the entries before it can still be read.
+// Whether a format or another journal's release has dropped any of this journal's entries. Damage
+// that recovery would report is left for the reading to find, so that the entries before it can
+// still be read.
 fn Journal.was_dropped(self) -> Bool {
   if @is_current() { return false }
   current = current_root() catch Problem(_) { return true }
-  if current.ring != @root.ring { return true }
+  if current.ring != @root.ring or current.released_count != @released_count { return true }
   (latest, _) = find_log(current) catch Problem(_) { return false }
 
   // A format leaves the old records past the new log's end.
   if latest.end < @end { return true }
 
   // The card's log is either this one with more entries, or another. Only its records can say.
-  @root.ring.read(@end - @tail.size, @tail.size) != @tail or not @reads_to_end(@reader())
+  if @root.ring.read(@end - @tail.size, @tail.size) != @tail { return true }
+  not @reads_to_end(@reader() catch Problem(_) { return true })
 }
 
 fn Journal.reads_to_end(self, take reader: Reader) -> Bool {
   claim every history: History {
-    if reader.has_read(history, 0) and @has_learned(history.entries) { result }
+    if reader.has_read(history, 0) and @has_learned(reader.base, history.entries) { result }
   }
 
   spec start = reader

@@ -25,6 +25,12 @@ test "the bytes on the card are the same as ever" {
   expect codec.hex(Card.bytes[825..843]) == "5d0300000000000000100000000000454c1d"
   expect codec.hex(Card.bytes[843..861]) == "5d0300000000000000100000010077ddee0e"
   expect codec.hex(Card.bytes[861..888]) == "70660ee13561b901bc555cff477a962c40be29621085314aa50fff"
+
+  journal.release(1)
+  expect Card.bytes[5] == 0
+  expect codec.hex(Card.bytes[552..564]) == "0b0000006803000001000000"
+  expect codec.hex(Card.bytes[821..825]) == "165990df"
+  expect codec.hex(Card.bytes[825..843]) == "680300000100000000100000010275ab0cd3"
 }
 
 test "a card that has no log says why" {

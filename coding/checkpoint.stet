@@ -4,7 +4,12 @@ import crc
 import ../card { Offset }
 import ./model { Model, symbol_count }
 
-pub data Checkpoint { replay_limit: Offset, end: Offset, entry_count: Offset, model: Model }
+pub const max_count = (1 << 32) - 1
+
+// A number of entries, or the number of one.
+pub type Count = Int where 0 <= it <= max_count
+
+pub data Checkpoint { replay_limit: Offset, end: Offset, entry_count: Count, model: Model }
 
 const replay_limit_at = 0
 const end_at = 4

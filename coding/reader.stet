@@ -1,23 +1,24 @@
-// Goes through a log's records from its start, learning from each entry as the writer did.
+// Goes through a log's records from the oldest that's kept, learning from each entry as the writer
+// did.
 import ../card { Offset, blank }
 import ./card_lemmas
 import ./history { History }
-import ./layout { log_start }
 import ./model { Model }
 import ./recent { model_after }
 import ./record
 
 pub type Reader {
   records: List<u8>,
+  pub readonly base: ProofOnly<Model>,  // This is the model that it started with.
   // Where the next record starts, or the one that couldn't be read.
   pub readonly at: Offset = 0,
   pub readonly entry: List<u8> = [],
   pub readonly entry_count: Offset = 0,
-  pub readonly model: Model = Model {},
-} where entry_count <= at <= records.size, log_start + records.size < 1 << 32
+  pub readonly model: Model,
+} where entry_count <= at <= records.size < 1 << 32
 
 pub spec fn Reader.has_learned(self, entries: [List<u8>]) -> Bool {
-  @entry_count == entries.size and @model == model_after(Model {}, entries)
+  @entry_count == entries.size and @model == model_after(@base, entries)
 }
 
 // Whether it has read this many of the history's entries, from the history's own records.
@@ -34,14 +35,14 @@ pub spec fn Reader.has_read(self, history: History, count: Int) -> Bool {
     and @has_learned(history.entries[..count])
 }
 
-pub fn Reader.new(take records: List<u8>) -> Reader {
-  require log_start + records.size < 1 << 32
-  claim result.has_learned([])
+pub fn Reader.new(model: Model, take records: List<u8>) -> Reader {
+  require records.size < 1 << 32
+  claim result.base == model and result.has_learned([])
   claim every history: History {
     if records == history.log().records() { result.has_read(history, 0) }
   }
 
-  Reader { records }
+  Reader { records, base: proof_only(model), model }
 }
 
 pub type Step = entry | end | no_record

@@ -3,14 +3,14 @@
 // three numbers of 32 bits, two slots' numbers, and a CRC-32C of those.
 import crc
 import ../card { Offset }
-import ./checkpoint
+import ./checkpoint { Count }
 import ./layout { Side, Slot, log_start, older_log_start, root_size, selector_at }
 import ./ring { Ring }
 
 pub data Root {
   side: Side,
   ring: Ring,
-  released_count: Offset = 0,
+  released_count: Count = 0,
   saved: Slot,  // Recovery starts from this slot's checkpoint.
   base: Slot,   // Reading starts from this one's, if anything has been released.
 }
@@ -58,6 +58,19 @@ pub spec fn Root.can_spare(self, at: Int, size: Int) -> Bool {
 
 // The next root, once the model has been saved in the spare slot.
 pub fn Root.after_save(self) -> Root { Root { ..self, side: @side.other(), saved: @spare() } }
+
+// The next root, once the spare slot has the checkpoint that's just after the entry `through`.
+pub fn Root.after_release(self, through: Count, oldest: Offset, keeps_saved: Bool) -> Root {
+  require @ring.start <= oldest < @ring.card_size
+
+  Root {
+    side: @side.other(),
+    ring: Ring { ..@ring, oldest },
+    released_count: through,
+    saved: if keeps_saved { @saved } else { @spare() },
+    base: @spare(),
+  }
+}
 
 pub fn encode(root: Root) -> [u8; root_size] {
   var bytes = [u8(0); root_size]

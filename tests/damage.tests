@@ -89,3 +89,56 @@ test "no card can make it panic" (limit: u32, end: u8, count: u32, records: List
   found = read_all(bytes) catch Problem.damaged(_) | Problem.card_too_small { return }
   expect found.size <= if is_empty { 0 } else { records.size / 2 }
 }
+
+test "a release stops at damage, and changes nothing" {
+  entries = clinic.entries(4)
+  var bytes = card_bytes(0, entries)
+  third = with Card = SimulatedCard.holding(card_bytes(0, entries[..2])) {
+    card_size - cutlog.open().free_bytes()
+  }
+
+  bytes[third + 3] ^= 1
+  with Card = SimulatedCard.holding(bytes) {
+    var journal = cutlog.open()
+    expect journal.release(each(3, 4)) fails Problem.damaged(third)
+    expect Card.bytes == bytes and journal.released_count == 0
+    journal.release(2)
+  }
+}
+
+test "a release doesn't save a model that was learned from a damaged record" {
+  // The first entry saves the model, and the second is left to replay.
+  good = card_bytes(7, [copy "fuel 40%".bytes, []])
+  other = card_bytes(7, [copy "fuel 10%".bytes, []])
+  bytes = good[..log_start] + other[log_start..log_start + 12] + good[log_start + 12..]
+  with Card = SimulatedCard.holding(bytes) {
+    var journal = cutlog.open(), seen = List<List<u8>>()
+    expect journal.each(entry => seen.push(copy entry)) fails Problem.damaged(_)
+    expect seen.first() == copy "fuel 10%".bytes
+    expect journal.release(each(1, 2)) fails Problem.damaged(_)
+    expect Card.bytes == bytes
+  }
+}
+
+fn released_bytes(limit: u16, entries: [List<u8>], through: Int) -> List<u8> {
+  with Card = SimulatedCard.holding(card_bytes(limit, entries)) {
+    var journal = cutlog.open()
+    journal.release(through)
+    Card.read(0, card_size)
+  }
+}
+
+test "after a release, a flipped bit before the log is still harmless or reported" {
+  entries = clinic.entries(8)
+  var bytes = released_bytes(100, entries, 2)
+  at = each(0..log_start)
+  bytes[at] ^= u8(1) << (at % 8)
+  found = read_all(bytes) catch Problem.not_a_log | Problem.damaged(_) { return }
+  expect found == entries[2..]
+}
+
+test "a copy on a larger card is read until there's been a release, and reported after that" {
+  entries = clinic.entries(3)
+  expect read_all(card_bytes(100, entries) + [0xff]) == entries
+  expect read_all(released_bytes(100, entries, 1) + [0xff]) fails Problem.damaged(_)
+}

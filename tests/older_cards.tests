@@ -56,9 +56,10 @@ test "older_card gives the bytes that the older version wrote" {
 test "an older card of 600 bytes is read, and refuses all that would change it" {
   with Card = one_and_two() {
     var journal = cutlog.open()
-    expect journal.entry_count == 2
+    expect journal.entry_count == 2 and journal.released_count == 0
     expect journal.entries() == [copy "one".bytes, copy "two".bytes]
     expect journal.append("three") fails Problem.older_card
+    expect journal.release(each(1, 0, 3)) fails Problem.older_card
     expect cutlog.format(512) fails Problem.card_too_small
     expect Card.bytes == one_and_two().bytes
   }
@@ -89,5 +90,6 @@ test "an older card takes entries once it's formatted, and its journal is then s
     expect cutlog.open().entries() == clinic.entries(3)
     expect older.entries() fails Problem.stale
     expect older.append("late") fails Problem.stale
+    expect older.release(1) fails Problem.stale
   }
 }

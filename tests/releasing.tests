@@ -1,0 +1,141 @@
+// Releases entries, and checks what's kept, how much room there is, and what's refused.
+import crc
+import cutlog { Journal, Problem }
+import cutlog/card { Card, Offset, SimulatedCard }
+
+with Card = SimulatedCard.new(4096)
+
+pub const five: List<List<u8>> =
+  ["one", "two", "three", "four", "five"].map(text => copy text.bytes)
+
+pub fn the_five(replay_limit: Offset = 512) -> Journal {
+  var journal = cutlog.format(replay_limit)
+  for entry in five { journal.append(entry) }
+  journal
+}
+
+pub fn check_entry(number: Int) -> List<u8> { "check {number}".into_bytes() }
+
+// Returns how many bytes the entry took.
+fn append_and_measure(edit journal: Journal, entry: [u8]) -> Int {
+  free = journal.free_bytes()
+  journal.append(entry)
+  free - journal.free_bytes()
+}
+
+test "released entries are still counted, but no longer read" {
+  var journal = the_five(each(512, 0, 9))
+  journal.release(2)
+  if each(false, true) { journal = cutlog.open() }
+  expect journal.entry_count == 5 and journal.released_count == 2
+  expect journal.entries() == five[2..]
+}
+
+test "releasing again, or past the newest entry, writes nothing" {
+  var journal = the_five()
+  journal.release(2)
+  written = Card.bytes_written
+  for through in [2, 1, 0, -1] { journal.release(through) }
+  expect journal.release(each(6, Int.max_value())) fails Problem.no_such_entry
+  expect Card.bytes_written == written and journal.released_count == 2
+}
+
+test "releasing everything gives back all the room" {
+  free = cutlog.format(512).free_bytes()
+  var journal = the_five()
+  journal.release(2)
+  journal.release(5)
+  expect journal.entries() == [] and journal.entry_count == 5
+  expect journal.free_bytes() == free and free >= 3196
+  journal.append("six")
+  expect cutlog.open().entries() == [copy "six".bytes]
+}
+
+test "a completely full card can release, and gets back just what those entries took" {
+  with Card = SimulatedCard.new(2048) {
+    var journal = cutlog.format(512), entries = List<List<u8>>(), sizes = List<Int>()
+    for entry in ["generator ok", ""] {
+      loop {
+        sizes.push(append_and_measure(edit journal, entry) catch Problem.full { break })
+        entries.push(copy entry.bytes)
+      }
+    }
+
+    free = journal.free_bytes()
+    journal.release(10)
+    expect journal.free_bytes() - free == sizes[..10].sum()
+    journal.append("generator ok")
+    expect cutlog.open().entries() == entries[10..] + [copy "generator ok".bytes]
+  }
+}
+
+test "a small card keeps logging, and each entry takes what it would on an endless one" {
+  set_time_limit(120s)
+  limit = each(0, 512, 4_294_967_295)
+  endless = with Card = SimulatedCard.new(1_000_000) {
+    var journal = cutlog.format(limit)
+    List.filled_by(10_000, i => append_and_measure(edit journal, check_entry(i + 1)))
+  }
+
+  with Card = SimulatedCard.new(2048) {
+    var journal = cutlog.format(limit)
+    for number in 1..=10_000 {
+      expect (append_and_measure(edit journal, check_entry(number)) - endless[number - 1]).abs()
+        <= 1
+      if number >= 40 and number % 20 == 0 { journal.release(number - 20) }
+    }
+
+    if each(false, true) { journal = cutlog.open() }
+    expect journal.entry_count == 10_000 and journal.released_count == 9980
+    expect journal.entries() == List.filled_by(20, i => check_entry(9981 + i))
+  }
+}
+
+test "once another journal has released more, a journal is stale" {
+  var first = the_five(), second = cutlog.open(), visits = 0
+  second.release(2)
+  written = Card.bytes_written
+  expect first.append("six") fails Problem.stale
+  expect first.release(each(1, 0, 6)) fails Problem.stale
+  expect first.entries() fails Problem.stale
+  expect first.each(_ => visits += 1) fails Problem.stale
+  expect visits == 0 and Card.bytes_written == written
+}
+
+test "a journal that has fallen behind since a release can read, but can't release" {
+  var behind = the_five(each(0, 512))
+  behind.release(2)
+  var ahead = cutlog.open()
+  for entry in five { ahead.append(entry) }
+  expect behind.entries() == five[2..]
+  expect behind.release(3) fails Problem.stale
+}
+
+// Makes the empty log on the card look as if it had released this many entries.
+fn skip_numbers(count: u32) {
+  var saved = Card.read(6, 269), root = Card.read(825, 14)
+  saved.store_le32(8, count)
+  root.store_le32(4, count)
+  Card.write(6, saved + crc.crc32c(0, saved).le_bytes())
+  Card.write(825, root + crc.crc32c(0, root).le_bytes())
+}
+
+test "numbers go up to 4,294,967,295, and then entries are refused as full" {
+  _ = cutlog.format(each(0, 512))
+  skip_numbers(4_294_967_290)
+  var journal = cutlog.open()
+  for entry in five { journal.append(entry) }
+  expect journal.append("six") fails Problem.full
+
+  journal = cutlog.open()
+  expect journal.entry_count == 4_294_967_295 and journal.entries() == five
+  journal.release(4_294_967_295)
+  expect journal.append("six") fails Problem.full
+  expect cutlog.open().released_count == 4_294_967_295
+}
+
+test "a card with more entries than numbers is damaged" {
+  _ = the_five()
+  skip_numbers(4_294_967_291)
+  expect cutlog.open() fails Problem.damaged(_)
+}
