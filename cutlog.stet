@@ -39,6 +39,7 @@ pub type Problem =
   | older_card
   | full
   | stale
+  | released
   | no_such_entry
   | damaged(Offset)
 
@@ -51,6 +52,7 @@ pub Problem is Shown {
       :older_card => "an older version wrote the card, so it can only be read or formatted"
       :full => "the card has no room, or no number, for the entry"
       :stale => "the log has changed since it was opened, so it has to be opened again"
+      :released => "that entry has been released"
       :no_such_entry => "no entry has that number"
       :damaged(at) => "the card is damaged, in the part that starts at byte {at}"
     }
@@ -59,6 +61,8 @@ pub Problem is Shown {
 
 // The entries since the model was last saved, by their size on the card and their size as text.
 pub data Replay { card_bytes: Size = 0, text_bytes: Size = 0 }
+
+pub data Numbered { number: Int, entry: List<u8> }
 
 // An open log. It can't be copied, since a copy would fall behind the card.
 pub unique type Journal {
@@ -542,12 +546,22 @@ pub fn Journal.free_bytes(self) -> Offset { @root.ring.size() - @end - 1 }
 pub fn Journal.each<E>(self, visit: fn([u8]) fails E) fails E | Problem | Fault uses Card {
   claim never uses Card.write except [visit]
 
-  if @was_dropped() { fail Problem.stale }
+  @each_from(@released_count + 1, (_, entry) => visit(entry))
+}
+
+// The same for the entries from the number `first` on, each with its number.
+pub fn Journal.each_from<E>(self, first: Int, visit: fn(Int, [u8]) fails E)
+    fails E | Problem | Fault uses Card {
+  claim never uses Card.write except [visit]
+
+  @check_readable(first)
+  if first > @entry_count { return }
   var reader = @reader()
   while @read_next(edit reader) {
     decreases reader.bytes_left()
 
-    visit(reader.entry)
+    number = @released_count + reader.entry_count
+    if number >= first { visit(number, reader.entry) }
   }
 }
 
@@ -562,6 +576,27 @@ pub fn Journal.entries(self) -> List<List<u8>> fails Problem | Fault uses Card {
 
   if @was_dropped() { fail Problem.stale }
   @read_all(@reader())
+}
+
+// Returns the entries from the number `first` on, each with its number.
+pub fn Journal.entries_from(self, first: Int) -> List<Numbered> fails Problem | Fault uses Card {
+  claim never uses Card.write
+
+  @check_readable(first)
+  if first > @entry_count { return [] }
+  var kept = @read_all(@reader()), found = List<Numbered>()
+  for entry in take kept.split_off(first - @released_count - 1) {
+    found.push(Numbered { number: first + found.size, entry })
+  }
+
+  found
+}
+
+// A reader may start one past the newest entry, and then finds nothing.
+fn Journal.check_readable(self, first: Int) {
+  if @was_dropped() { fail Problem.stale }
+  if not (1 <= first <= @entry_count + 1) { fail Problem.no_such_entry }
+  if first <= @released_count { fail Problem.released }
 }
 
 fn Journal.reader(self) -> Reader { Reader.new(@base_model(), @root.ring.read(0, @end)) }

@@ -1,6 +1,6 @@
 // Cards from the version before releases can still be read, but not added to.
 import codec
-import cutlog { Problem }
+import cutlog { Numbered, Problem }
 import cutlog/card { Card, Offset, SimulatedCard, blank }
 import ../coding/checkpoint { Checkpoint }
 import ../coding/model { Model }
@@ -58,6 +58,7 @@ test "an older card of 600 bytes is read, and refuses all that would change it" 
     var journal = cutlog.open()
     expect journal.entry_count == 2 and journal.released_count == 0
     expect journal.entries() == [copy "one".bytes, copy "two".bytes]
+    expect journal.entries_from(2) == [Numbered { number: 2, entry: copy "two".bytes }]
     expect journal.append("three") fails Problem.older_card
     expect journal.release(each(1, 0, 3)) fails Problem.older_card
     expect cutlog.format(512) fails Problem.card_too_small

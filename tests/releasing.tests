@@ -1,6 +1,6 @@
 // Releases entries, and checks what's kept, how much room there is, and what's refused.
 import crc
-import cutlog { Journal, Problem }
+import cutlog { Journal, Numbered, Problem }
 import cutlog/card { Card, Offset, SimulatedCard }
 
 with Card = SimulatedCard.new(4096)
@@ -23,12 +23,38 @@ fn append_and_measure(edit journal: Journal, entry: [u8]) -> Int {
   free - journal.free_bytes()
 }
 
+// Reads in both ways, which have to agree. A refusal mustn't visit anything.
+pub fn read_from(journal: Journal, first: Int) -> List<Numbered> {
+  var seen = List<Numbered>()
+  journal.each_from(first, (number, entry) => {
+    seen.push(Numbered { number, entry })
+  }) catch Problem(problem) {
+    expect seen == []
+    expect journal.entries_from(first) fails Problem(other) and other == problem
+    fail problem
+  }
+
+  expect journal.entries_from(first) == seen
+  seen
+}
+
+pub fn numbered(first: Int, entries: [List<u8>]) -> List<Numbered> {
+  List.filled_by(entries.size, i => Numbered { number: first + i, entry: entries[i] })
+}
+
 test "released entries are still counted, but no longer read" {
   var journal = the_five(each(512, 0, 9))
   journal.release(2)
   if each(false, true) { journal = cutlog.open() }
   expect journal.entry_count == 5 and journal.released_count == 2
   expect journal.entries() == five[2..]
+  expect read_from(journal, 3) == numbered(3, five[2..])
+  expect read_from(journal, 4) == numbered(4, five[3..])
+  expect read_from(journal, 6) == []
+  for first in [1, 2] { expect read_from(journal, first) fails Problem.released }
+  for first in [0, 7, -1, Int.max_value()] {
+    expect read_from(journal, first) fails Problem.no_such_entry
+  }
 }
 
 test "releasing again, or past the newest entry, writes nothing" {
@@ -49,6 +75,7 @@ test "releasing everything gives back all the room" {
   expect journal.free_bytes() == free and free >= 3196
   journal.append("six")
   expect cutlog.open().entries() == [copy "six".bytes]
+  expect read_from(journal, 6) == numbered(6, [copy "six".bytes])
 }
 
 test "a completely full card can release, and gets back just what those entries took" {
@@ -65,7 +92,7 @@ test "a completely full card can release, and gets back just what those entries 
     journal.release(10)
     expect journal.free_bytes() - free == sizes[..10].sum()
     journal.append("generator ok")
-    expect cutlog.open().entries() == entries[10..] + [copy "generator ok".bytes]
+    expect read_from(cutlog.open(), 11) == numbered(11, entries[10..] + [copy "generator ok".bytes])
   }
 }
 
@@ -99,6 +126,7 @@ test "once another journal has released more, a journal is stale" {
   expect first.release(each(1, 0, 6)) fails Problem.stale
   expect first.entries() fails Problem.stale
   expect first.each(_ => visits += 1) fails Problem.stale
+  expect read_from(first, each(0..=7)) fails Problem.stale
   expect visits == 0 and Card.bytes_written == written
 }
 
@@ -108,6 +136,8 @@ test "a journal that has fallen behind since a release can read, but can't relea
   var ahead = cutlog.open()
   for entry in five { ahead.append(entry) }
   expect behind.entries() == five[2..]
+  expect read_from(behind, 6) == []
+  expect read_from(behind, 7) fails Problem.no_such_entry
   expect behind.release(3) fails Problem.stale
 }
 
@@ -129,6 +159,8 @@ test "numbers go up to 4,294,967,295, and then entries are refused as full" {
 
   journal = cutlog.open()
   expect journal.entry_count == 4_294_967_295 and journal.entries() == five
+  expect read_from(journal, 4_294_967_295) == numbered(4_294_967_295, five[4..])
+  expect read_from(journal, 4_294_967_296) == []
   journal.release(4_294_967_295)
   expect journal.append("six") fails Problem.full
   expect cutlog.open().released_count == 4_294_967_295
