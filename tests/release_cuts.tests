@@ -1,0 +1,173 @@
+// Cuts the power under a log that releases entries and goes round its card.
+import cutlog { Journal, Problem }
+import cutlog/card { Card, Fault, Offset, SimulatedCard }
+import ./releasing { check_entry, five, numbered, read_from, the_five }
+import ./spoiler { Spoiler }
+
+// All that a log should hold, as a plain list.
+data Log { released_count: Int = 0, kept: List<List<u8>> = [] }
+
+type Call = append(List<u8>) | release(Int)
+
+fn Log.entry_count(self) -> Int { @released_count + @kept.size }
+
+fn Log.after(self, call: Call) -> Log {
+  match call {
+    :append(entry) => Log { ..self, kept: @kept + [entry] }
+    :release(through) if through <= @released_count => self
+    :release(through) => Log { released_count: through, kept: @kept[through - @released_count..] }
+  }
+}
+
+fn make(edit journal: Journal, call: Call) {
+  match call {
+    :append(entry) => journal.append(entry)
+    :release(through) => journal.release(through)
+  }
+}
+
+// Opens the log, and checks that recovery kept to the limit.
+fn recover(limit: Offset) -> Log {
+  journal = cutlog.open()
+  expect journal.replay.card_bytes <= limit and journal.replay.text_bytes <= limit
+  found = journal.entries_from(journal.released_count + 1)
+  log = Log { released_count: journal.released_count, kept: found.map(item => item.entry) }
+  expect found == numbered(log.released_count + 1, log.kept)
+  expect journal.entry_count == log.entry_count()
+  log
+}
+
+fn after_call(take card: SimulatedCard, call: Call) -> SimulatedCard {
+  with Card = edit card {
+    var journal = cutlog.open()
+    make(edit journal, call)
+  }
+
+  card
+}
+
+fn after_cut(take card: SimulatedCard, call: Call, cut_at: Size, torn: u8?) -> SimulatedCard {
+  card.cut_power_after(cut_at, torn)
+  with Card = edit card {
+    var journal = cutlog.open()
+    expect make(edit journal, call) fails Fault.power_cut
+  }
+
+  card.restore_power()
+  card
+}
+
+test "a cut in a release leaves all of its entries released or none, for good" {
+  set_time_limit(120s)
+  var start = SimulatedCard.new(4096)
+  with Card = edit start { _ = the_five() }
+  (before, after) = (Log { kept: five }, Log { released_count: 2, kept: five[2..] })
+  cut_at = each(0..after_call(start, :release(2)).bytes_written - start.bytes_written)
+  for torn in 0..256 {
+    with Card = after_cut(start, :release(2), cut_at, u8(torn)) {
+      found = recover(512)
+      expect found == before or found == after
+      expect recover(512) == found
+      var journal = cutlog.open()
+      journal.release(2)
+      expect recover(512) == after
+    }
+  }
+}
+
+// These go round a card of 2,048 bytes several times.
+fn thousand_checks() -> List<Call> {
+  var calls = List<Call>()
+  for number in 1..=1000 {
+    calls.push(:append(check_entry(number)))
+    if number >= 40 and number % 20 == 0 { calls.push(:release(number - 20)) }
+  }
+
+  calls
+}
+
+test "a cut at any byte of a long run leaves the log as it was before that call, or after it" {
+  set_time_limit(120s)
+  (limit, part) = (each(0, 512, 4_294_967_295), each(0..10))
+  var card = SimulatedCard.new(2048), log = Log {}
+  with Card = edit card { _ = cutlog.format(limit) }
+  for index, call in thousand_checks() {
+    (uncut, next) = (after_call(card, call), log.after(call))
+    size = if index % 10 == part { uncut.bytes_written - card.bytes_written } else { 0 }
+    for cut_at in 0..size {
+      found = with Card = after_cut(card, call, cut_at, u8.wrap(index + cut_at)) { recover(limit) }
+      expect found == log or (found == next and cut_at == size - 1)
+    }
+
+    (card, log) = (uncut, next)
+  }
+}
+
+// The ring is so small that most runs fill it, and go round it.
+type Room = Int where 0 <= it <= 60
+type Few = Int where 0 <= it <= 8
+type Limit = Int where 0 <= it <= 40
+type Writer = ann | bo
+type Action = append(Few, u8) | release(Few) | open
+
+// The power may go in a later write than the action makes.
+data Turn { writer: Writer, action: Action, writes: Few, junk: u8 }
+
+test "journals that take turns, cut after cut, agree with a plain list" (
+  room: Room,
+  limit: Limit,
+  turns: List<Turn>,
+) {
+  with Card = SimulatedCard.new(cutlog.min_card_size + room) {
+    var journals = List.filled_by(2, _ => cutlog.format(limit)), log = Log {}
+    for turn in turns + turns + turns {
+      edit journal = journals[Int(turn.writer)]
+      var allowed: List<Log> = [log]
+      with Card = Spoiler { writes_left: turn.writes, junk: turn.junk } {
+        take_turn(edit journal, turn.action, log, edit allowed)
+      } catch Fault.power_cut {}
+
+      log = recover(limit)
+      expect allowed.has(log)
+      for other in journals { check_reading(other, log) }
+    }
+  }
+}
+
+// Leaves in `allowed` what the card may hold afterward, even if the power is cut.
+fn take_turn(edit journal: Journal, action: Action, log: Log, edit allowed: List<Log>) {
+  call: Call = match action {
+    :append(size, byte) => :append(List.filled(size, byte))
+    :release(count) => :release(min(log.released_count + count, log.entry_count()))
+    :open => {
+      journal = cutlog.open()
+      return
+    }
+  }
+
+  if journal.entry_count < log.entry_count() or journal.released_count < log.released_count {
+    expect make(edit journal, call) fails Problem.stale
+    journal = cutlog.open()
+  }
+
+  allowed.push(log.after(call))
+  make(edit journal, call) catch Problem.full {
+    // No symbol takes more than three bytes, and the mark, the ending and a save take few more.
+    expect call is :append(entry) and journal.free_bytes() < 3 * entry.size + 7
+    allowed = [log]
+    return
+  }
+
+  allowed = [log.after(call)]
+}
+
+// A journal reads the entries that it knows of, unless some have been released behind its back.
+fn check_reading(journal: Journal, log: Log) {
+  first = journal.released_count + 1
+  if journal.released_count < log.released_count {
+    expect read_from(journal, first) fails Problem.stale
+  } else {
+    own = log.kept[..journal.entry_count - journal.released_count]
+    expect read_from(journal, first) == numbered(first, own)
+  }
+}
