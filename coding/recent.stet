@@ -12,7 +12,7 @@ pub spec fn model_after(model: Model, entries: [List<u8>]) -> Model {
 }
 
 // Each entry is coded by the model that has learned all those before it.
-spec fn records_of(model: Model, entries: [List<u8>]) -> List<u8> {
+pub spec fn records_of(model: Model, entries: [List<u8>]) -> List<u8> {
   claim result.size >= entries.size
 
   last = entries.last() else return []
