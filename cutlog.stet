@@ -89,19 +89,17 @@ pub unique type Journal {
   // All that it knows follows from its checkpoint and the entries since, however it was made.
   claim checkpoint.holds(@saved, @recent.saved) and @tail == @recent.records()
   claim @replay_limit == @recent.saved.replay_limit and @replay.text_bytes == @recent.text_size()
-  claim @recent.saved.end == @root.ring.address(@end - @tail.size)
+  claim @recent.saved.end == @root.ring.address_of(@end - @tail.size)
   claim @model == @recent.model() and @entry_count == @recent.entry_count()
 
 // Whether this is the journal of just these entries, with all that they taught the model.
-internal spec fn Journal.is_for(self, history: History, card: [u8]) -> Bool {
-  @recent == history.log().recent
-    and @root.saved == history.log().slot
-    and @root.ring.card_size == card.size
+internal spec fn Journal.is_for(self, history: History) -> Bool {
+  @recent == history.log().recent and @root == history.root and @end == history.log().end()
 }
 
 // The journal of a log that ends at this checkpoint, which is at the place `end` in the ring.
 fn Journal.from(saved: Checkpoint, root: Root, end: Offset) -> Journal {
-  proved require end < root.ring.size() and saved.end == root.ring.address(end)
+  proved require end < root.ring.size() and saved.end == root.ring.address_of(end)
   proved require root.released_count <= saved.entry_count
   claim result.recent == Recent { saved: saved.point() }
   claim result.root == root and result.end == end
@@ -235,7 +233,7 @@ fn find_log(current: Root) -> (Journal, Bool) {
   (journal, is_torn)
 }
 
-fn current_root() -> Root {
+internal fn current_root() -> Root {
   card_size = Card.size()
   if card_size <= layout.older_log_start { fail Problem.card_too_small }
 
@@ -268,7 +266,7 @@ fn Journal.recover(edit self) -> Bool {
 fn Journal.add_records(edit self, bytes: [u8]) -> Bool fails Problem {
   proved require @tail.is_empty()
     and 1 <= bytes.size <= min(@replay_limit + 1, @root.ring.size() - @end)
-  claim @root == old @root
+  claim @root == old @root and @end == old @end + @tail.size
   claim if succeeds {
     @tail.size < bytes.size and result == (bytes[@tail.size] != blank)
   }
@@ -294,12 +292,10 @@ fn Journal.add_records(edit self, bytes: [u8]) -> Bool fails Problem {
     every card: List<u8> {
       every pending: List<u8> {
         if history.is_left_on(card, pending)
+            and history.root == @root
             and history.log().recent.saved == old @recent.saved
             and bytes == history.recovery_bytes(card) {
-          succeeds
-            and @recent == history.log().recent
-            and @end == history.log().end()
-            and result == (card[@end] != blank)
+          succeeds and @is_for(history) and result == (card[history.log().end_address()] != blank)
         }
       }
     }
@@ -310,6 +306,8 @@ fn Journal.add_records(edit self, bytes: [u8]) -> Bool fails Problem {
   var entry = List<u8>()
   while bytes[@tail.size] != blank {
     invariant @recent.saved == old @recent.saved
+      and @root == old @root
+      and @end == old @end + @tail.size
     invariant @tail.size < bytes.size and @tail == bytes[..@tail.size]
     decreases bytes.size - @tail.size
 
@@ -401,7 +399,7 @@ fn Journal.check_writable(self) {
 // Whether `open` would give this very journal. A write that failed may still have committed its
 // entry, another Journal may have added one, or the card may have been formatted again. A new log
 // can match the old one in all but one record, so nothing less than all that `open` reads will do.
-fn Journal.is_current(self) -> Bool {
+internal fn Journal.is_current(self) -> Bool {
   claim bytes_read() <= most_to_read(@replay_limit)
 
   current = current_root() catch Problem(_) { return false }
@@ -445,7 +443,7 @@ fn Journal.append_by_saving(edit self, entry: [u8]) {
 fn Journal.saved_after(self, entry: [u8]) -> Checkpoint {
   proved require @buffer == record_of(@model, entry) + [blank]
   proved require @buffer.size <= @free_bytes() and @entry_count < max_count
-  claim result.point() == @recent.saved_after(entry)
+  claim result.point() == @recent.saved_after(entry, @root.ring.address_of(@end + @buffer.size))
 
   var saved = Checkpoint {
     replay_limit: @replay_limit,
@@ -507,7 +505,10 @@ pub fn Journal.release(edit self, through: Int) fails Problem | Fault uses Card 
 // Returns the checkpoint just after the entry `through`, and the journal that starts there.
 fn Journal.after_release(self, take reader: Reader, through: Count) -> (Checkpoint, Journal)
     fails Problem {
+  proved require reader.size() == @end and reader.entry_count == 0 and @released_count < through
+
   while @released_count + reader.entry_count < through {
+    invariant reader.size() == @end
     decreases reader.bytes_left()
 
     if reader.next() is not :entry { fail Problem.damaged(@root.ring.address(reader.at)) }
@@ -558,6 +559,7 @@ pub fn Journal.each_from<E>(self, first: Int, visit: fn(Int, [u8]) fails E)
   if first > @entry_count { return }
   var reader = @reader()
   while @read_next(edit reader) {
+    invariant reader.size() == @end
     decreases reader.bytes_left()
 
     number = @released_count + reader.entry_count
@@ -618,21 +620,21 @@ spec fn Journal.has_learned(self, base: Model, entries: [List<u8>]) -> Bool {
 }
 
 fn Journal.read_all(self, take reader: Reader) -> List<List<u8>> fails Problem {
-  proved require reader.has_learned([])
+  proved require reader.size() == @end and reader.has_learned([])
   claim if succeeds { @has_learned(reader.base, result) }
   claim every history: History {
-    if reader.has_read(history, 0) and @has_learned(reader.base, history.entries) {
-      succeeds and result == history.entries
+    if reader.has_read(history, 0) and @has_learned(reader.base, history.kept()) {
+      succeeds and result == history.kept()
     }
   }
 
   spec start = reader
   var entries = List<List<u8>>()
   while @read_next(edit reader) {
-    invariant reader.has_learned(entries)
+    invariant reader.size() == @end and reader.base == start.base and reader.has_learned(entries)
     invariant every history: History {
       if start.has_read(history, 0) {
-        entries.is_prefix_of(history.entries) and reader.has_read(history, entries.size)
+        entries.is_prefix_of(history.kept()) and reader.has_read(history, entries.size)
       }
     }
 
@@ -646,6 +648,8 @@ fn Journal.read_all(self, take reader: Reader) -> List<List<u8>> fails Problem {
 
 // Returns false at the log's end.
 fn Journal.read_next(self, edit reader: Reader) -> Bool {
+  proved require reader.size() == @end
+
   match reader.next() {
     :entry => true
     :end if @released_count + reader.entry_count == @entry_count and reader.model == @model => false
@@ -673,12 +677,14 @@ fn Journal.was_dropped(self) -> Bool {
 }
 
 fn Journal.reads_to_end(self, take reader: Reader) -> Bool {
+  proved require reader.size() == @end
   claim every history: History {
-    if reader.has_read(history, 0) and @has_learned(reader.base, history.entries) { result }
+    if reader.has_read(history, 0) and @has_learned(reader.base, history.kept()) { result }
   }
 
   spec start = reader
   while @read_next(edit reader) catch Problem(_) { return false } {
+    invariant reader.size() == @end
     invariant every history: History {
       if start.has_read(history, 0) { reader.has_read(history, reader.entry_count) }
     }

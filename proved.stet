@@ -2,18 +2,20 @@
 // any write. What one claims of the card is what the next requires, so they cover any run of calls
 // and cuts. This file has no "pub module" line, so the package's users can't import it.
 import ./card { Card, Fault, Offset, blank }
-import ./coding/card_lemmas
+import ./coding/card_lemmas { has_hidden_record, has_saved, has_switched, keeps_log }
 import ./coding/history { History }
-import ./coding/layout { formatted_at, log_start }
+import ./coding/layout { formatted_at }
+import ./coding/root { Root }
+import ./coding/stream
 import ./cutlog { Journal, Problem, min_card_size }
 import ./fragile_card { FragileCard }
 
 // The card may hold anything.
 pub fn format(edit card: FragileCard, replay_limit: Offset) -> Journal fails Problem | Fault {
-  spec empty = History { replay_limit }
+  spec empty = History.new(replay_limit, max(old card.bytes.size, min_card_size))
   claim never panics
-  claim if succeeds { empty.is_on(card.bytes) and result.is_for(empty, card.bytes) }
-  claim if old card.bytes.size >= min_card_size and card.has_power and old card.writes_left >= 6 {
+  claim if succeeds { empty.is_on(card.bytes) and result.is_for(empty) }
+  claim if old card.bytes.size >= min_card_size and card.has_power and old card.writes_left >= 7 {
     succeeds
   }
 
@@ -51,9 +53,7 @@ pub fn open(edit card: FragileCard, history: ProofOnly<History>, pending: List<u
   claim never fails Problem
   claim if old card.has_power and old card.writes_left >= 1 { succeeds }
   claim if history.is_on(old card.bytes) { card.bytes == old card.bytes }
-  claim if succeeds {
-    history.is_on(card.bytes) and result.is_for(history, card.bytes)
-  }
+  claim if succeeds { history.is_on(card.bytes) and result.is_for(history) }
 
   // A cut in recovery loses nothing. It may tear a torn mark to the right one.
   claim history.is_left_on(card.bytes, pending) or history.plus(pending).is_on(card.bytes) by {
@@ -61,6 +61,7 @@ pub fn open(edit card: FragileCard, history: ProofOnly<History>, pending: List<u
   }
 
   proof card_lemmas.recovery_reads_enough(history, card.bytes, pending)
+  prove if card.has_power { root_on(card) == history.root }
   with Card = edit card { cutlog.open() }
 }
 
@@ -72,67 +73,77 @@ pub fn append(
   history: ProofOnly<History>,
   pending: List<u8>,
 ) fails Problem | Fault {
+  spec is_older = history.root.is_of_older_card()
   spec longer = history.plus(entry)
-  spec is_ready = (old journal).is_for(history, old card.bytes) and history.is_on(old card.bytes)
+  spec is_ready = (old journal).is_for(history) and history.is_on(old card.bytes)
   proved require history.is_left_on(card.bytes, pending)
-
-  // An entry that's acknowledged is on the card, after all the earlier ones.
-  claim if succeeds {
-    longer.is_on(card.bytes) and journal.is_for(longer, card.bytes)
-  } by {
-    card_lemmas.append_decides(history, old card.bytes, card.bytes, entry)
-  }
 
   // A cut leaves the earlier entries, and either the whole of this one or none of it.
   claim card.bytes == old card.bytes
       or history.is_left_on(card.bytes, entry)
       or longer.is_on(card.bytes) by {
     if is_ready {
+      spec log = history.log()
+      prove keeps_log(log, old card.bytes, card.bytes)
+      prove card.bytes[log.end_address()] == blank or log.is_followed_on(card.bytes, entry)
+      prove if has_switched(log, card.bytes) { has_hidden_record(log, card.bytes, entry) }
+      prove if has_switched(log, card.bytes) { has_saved(log, card.bytes, entry) }
       card_lemmas.append_decides(history, old card.bytes, card.bytes, entry)
     }
   }
 
-  // A refusal changes nothing. It's only for a stale journal, or an entry that has no room.
+  // An entry that's acknowledged is on the card, after all the earlier ones.
+  claim if succeeds { longer.is_on(card.bytes) and journal.is_for(longer) }
+
+  // A refusal changes nothing. It's only for a stale journal, an older card, or an entry that has
+  // no room or no number.
   claim if fails Problem(_) { card.bytes == old card.bytes }
   claim if old card.has_power {
     (fails Problem.stale) == not is_ready
-      and (fails Problem.full) == (is_ready and longer.log().end() >= old card.bytes.size)
+      and (fails Problem.older_card) == (is_ready and is_older)
+      and (fails Problem.full) == (is_ready and not is_older and not longer.log().fits())
   }
 
   // Any other entry is accepted, if the power lasts.
   claim if is_ready
-      and longer.log().end() < old card.bytes.size
+      and not is_older
+      and longer.log().fits()
       and old card.has_power
-      and old card.writes_left >= 3 {
+      and old card.writes_left >= 5 {
     succeeds
   }
 
   proof cutlog.matches_just_when_current(journal, history, card.bytes, pending)
+  prove if card.has_power { is_current_on(card, journal) == journal.matches(card.bytes) }
   with Card = edit card { journal.append(entry) }
 }
 
-// Reading gives every entry exactly, in order, and nothing else.
+// Reading gives every kept entry exactly, in order, and nothing else.
 pub fn entries(
   card: FragileCard,
   journal: Journal,
   history: ProofOnly<History>,
   pending: List<u8>,
 ) -> List<List<u8>> fails Problem | Fault {
-  proved require history.is_left_on(card.bytes, pending) and journal.is_for(history, card.bytes)
+  proved require history.is_left_on(card.bytes, pending) and journal.is_for(history)
   claim never fails Problem
-  claim if card.has_power { succeeds and result == history.entries }
+  claim if card.has_power { succeeds and result == history.kept() }
 
   proof card_lemmas.recovery_reads_enough(history, card.bytes, pending)
   proof unfold history.has_records_on(card.bytes)
-  prove card.bytes[log_start..history.log().end()] == history.log().records()
+  proof stream.learning_carries_on(history.stream, history.released_count(), history.entries().size)
+  prove if card.has_power { root_on(card) == history.root }
+  prove history.root.ring.part_on(card.bytes, 0, history.log().end()) == history.log().records()
   with Card = copy card { journal.entries() }
 }
 
 // What a journal says of its log is true.
-pub proof fn journal_is_right(journal: Journal, history: History, card: [u8]) {
-  require journal.is_for(history, card)
-  claim journal.entry_count == history.entries.size and journal.replay_limit == history.replay_limit
-  claim journal.free_bytes() == card.size - history.log().end() - 1
+pub proof fn journal_is_right(journal: Journal, history: History) {
+  require journal.is_for(history)
+  claim journal.entry_count == history.entries().size
+    and journal.replay_limit == history.replay_limit
+  claim journal.released_count == history.released_count()
+  claim journal.free_bytes() == history.root.ring.size() - history.log().records().size - 1
   claim journal.replay.card_bytes == history.log().recent.records().size
   claim journal.replay.text_bytes == history.log().recent.text_size()
 }
@@ -183,4 +194,13 @@ pub fn entries_of_any(card: FragileCard, journal: Journal) -> List<List<u8>> fai
   claim terminates
 
   with Card = copy card { journal.entries() }
+}
+
+// The calls above begin with these reads. A step that says what they find splits a long proof.
+fn root_on(card: FragileCard) -> Root? {
+  with Card = copy card { cutlog.current_root() } catch _ { none }
+}
+
+fn is_current_on(card: FragileCard, journal: Journal) -> Bool {
+  with Card = copy card { journal.is_current() } catch _ { false }
 }

@@ -2,53 +2,90 @@
 import ../card { blank }
 import ./checkpoint
 import ./history { History, Log }
-import ./layout { Side, formatted_at, log_start, selector_at, signature_at }
-import ./model { Model }
+import ./layout { Side, formatted_at, root_size, selector_at, signature_at }
 import ./plain_coder { code_of }
-import ./range_coder { has_no_code }
-import ./recent { model_after }
+import ./recent
 import ./record { mark, record_of }
-import ./unique_codes { codes_are_unique, starts_with_code }
+import ./root { Root }
 
 // What `open` reads of such a card is enough to find its entries.
 pub proof fn recovery_reads_enough(history: History, card: [u8], pending: [u8]) {
-  spec log = history.log()
-  spec bytes = history.recovery_bytes(card)
-
   require history.is_left_on(card, pending), pending.size <= Size.max_items()
 
-  claim history.has_records_on(card) and log.has_header_on(card)
-  claim log.recent.is_in(bytes, pending) and bytes[log.recent.records().size] == card[log.end()]
-
+  spec log = history.log()
+  spec bytes = history.recovery_bytes(card)
+  claim log.has_header_on(card)
+  claim log.root.ring.place_of(log.recent.saved.end) == log.older.size
+  claim log.root.is_of_older_card()
+    or root.decode(card[log.root.side.at..log.root.side.at + root_size], log.root.side, card.size)
+      == log.root
+  claim log.recent.is_in(bytes, pending)
+    and bytes[log.recent.records().size] == card[log.end_address()]
   claim not recent.is_damaged(log.recent.saved, bytes)
+
+  unfold history.has_records_on(card)
+  unfold history.is_left_on(card, pending)
+  spec all = log.root.ring.on(card)
+  prove all[log.older.size..log.end()] == log.recent.records()
+  prove bytes[..log.recent.records().size] == log.recent.records()
+  prove all[log.end()] == card[log.end_address()]
+  if card[log.end_address()] != blank {
+    spec code = code_of(log.recent.model(), pending)
+    prove all[log.end() + 1..log.end() + 2 + code.size] == code + [blank]
+    prove bytes[log.recent.records().size + 1..log.recent.records().size + 1 + code.size] == code
+    prove log.recent.is_torn(bytes, pending)
+  }
 }
 
 // Whatever a write leaves in the place of a mark, the entry after it is whole or isn't there.
 proof fn mark_decides(history: History, before: [u8], after: [u8], entry: [u8]) {
-  spec end = history.log().end()
+  spec log = history.log()
+  spec at = log.end_address()
 
-  require history.has_records_on(before), history.log().is_followed_on(before, entry)
-  require after.size == before.size, after == before.with_item_at(end, after[end])
+  require entry.size <= Size.max_items()
+  require history.has_records_on(before), log.is_followed_on(before, entry)
+  require after.size == before.size, after == before.with_item_at(at, after[at])
 
   claim history.has_records_on(after)
-  claim if after[end] == mark(entry) {
+  claim if after[at] == mark(entry) {
     history.plus(entry).is_on(after)
   } else {
     history.is_left_on(after, entry)
   }
 
   unfold history.has_records_on(before)
+  records_stay(history, before, after)
+  prove log.is_followed_on(after, entry)
   unfold history.is_left_on(after, entry)
+  if after[at] == mark(entry) { mark_commits(history, after, entry) }
+}
+
+proof fn mark_commits(history: History, card: [u8], entry: [u8]) {
+  spec log = history.log()
+
+  require entry.size <= Size.max_items(), history.has_records_on(card)
+  require log.is_followed_on(card, entry), card[log.end_address()] == mark(entry)
+
+  claim history.plus(entry).is_on(card)
+
+  spec next = log.plus(entry)
+  spec all = log.root.ring.on(card)
+  unfold history.has_records_on(card)
+  prove all[log.end()] == mark(entry)
+  prove all[log.end() + 1..next.end() + 1] == code_of(log.recent.model(), entry) + [blank]
+  prove all[next.end()] == blank and card[next.end_address()] == blank
+  prove all[log.end()..next.end()] == record_of(log.recent.model(), entry)
+  prove all[..next.end()] == next.records()
+  unfold history.plus(entry).has_records_on(card)
 }
 
 // Recovery writes to a torn mark, or else to nothing.
 pub proof fn clearing_decides(history: History, before: [u8], after: [u8], pending: [u8]) {
-  spec end = history.log().end()
+  spec at = history.log().end_address()
 
   require pending.size <= Size.max_items()
-  require history.is_left_on(before, pending), after.size == before.size, end < before.size
-  require after == before
-    or (before[end] != blank and after == before.with_item_at(end, after[end]))
+  require history.is_left_on(before, pending), after.size == before.size
+  require after == before or (before[at] != blank and after == before.with_item_at(at, after[at]))
 
   claim history.has_records_on(after)
   claim history.is_left_on(after, pending) or history.plus(pending).is_on(after)
@@ -57,122 +94,120 @@ pub proof fn clearing_decides(history: History, before: [u8], after: [u8], pendi
   if after != before { mark_decides(history, before, after, pending) }
 }
 
-// Whether the header and the log's records are as they were, apart from the selector.
-spec fn keeps_records(log: Log, before: [u8], after: [u8]) -> Bool {
+// Whether all that the log uses is as it was, apart from the selector and the place of its blank.
+pub spec fn keeps_log(log: Log, before: [u8], after: [u8]) -> Bool {
   after.size == before.size
-    and log_start <= log.end() < before.size
-    and (after[formatted_at] == blank) == (before[formatted_at] == blank)
+    and every at in 0..before.size { after[at] == before[at] or not is_used(log, at) }
+}
+
+spec fn is_used(log: Log, at: Int) -> Bool {
+  ring = log.root.ring
+  if at >= ring.oldest { return at - ring.oldest < log.end() }
+  if at >= ring.start { return at + ring.size() - ring.oldest < log.end() }
+  at < selector_at
+    or log.root.side.at <= at < log.root.side.at + root_size
+    or log.root.saved.at <= at < log.root.saved.at + checkpoint.size
+    or log.root.base.at <= at < log.root.base.at + checkpoint.size
+}
+
+proof fn parts_stay(history: History, before: [u8], after: [u8]) {
+  spec log = history.log()
+
+  require history.has_records_on(before), keeps_log(log, before, after)
+
+  claim after[formatted_at] != blank
     and after[signature_at..selector_at] == before[signature_at..selector_at]
-    and after[log_start..log.end()] == before[log_start..log.end()]
+  claim log.root.ring.on(after)[..log.end()] == log.records()
+  claim log.root.released_count == 0 or checkpoint.holds(log.root.base.on(after), log.base_point())
+  claim checkpoint.holds(log.root.saved.on(after), log.recent.saved)
+
+  unfold history.has_records_on(before)
+  prove log.root.ring.on(after)[..log.end()] == log.root.ring.on(before)[..log.end()]
+  prove log.root.saved.on(after) == log.root.saved.on(before)
+  prove log.root.released_count == 0 or log.root.base.on(after) == log.root.base.on(before)
 }
 
-spec fn keeps_checkpoint(log: Log, before: [u8], after: [u8]) -> Bool {
-  spec at = log.slot.at
-  keeps_records(log, before, after)
-    and Side.selected_by(after[selector_at]) == log.side
-    and after[at..at + checkpoint.size] == before[at..at + checkpoint.size]
+pub spec fn has_switched(log: Log, card: [u8]) -> Bool {
+  card.get(selector_at) is some(selector) and Side.selected_by(selector) != log.root.side
 }
 
-// The record is behind the log's blank, and the selector picks a checkpoint from after it.
-spec fn has_saved(log: Log, before: [u8], after: [u8], entry: [u8]) -> Bool {
+// Whether this root is in its place, whether or not the selector picks it.
+pub spec fn has_root(card: [u8], next: Root) -> Bool {
+  card.size == next.ring.card_size
+    and not next.is_of_older_card()
+    and root.holds(card[next.side.at..next.side.at + root_size], next)
+}
+
+// The entry would pass the limit, and its record is behind the log's blank.
+pub spec fn has_hidden_record(log: Log, card: [u8], entry: [u8]) -> Bool {
+  not log.recent.plus(entry).is_within_limit()
+    and log.has_next_on(card, record_of(log.recent.model(), entry) + [blank])
+    and card[log.end_address()] == blank
+}
+
+// The next root is in its place, and names a checkpoint from after the entry.
+pub spec fn has_saved(log: Log, card: [u8], entry: [u8]) -> Bool {
   next = log.plus(entry)
-  keeps_records(log, before, after)
-    and not log.recent.plus(entry).is_within_limit()
-    and log.end() < next.end() < after.size
-    and after[log.end()] == blank
-    and after[log.end() + 1..next.end()] == record_of(log.recent.model(), entry)
-    and after[next.end()] == blank
-    and Side.selected_by(after[selector_at]) == next.side
-    and checkpoint.holds(after[next.slot.at..next.slot.at + checkpoint.size], next.recent.saved)
+  next.fits()
+    and has_root(card, next.root)
+    and checkpoint.holds(next.root.saved.on(card), next.recent.saved)
 }
 
-// These are all the ways in which an append may leave the card.
-spec fn is_step_of_append(log: Log, before: [u8], after: [u8], entry: [u8]) -> Bool {
-  (keeps_checkpoint(log, before, after)
-      and (after[log.end()] == blank or log.is_followed_on(after, entry)))
-    or has_saved(log, before, after, entry)
-}
-
-spec fn is_committed(log: Log, before: [u8], after: [u8], entry: [u8]) -> Bool {
-  (keeps_checkpoint(log, before, after)
-      and after[log.end()] == mark(entry)
-      and log.is_followed_on(after, entry))
-    or has_saved(log, before, after, entry)
-}
-
-// Each of those ways leaves the earlier entries, and either all of the new one or none of it.
+// However far an append gets, it leaves the earlier entries, and all of the new one or none of it.
 pub proof fn append_decides(history: History, before: [u8], after: [u8], entry: [u8]) {
   spec log = history.log()
 
-  require entry.size <= Size.max_items()
-  require history.is_on(before), is_step_of_append(log, before, after, entry)
+  require entry.size <= Size.max_items(), history.is_on(before)
+  require keeps_log(log, before, after)
+  require after[log.end_address()] == blank or log.is_followed_on(after, entry)
+  require if has_switched(log, after) {
+    has_hidden_record(log, after, entry) and has_saved(log, after, entry)
+  }
 
-  claim if is_committed(log, before, after, entry) {
+  claim if has_switched(log, after) or after[log.end_address()] == mark(entry) {
     history.plus(entry).is_on(after)
   } else {
     history.is_left_on(after, entry)
   }
 
-  if keeps_checkpoint(log, before, after) {
-    records_stay(history, before, after)
-  } else {
+  if has_switched(log, after) {
     saving_commits(history, before, after, entry)
+  } else {
+    records_stay(history, before, after)
+    if after[log.end_address()] == mark(entry) { mark_commits(history, after, entry) }
+    unfold history.is_left_on(after, entry)
   }
 }
 
 proof fn records_stay(history: History, before: [u8], after: [u8]) {
-  require history.has_records_on(before), keeps_checkpoint(history.log(), before, after)
+  require history.has_records_on(before), keeps_log(history.log(), before, after)
+  require not has_switched(history.log(), after)
   claim history.has_records_on(after)
+
+  unfold history.has_records_on(before)
+  parts_stay(history, before, after)
+  spec at = history.root.side.at
+  prove history.root.is_of_older_card() or after[at..at + root_size] == before[at..at + root_size]
+  unfold history.has_records_on(after)
 }
 
 proof fn saving_commits(history: History, before: [u8], after: [u8], entry: [u8]) {
   require entry.size <= Size.max_items()
-  require history.has_records_on(before), has_saved(history.log(), before, after, entry)
+  require history.has_records_on(before), keeps_log(history.log(), before, after)
+  require has_switched(history.log(), after), has_saved(history.log(), after, entry)
+  require has_hidden_record(history.log(), after, entry)
   claim history.plus(entry).is_on(after)
 
   spec log = history.log()
-  prove after[log_start..log.end()] == log.records()
-}
-
-proof fn records_only_grow(history: History, count: Int) {
-  require 0 <= count <= history.entries.size
-  decreases history.entries.size
-  claim history.first(count).log().records().is_prefix_of(history.log().records())
-
-  if count < history.entries.size {
-    spec shorter = history.first(history.entries.size - 1)
-    records_only_grow(shorter, count)
-    prove shorter.first(count) == history.first(count)
-  }
-}
-
-// After some entries' records comes the next one's, perhaps behind a blank, and it decodes.
-pub proof fn next_record_is_read(history: History, count: Int, found: [u8]) {
-  require 0 <= count < history.entries.size
-
-  spec records = history.log().records()
-  spec entry = history.entries[count]
-  spec model = model_after(Model {}, history.entries[..count])
-  spec start = history.first(count).log().records().size
-  spec at = start + if records.get(start) == blank { 1 } else { 0 }
-  claim at < records.size and records[at] == mark(entry)
-  claim history.first(count + 1).log().records().size == at + record_of(model, entry).size
-  claim model_after(Model {}, history.entries[..count + 1]) == model.after(entry)
-  claim not has_no_code(records[at + 1..], model, Size.max_items())
-  claim if starts_with_code(records[at + 1..], model, found) { found == entry }
-
-  spec next = history.first(count + 1)
-  records_only_grow(history, count + 1)
-  prove next.first(count) == history.first(count)
-  prove next.log() == history.first(count).log().plus(entry) by { unfold next.log() }
-  prove at + record_of(model, entry).size == next.log().records().size
-  prove records[at..next.log().records().size] == record_of(model, entry)
-  prove starts_with_code(records[at + 1..], model, entry) by {
-    unfold starts_with_code(records[at + 1..], model, entry)
-  }
-
-  unfold has_no_code(records[at + 1..], model, Size.max_items())
-  if starts_with_code(records[at + 1..], model, found) {
-    codes_are_unique(records[at + 1..], model, found, entry)
-  }
+  spec next = log.plus(entry)
+  spec all = log.root.ring.on(after)
+  unfold history.has_records_on(before)
+  parts_stay(history, before, after)
+  prove all[log.end()] == blank
+  prove all[log.end() + 1..next.end() + 1] == record_of(log.recent.model(), entry) + [blank]
+  prove all[next.end()] == blank and after[next.end_address()] == blank
+  prove all[log.end() + 1..next.end()] == record_of(log.recent.model(), entry)
+  prove all[..next.end()] == next.records()
+  prove next.has_header_on(after)
+  unfold history.plus(entry).has_records_on(after)
 }

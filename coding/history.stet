@@ -1,79 +1,131 @@
 // What it means for a card to hold a list of entries. Only proofs use this, and the rules in
 // proved.stet are stated in its words.
-import ../card { blank }
-import ./checkpoint { Point }
-import ./layout { Side, Slot, formatted_at, log_start, selector_at, signature, signature_at }
+import ../card { Offset, blank }
+import ./checkpoint { Point, max_count }
+import ./layout { log_start }
 import ./model { Model }
 import ./plain_coder { code_of }
 import ./recent { Recent, model_after }
 import ./record { mark, record_of }
+import ./root { Root }
+import ./stream { Stream }
 
-// The limit that a card was formatted with, and the entries that have been added since.
-pub spec data History { replay_limit: Int, entries: List<List<u8>> = [] }
-  where 0 <= replay_limit < 1 << 32, every entry in entries { entry.size <= Size.max_items() }
+// The limit that a card was formatted with, and all the entries that have been added since. The
+// root says how many are released, and recovery starts after the first `saved_count`.
+pub spec data History { replay_limit: Int, stream: Stream, root: Root, saved_count: Int }
+  where 0 <= replay_limit < 1 << 32,
+    root.released_count <= saved_count <= stream.entries.size,
+    every index in saved_count..stream.entries.size { not stream.saves[index] }
 
+pub spec fn History.new(replay_limit: Offset, card_size: Offset) -> History {
+  require card_size > log_start
+
+  History { replay_limit, stream: Stream {}, root: Root.new(card_size), saved_count: 0 }
+}
+
+// The entry that has the number n is entries()[n - 1].
+pub spec fn History.entries(self) -> [List<u8>] { @stream.entries }
+pub spec fn History.released_count(self) -> Int { @root.released_count }
+pub spec fn History.kept(self) -> [List<u8>] { @entries()[@released_count()..] }
+
+// All but the byte that a save adds depends only on the entries, and not on any cut or release.
 pub spec fn History.plus(self, entry: [u8]) -> History {
   opaque
 
   require entry.size <= Size.max_items()
 
-  claim result.replay_limit == @replay_limit and result.entries == @entries + [entry]
+  claim result.replay_limit == @replay_limit and result.entries() == @entries() + [entry]
+  claim result.released_count() == @released_count()
   claim result.log() == @log().plus(entry)
 
-  History { replay_limit: @replay_limit, entries: @entries + [entry] }
+  is_saved = not @log().recent.plus(entry).is_within_limit()
+  count = @entries().size
+  longer = History {
+    replay_limit: @replay_limit,
+    stream: @stream.plus(entry, is_saved),
+    root: if is_saved { @root.after_save() } else { @root },
+    saved_count: if is_saved { count + 1 } else { @saved_count },
+  }
+
+  proof {
+    stream.earlier_records_stay(@stream, entry, is_saved, @released_count(), @saved_count)
+    stream.earlier_records_stay(@stream, entry, is_saved, @released_count(), count)
+    unfold longer.log()
+    unfold @log()
+  }
+
+  prove longer.entries()[..@released_count()] == @entries()[..@released_count()]
+  prove longer.entries()[..@saved_count] == @entries()[..@saved_count]
+  prove longer.entries()[..count] == @entries()
+  longer
 }
 
-// How they're laid out. It depends on nothing else, so a cut can't cost anything that was learned.
+// How they're laid out.
 pub spec fn History.log(self) -> Log {
   opaque
 
-  decreases @entries.size
-  claim result.recent.saved.replay_limit == @replay_limit and result.recent.is_within_limit()
-  claim result.recent.saved.end == log_start + result.older.size
-  claim result.recent.saved.entry_count <= result.recent.saved.end
-  claim result.recent.entry_count() == @entries.size
-  claim result.recent.model() == model_after(Model {}, @entries)
+  claim result.root == @root and result.base == @stream.model_at(@released_count())
+  claim result.recent.saved.replay_limit == @replay_limit
+  claim result.recent.saved.end == @root.ring.address_of(result.older.size)
+  claim result.recent.saved.entry_count == @saved_count
+  claim result.recent.entry_count() == @entries().size
+  claim result.recent.model() == model_after(Model {}, @entries())
+  claim result.records() == @stream.records(@released_count(), @entries().size)
 
-  last = @entries.last() else {
-    saved = Point { replay_limit: @replay_limit, end: log_start, entry_count: 0, model: Model {} }
-    return Log { older: [], side: :left, slot: :first, recent: Recent { saved } }
+  proof {
+    stream.records_split(@stream, @released_count(), @saved_count, @entries().size)
+    stream.unsaved_records(@stream, @saved_count, @entries().size)
+    stream.learning_carries_on(@stream, @saved_count, @entries().size)
   }
 
-  @first(@entries.size - 1).log().plus(last)
+  older = @stream.records(@released_count(), @saved_count)
+  saved = Point {
+    replay_limit: @replay_limit,
+    end: @root.ring.address_of(older.size),
+    entry_count: @saved_count,
+    model: @stream.model_at(@saved_count),
+  }
+
+  Log {
+    root: @root,
+    base: @stream.model_at(@released_count()),
+    older,
+    recent: Recent { saved, entries: @entries()[@saved_count..] },
+  }
 }
 
-pub spec fn History.first(self, count: Int) -> History {
-  require 0 <= count <= @entries.size
-
-  History { replay_limit: @replay_limit, entries: @entries[..count] }
-}
-
-// The records before the current checkpoint, the slot that it's in, and the entries after it.
-pub spec data Log { older: List<u8>, side: Side, slot: Slot, recent: Recent }
+// The model that has learned the released entries, the kept records before the current checkpoint,
+// and the entries after it.
+pub spec data Log { root: Root, base: Model, older: List<u8>, recent: Recent }
 
 pub spec fn Log.records(self) -> List<u8> { @older + @recent.records() }
-pub spec fn Log.end(self) -> Int { @recent.end() }
+pub spec fn Log.end(self) -> Int { @older.size + @recent.records().size }
+pub spec fn Log.end_address(self) -> Int { @root.ring.address_of(@end()) }
+
+// Whether the ring has room for the records and a blank, and each entry has a number.
+pub spec fn Log.fits(self) -> Bool {
+  @end() < @root.ring.size() and @recent.entry_count() <= max_count
+}
 
 // An entry that would pass the limit goes behind a blank, and the model is saved after it.
 pub spec fn Log.plus(self, entry: [u8]) -> Log {
   more = @recent.plus(entry)
-  if more.is_within_limit() {
-    return Log { older: @older, side: @side, slot: @slot, recent: more }
-  }
-
+  if more.is_within_limit() { return Log { ..self, recent: more } }
   older = @records() + [blank] + record_of(@recent.model(), entry)
-  slot: Slot = if @slot is :second { :third } else { :second }
-  Log { older, side: @side.other(), slot, recent: Recent { saved: @recent.saved_after(entry) } }
+  saved = @recent.saved_after(entry, @root.ring.address_of(older.size))
+  Log { root: @root.after_save(), base: @base, older, recent: Recent { saved } }
 }
 
 // The card holds just these entries, and is ready for the next.
 pub spec fn History.is_on(self, card: [u8]) -> Bool {
-  @has_records_on(card) and card[@log().end()] == blank
+  @has_records_on(card) and card[@log().end_address()] == blank
 }
 
 // The same, except that a cut may have left all of `pending` after them, with a torn mark.
 pub spec fn History.is_left_on(self, card: [u8], pending: [u8]) -> Bool {
   opaque
+
+  claim if result { @has_records_on(card) }
 
   @is_on(card) or (@has_records_on(card) and @log().is_torn_on(card, pending))
 }
@@ -81,39 +133,55 @@ pub spec fn History.is_left_on(self, card: [u8], pending: [u8]) -> Bool {
 pub spec fn History.has_records_on(self, card: [u8]) -> Bool {
   opaque
 
-  claim if result { @log().end() < card.size }
+  claim if result { @log().fits() and card.size == @root.ring.card_size }
 
   log = @log()
-  log.end() < card.size
+  log.fits()
+    and log.recent.is_within_limit()
     and log.has_header_on(card)
-    and card[log_start..log.recent.saved.end] == log.older
-    and card[log.recent.saved.end..log.end()] == log.recent.records()
+    and @root.ring.on(card)[..log.end()] == log.records()
 }
 
 pub spec fn Log.has_header_on(self, card: [u8]) -> Bool {
-  card.size >= log_start
-    and card[formatted_at] != blank
-    and card[signature_at..selector_at] == signature
-    and Side.selected_by(card[selector_at]) == @side
-    and checkpoint.holds(card[@slot.at..@slot.at + checkpoint.size], @recent.saved)
+  @root.is_on(card)
+    and checkpoint.holds(@root.saved.on(card), @recent.saved)
+    and (@root.released_count == 0 or checkpoint.holds(@root.base.on(card), @base_point()))
+}
+
+// The checkpoint that the last release saved.
+pub spec fn Log.base_point(self) -> Point {
+  Point {
+    replay_limit: @recent.saved.replay_limit,
+    end: @root.ring.oldest,
+    entry_count: @root.released_count,
+    model: @base,
+  }
 }
 
 // The entry's code is after the log's end, with a blank after it. That leaves out its mark.
 pub spec fn Log.is_followed_on(self, card: [u8], entry: [u8]) -> Bool {
-  more = @recent.plus(entry)
-  0 <= @end()
-    and more.end() < card.size
-    and card[@end() + 1..more.end()] == code_of(@recent.model(), entry)
-    and card[more.end()] == blank
-    and more.is_within_limit()
+  more = Log { ..self, recent: @recent.plus(entry) }
+  card.size == @root.ring.card_size
+    and more.fits()
+    and more.recent.is_within_limit()
+    and @has_next_on(card, code_of(@recent.model(), entry) + [blank])
+}
+
+// Whether these bytes come just after the place of the log's blank.
+pub spec fn Log.has_next_on(self, card: [u8], bytes: [u8]) -> Bool {
+  card.size == @root.ring.card_size
+    and 0 < bytes.size < @root.ring.size() - @end()
+    and @root.ring.part_on(card, @end() + 1, bytes.size) == bytes
 }
 
 spec fn Log.is_torn_on(self, card: [u8], entry: [u8]) -> Bool {
-  @is_followed_on(card, entry) and card[@end()] != mark(entry)
+  @is_followed_on(card, entry) and card[@end_address()] != mark(entry)
 }
 
 // The bytes after the checkpoint that recovery reads.
 pub spec fn History.recovery_bytes(self, card: [u8]) -> [u8] {
-  start = min(@log().recent.saved.end, card.size)
-  card[start..min(start + @replay_limit + 1, card.size)]
+  require @has_records_on(card)
+
+  start = @log().older.size
+  @root.ring.part_on(card, start, min(@replay_limit + 1, @root.ring.size() - start))
 }

@@ -29,6 +29,12 @@ pub table Slot | at: Size {
   third        | header_size + 2 * checkpoint.size
 }
 
+pub spec fn Slot.on(self, card: [u8]) -> [u8] {
+  require @at + checkpoint.size <= card.size
+
+  card[@at..@at + checkpoint.size]
+}
+
 // Filling a slot can't touch the header, the roots, the records or another slot.
 claim every slot: Slot {
   header_size <= slot.at and slot.at + checkpoint.size <= roots_at

@@ -1,11 +1,11 @@
 // Goes through a log's records from the oldest that's kept, learning from each entry as the writer
 // did.
 import ../card { Offset, blank }
-import ./card_lemmas
 import ./history { History }
 import ./model { Model }
 import ./recent { model_after }
 import ./record
+import ./stream
 
 pub type Reader {
   records: List<u8>,
@@ -21,25 +21,32 @@ pub spec fn Reader.has_learned(self, entries: [List<u8>]) -> Bool {
   @entry_count == entries.size and @model == model_after(@base, entries)
 }
 
-// Whether it has read this many of the history's entries, from the history's own records.
+// Whether it has read this many of the history's kept entries, from the history's own records.
 pub spec fn Reader.has_read(self, history: History, count: Int) -> Bool {
   opaque
 
   claim if result {
-    0 <= count <= history.entries.size and @has_learned(history.entries[..count])
+    0 <= count <= history.kept().size
+      and @base == history.log().base
+      and @has_learned(history.kept()[..count])
   }
 
-  0 <= count <= history.entries.size
+  from = history.released_count()
+  0 <= count <= history.kept().size
+    and @base == history.log().base
     and @records == history.log().records()
-    and @at == history.first(count).log().records().size
-    and @has_learned(history.entries[..count])
+    and @at == history.stream.records(from, from + count).size
+    and @model == history.stream.model_at(from + count)
+    and @has_learned(history.kept()[..count])
 }
 
 pub fn Reader.new(model: Model, take records: List<u8>) -> Reader {
   require records.size < 1 << 32
-  claim result.base == model and result.has_learned([])
+  claim result.size() == records.size and result.base == model and result.has_learned([])
   claim every history: History {
-    if records == history.log().records() { result.has_read(history, 0) }
+    if model == history.log().base and records == history.log().records() {
+      result.has_read(history, 0)
+    }
   }
 
   Reader { records, base: proof_only(model), model }
@@ -50,20 +57,24 @@ pub type Step = entry | end | no_record
 // Reads the next record into `entry`.
 pub fn Reader.next(edit self) -> Step {
   claim if result is :entry { @bytes_left() < (old self).bytes_left() }
+  claim @base == old @base and @size() == (old self).size()
   claim @entry_count == old @entry_count + if result is :entry { 1 } else { 0 }
   claim @model == if result is :entry { (old @model).after(@entry) } else { old @model }
   claim every history: History {
-    every count in 0..=history.entries.size {
+    every count in 0..=history.kept().size {
       if (old self).has_read(history, count) {
-        if count == history.entries.size {
+        if count == history.kept().size {
           result is :end
         } else {
-          result is :entry and @entry == history.entries[count] and @has_read(history, count + 1)
+          result is :entry and @entry == history.kept()[count] and @has_read(history, count + 1)
         }
       }
     }
   } by {
-    if count < history.entries.size { card_lemmas.next_record_is_read(history, count, @entry) }
+    spec from = history.released_count()
+    if count < history.kept().size {
+      stream.next_record_is_read(history.stream, from, from + count, @entry)
+    }
   }
 
   if @at == @records.size { return :end }
@@ -77,4 +88,5 @@ pub fn Reader.next(edit self) -> Step {
   :entry
 }
 
+pub spec fn Reader.size(self) -> Size { @records.size }
 pub fn Reader.bytes_left(self) -> Size { @records.size - @at }

@@ -1,6 +1,6 @@
 // What recovery has to find: a checkpoint, and the entries after it. Only proofs use this.
 import ../card { blank }
-import ./checkpoint { Point }
+import ./checkpoint { Point, max_count }
 import ./model { Model }
 import ./plain_coder { code_of }
 import ./record { mark, record_of }
@@ -24,7 +24,6 @@ pub spec data Recent { saved: Point, entries: List<List<u8>> = [] }
 
 pub spec fn Recent.model(self) -> Model { model_after(@saved.model, @entries) }
 pub spec fn Recent.records(self) -> List<u8> { records_of(@saved.model, @entries) }
-pub spec fn Recent.end(self) -> Int { @saved.end + @records().size }
 pub spec fn Recent.entry_count(self) -> Int { @saved.entry_count + @entries.size }
 pub spec fn Recent.text_size(self) -> Int { @entries.sum(entry => entry.size) }
 
@@ -39,10 +38,10 @@ pub spec fn Recent.plus(self, entry: [u8]) -> Recent {
   Recent { saved: @saved, entries: @entries + [entry] }
 }
 
-// The checkpoint that commits one more entry, whose record goes behind the log's blank.
-pub spec fn Recent.saved_after(self, entry: [u8]) -> Point {
+// The checkpoint that commits one more entry, whose record ends at the address `end`.
+pub spec fn Recent.saved_after(self, entry: [u8], end: Int) -> Point {
   more = @plus(entry)
-  Point { ..@saved, end: more.end() + 1, entry_count: more.entry_count(), model: more.model() }
+  Point { ..@saved, end, entry_count: more.entry_count(), model: more.model() }
 }
 
 pub spec fn Recent.is_within_limit(self) -> Bool {
@@ -54,10 +53,13 @@ pub spec fn Recent.is_within_limit(self) -> Bool {
 pub spec fn Recent.is_in(self, bytes: [u8], pending: [u8]) -> Bool {
   opaque
 
-  claim if result { @is_within_limit() and @records().size < bytes.size }
+  claim if result {
+    @is_within_limit() and @records().size < bytes.size and @entry_count() <= max_count
+  }
 
   size = @records().size
   @is_within_limit()
+    and @entry_count() <= max_count
     and size < bytes.size
     and bytes[..size] == @records()
     and (bytes[size] == blank or @is_torn(bytes, pending))

@@ -9,8 +9,14 @@ pub fn Ring.size(self) -> Offset { @card_size - @start }
 
 pub fn Ring.address(self, place: Offset) -> Offset {
   require place < @size()
+  claim result == @address_of(place)
 
   if place < @card_size - @oldest { @oldest + place } else { @oldest + place - @size() }
+}
+
+// The same for proofs, whose places may be of any size.
+pub spec fn Ring.address_of(self, place: Int) -> Int {
+  if @oldest + place < @card_size { @oldest + place } else { @oldest + place - @size() }
 }
 
 // Returns none if the address is outside the ring.
@@ -25,6 +31,38 @@ pub spec fn Ring.is_past(self, place: Int, at: Offset, size: Int) -> Bool {
     and place <= first
     and first + size <= @size()
     and at + size <= @card_size
+}
+
+// The ring's bytes on this card, in the order of their places.
+pub spec fn Ring.on(self, card: [u8]) -> [u8] {
+  opaque
+
+  require card.size == @card_size
+  claim result.size == @size()
+  claim every place in 0..@size() { result[place] == card[@address_of(place)] }
+
+  card[@oldest..] + card[@start..@oldest]
+}
+
+// What `read` gives on this card.
+pub spec fn Ring.part_on(self, card: [u8], place: Int, size: Int) -> [u8] {
+  require card.size == @card_size and 0 <= place < @size() and 0 <= size <= @size() - place
+  claim result == @on(card)[place..place + size]
+
+  at = @address_of(place)
+  room = @card_size - at
+  if size <= room {
+    card[at..at + size]
+  } else {
+    card[at..at + room] + card[@start..@start + size - room]
+  }
+}
+
+// Moving the oldest place on leaves the later bytes where they are.
+pub proof fn turning_keeps_the_rest(before: Ring, after: Ring, card: [u8], place: Int) {
+  require card.size == before.card_size == after.card_size, after.start == before.start
+  require 0 <= place < before.size(), after.oldest == before.address_of(place)
+  claim after.on(card)[..before.size() - place] == before.on(card)[place..]
 }
 
 pub fn Ring.read(self, place: Offset, size: Offset) -> List<u8> {

@@ -2,9 +2,12 @@
 // value, so it can only choose between two things, and those are the roots. On the card, a root is
 // three numbers of 32 bits, two slots' numbers, and a CRC-32C of those.
 import crc
-import ../card { Offset }
+import ../card { Offset, blank }
 import ./checkpoint { Count }
-import ./layout { Side, Slot, log_start, older_log_start, root_size, selector_at }
+import ./layout {
+  Side, Slot, formatted_at, log_start, older_log_start, older_signature, root_size, selector_at,
+  signature, signature_at,
+}
 import ./ring { Ring }
 
 pub data Root {
@@ -13,7 +16,7 @@ pub data Root {
   released_count: Count = 0,
   saved: Slot,  // Recovery starts from this slot's checkpoint.
   base: Slot,   // Reading starts from this one's, if anything has been released.
-}
+} where ring.start == log_start or ring.start == older_log_start
 
 const oldest_at = 0
 const released_count_at = 4
@@ -72,7 +75,47 @@ pub fn Root.after_release(self, through: Count, oldest: Offset, keeps_saved: Boo
   }
 }
 
+// Whether this is the card's current root.
+pub spec fn Root.is_on(self, card: [u8]) -> Bool {
+  card.size == @ring.card_size
+    and card[formatted_at] != blank
+    and Side.selected_by(card[selector_at]) == @side
+    and if @is_of_older_card() {
+      card[signature_at..selector_at] == older_signature
+        and self == Root.of_older_card(@side, @ring.card_size)
+    } else {
+      card[signature_at..selector_at] == signature
+        and holds(card[@side.at..@side.at + root_size], self)
+    }
+}
+
+// Whether these bytes are the root, as it's kept on the card.
+pub spec fn holds(bytes: [u8], root: Root) -> Bool {
+  opaque
+
+  claim if result { bytes.size == root_size and not root.is_of_older_card() }
+
+  bytes.size == root_size
+    and bytes.load_le32(checksum_at) == crc.crc32c_of(0, bytes[..checksum_at])
+    and not root.is_of_older_card()
+    and bytes.load_le32(oldest_at) == root.ring.oldest
+    and bytes.load_le32(released_count_at) == root.released_count
+    and (root.released_count == 0 or bytes.load_le32(card_size_at) == root.ring.card_size)
+    and bytes[saved_at] == Int(root.saved)
+    and bytes[base_at] == Int(root.base)
+}
+
+pub proof fn holds_only_one(bytes: [u8], first: Root, second: Root) {
+  require holds(bytes, first), holds(bytes, second)
+  require first.side == second.side, first.ring.card_size == second.ring.card_size
+
+  about holds(bytes, first), holds(bytes, second)
+  claim first == second
+}
+
 pub fn encode(root: Root) -> [u8; root_size] {
+  claim if not root.is_of_older_card() { holds(result, root) }
+
   var bytes = [u8(0); root_size]
   bytes.store_le32(oldest_at, u32(root.ring.oldest))
   bytes.store_le32(released_count_at, u32(root.released_count))
@@ -86,6 +129,13 @@ pub fn encode(root: Root) -> [u8; root_size] {
 // Returns none if the bytes are damaged, or don't suit a card of this size.
 pub fn decode(bytes: [u8], side: Side, card_size: Offset) -> Root? {
   require bytes.size == root_size
+  claim if result is some(root) {
+    holds(bytes, root) and root.side == side and root.ring.card_size == card_size
+  }
+
+  claim if result is none {
+    every root: Root { root.ring.card_size != card_size or not holds(bytes, root) }
+  }
 
   if bytes.load_le32(checksum_at) != crc.crc32c(0, bytes[..checksum_at]) { return none }
   (oldest, released_count) = (bytes.load_le32(oldest_at), bytes.load_le32(released_count_at))

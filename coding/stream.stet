@@ -2,8 +2,10 @@
 // card holds the records of those that are kept. Only proofs use this.
 import ../card { blank }
 import ./model { Model }
+import ./range_coder { has_no_code }
 import ./recent { model_after, records_of }
-import ./record { record_of }
+import ./record { mark, record_of }
+import ./unique_codes { codes_are_unique, starts_with_code }
 
 // `saves` says of each entry whether it was committed by saving the model.
 pub spec data Stream { entries: List<List<u8>> = [], saves: List<Bool> = [] }
@@ -76,5 +78,34 @@ pub proof fn unsaved_records(stream: Stream, from: Int, to: Int) {
   if from < to {
     unsaved_records(stream, from, to - 1)
     learning_carries_on(stream, from, to - 1)
+  }
+}
+
+// After some entries' records comes the next one's, perhaps behind a blank, and it decodes.
+pub proof fn next_record_is_read(stream: Stream, from: Int, count: Int, found: [u8]) {
+  require 0 <= from <= count < stream.entries.size
+
+  spec records = stream.records(from, stream.entries.size)
+  spec entry = stream.entries[count]
+  spec model = stream.model_at(count)
+  spec start = stream.records(from, count).size
+  spec at = start + if records.get(start) == blank { 1 } else { 0 }
+  claim at < records.size and records[at] == mark(entry)
+  claim stream.records(from, count + 1).size == at + record_of(model, entry).size
+  claim stream.model_at(count + 1) == model.after(entry)
+  claim not has_no_code(records[at + 1..], model, Size.max_items())
+  claim if starts_with_code(records[at + 1..], model, found) { found == entry }
+
+  spec end = stream.records(from, count + 1).size
+  records_split(stream, from, count + 1, stream.entries.size)
+  prove records[start..end] == stream.record(count)
+  prove records[at..end] == record_of(model, entry)
+  prove starts_with_code(records[at + 1..], model, entry) by {
+    unfold starts_with_code(records[at + 1..], model, entry)
+  }
+
+  unfold has_no_code(records[at + 1..], model, Size.max_items())
+  if starts_with_code(records[at + 1..], model, found) {
+    codes_are_unique(records[at + 1..], model, found, entry)
   }
 }

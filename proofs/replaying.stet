@@ -41,6 +41,12 @@ proof fn goes_on_past_mark(done: Recent, all: Recent, bytes: [u8], pending: [u8]
     }
   }
 
+  claim every found: List<u8> {
+    if starts_with_code(next_code(done, bytes), done.model(), found) and bytes[at] == mark(found) {
+      done.entry_count() < max_count
+    }
+  }
+
   recent.reading_is_on_course(done, all, bytes, pending)
   prove done.is_followed_by(bytes, entry)
   spec code = next_code(done, bytes)

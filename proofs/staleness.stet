@@ -2,13 +2,9 @@
 part of cutlog
 
 internal spec fn Journal.matches(self, card: [u8]) -> Bool {
-  card.size == @root.ring.card_size
-    and card[formatted_at] != blank
-    and card[signature_at..selector_at] == signature
-    and Side.selected_by(card[selector_at]) == @root.side
-    and card[@root.saved.at..@root.saved.at + checkpoint.size] == @saved
-    and card[@end - @tail.size..@end] == @tail
-    and card[@end] == blank
+  @root.is_on(card)
+    and @root.saved.on(card) == @saved
+    and @root.ring.part_on(card, @end - @tail.size, @tail.size + 1) == @tail + [blank]
 }
 
 internal proof fn matches_just_when_current(
@@ -18,16 +14,21 @@ internal proof fn matches_just_when_current(
   pending: [u8],
 ) {
   require history.is_left_on(card, pending), pending.size <= Size.max_items()
-  claim journal.matches(card) == (journal.is_for(history, card) and history.is_on(card))
+  claim journal.matches(card) == (journal.is_for(history) and history.is_on(card))
 
   spec log = history.log()
-  spec saved = card[log.slot.at..log.slot.at + checkpoint.size]
+  spec saved = log.root.saved.on(card)
   card_lemmas.recovery_reads_enough(history, card, pending)
+  unfold history.has_records_on(card)
+  prove log.root.ring.on(card)[log.older.size..log.end()] == log.recent.records()
   if journal.matches(card) {
+    prove journal.root == log.root
+    prove journal.recent.saved == log.recent.saved
+    prove journal.end - journal.tail.size == log.older.size
     stops_at_blank(journal.recent, log.recent, history.recovery_bytes(card), pending)
   }
 
-  if journal.is_for(history, card) {
+  if journal.is_for(history) {
     checkpoint.is_held_in_one_way(saved, journal.saved, log.recent.saved)
   }
 }
