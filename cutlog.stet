@@ -16,7 +16,7 @@ must only panic explicitly
 import ./card { Card, Fault, Offset, blank }
 import ./coding/card_lemmas
 import ./coding/checkpoint { Checkpoint, max_count }
-import ./coding/history { History }
+import ./coding/history { History, release_shortens_replay }
 import ./coding/layout { Side, Slot, formatted_at, log_start, selector_at, signature, signature_at }
 import ./coding/model { Model }
 import ./coding/range_coder { has_no_code }
@@ -505,10 +505,29 @@ pub fn Journal.release(edit self, through: Int) fails Problem | Fault uses Card 
 // Returns the checkpoint just after the entry `through`, and the journal that starts there.
 fn Journal.after_release(self, take reader: Reader, through: Count) -> (Checkpoint, Journal)
     fails Problem {
-  proved require reader.size() == @end and reader.entry_count == 0 and @released_count < through
+  proved require reader.size() == @end and reader.entry_count == 0
+  proved require @released_count < through <= @entry_count
+  claim if succeeds {
+    result.1.root.side == @root.side.other() and result.1.root.base == @root.spare()
+  }
 
+  claim every history: History {
+    if @is_for(history) and reader.has_read(history, 0) {
+      succeeds
+        and result.1.is_for(history.release(through))
+        and result.0.point() == history.release(through).log().base_point()
+    }
+  } by {
+    release_finds_the_rest(self, history, through)
+  }
+
+  spec first = reader
   while @released_count + reader.entry_count < through {
-    invariant reader.size() == @end
+    invariant reader.size() == @end and @released_count + reader.entry_count <= through
+    invariant every history: History {
+      if first.has_read(history, 0) { reader.has_read(history, reader.entry_count) }
+    }
+
     decreases reader.bytes_left()
 
     if reader.next() is not :entry { fail Problem.damaged(@root.ring.address(reader.at)) }
@@ -601,7 +620,7 @@ fn Journal.check_readable(self, first: Int) {
   if first <= @released_count { fail Problem.released }
 }
 
-fn Journal.reader(self) -> Reader { Reader.new(@base_model(), @root.ring.read(0, @end)) }
+internal fn Journal.reader(self) -> Reader { Reader.new(@base_model(), @root.ring.read(0, @end)) }
 
 // The model that has learned just the released entries.
 fn Journal.base_model(self) -> Model {

@@ -2,9 +2,10 @@
 // any write. What one claims of the card is what the next requires, so they cover any run of calls
 // and cuts. This file has no "pub module" line, so the package's users can't import it.
 import ./card { Card, Fault, Offset, blank }
-import ./coding/card_lemmas { has_hidden_record, has_saved, has_switched, keeps_log }
+import ./coding/card_lemmas { has_hidden_record, has_released, has_saved, has_switched, keeps_log }
 import ./coding/history { History }
 import ./coding/layout { formatted_at }
+import ./coding/reader { Reader }
 import ./coding/root { Root }
 import ./coding/stream
 import ./cutlog { Journal, Problem, min_card_size }
@@ -118,6 +119,73 @@ pub fn append(
   with Card = edit card { journal.append(entry) }
 }
 
+// The journal may be any at all, and so may the number.
+pub fn release(
+  edit card: FragileCard,
+  edit journal: Journal,
+  through: Int,
+  history: ProofOnly<History>,
+  pending: List<u8>,
+) fails Problem | Fault {
+  spec is_older = history.root.is_of_older_card()
+  spec is_ready = (old journal).is_for(history) and history.is_on(old card.bytes)
+  spec is_due = is_ready and not is_older and history.can_release(through)
+  proved require history.is_left_on(card.bytes, pending)
+
+  // A cut leaves all of those entries released or none, and the others as they were.
+  claim if is_due {
+    history.is_on(card.bytes) or history.release(through).is_on(card.bytes)
+  } by {
+    spec log = history.log()
+    prove keeps_log(log, old card.bytes, card.bytes) and card.bytes[log.end_address()] == blank
+    prove if has_switched(log, card.bytes) {
+      has_released(history.release(through).log(), card.bytes)
+    }
+
+    card_lemmas.release_decides(history, old card.bytes, card.bytes, through)
+  }
+
+  // A release that's acknowledged is on the card.
+  claim if is_due and succeeds {
+    history.release(through).is_on(card.bytes) and journal.is_for(history.release(through))
+  } by {
+    prove has_switched(history.log(), card.bytes)
+    card_lemmas.release_decides(history, old card.bytes, card.bytes, through)
+  }
+
+  // It goes through if the power lasts, however full the card is.
+  claim if is_due and old card.has_power and old card.writes_left >= 3 { succeeds }
+
+  // Any other call changes nothing, and succeeds just if there's nothing left to release.
+  claim if not is_due {
+    card.bytes == old card.bytes and identical(journal, old journal)
+  }
+
+  claim if old card.has_power {
+    (fails Problem.stale) == not is_ready
+      and (fails Problem.older_card) == (is_ready and is_older)
+      and (fails Problem.no_such_entry)
+        == (is_ready and not is_older and through > history.entries().size)
+  }
+
+  claim if old card.has_power
+      and is_ready
+      and not is_older
+      and through <= history.released_count() {
+    succeeds
+  }
+
+  proof cutlog.matches_just_when_current(journal, history, card.bytes, pending)
+  proof unfold history.has_records_on(card.bytes)
+  prove history.root.ring.part_on(card.bytes, 0, history.log().end()) == history.log().records()
+  prove if card.has_power { is_current_on(card, journal) == journal.matches(card.bytes) }
+  prove if card.has_power and is_due {
+    reader_on(card, journal) is some(reader) and reader.has_read(history, 0)
+  }
+
+  with Card = edit card { journal.release(through) }
+}
+
 // Reading gives every kept entry exactly, in order, and nothing else.
 pub fn entries(
   card: FragileCard,
@@ -149,8 +217,12 @@ pub proof fn journal_is_right(journal: Journal, history: History) {
 }
 
 // Only a format changes a card that isn't formatted, and no journal can read from one.
-pub fn use_unformatted(edit card: FragileCard, edit journal: Journal, entry: [u8]) -> Bool
-    fails Fault {
+pub fn use_unformatted(
+  edit card: FragileCard,
+  edit journal: Journal,
+  entry: [u8],
+  number: Int,
+) -> Bool fails Fault {
   require card.bytes.size >= min_card_size and card.bytes[formatted_at] == blank
   claim card.bytes == old card.bytes
   claim if card.has_power { succeeds and result }
@@ -168,9 +240,13 @@ pub fn use_unformatted(edit card: FragileCard, edit journal: Journal, entry: [u8
     journal.append(entry) catch Problem(problem) {
       if problem is :stale { refusals += 1 }
     }
+
+    journal.release(number) catch Problem(problem) {
+      if problem is :stale { refusals += 1 }
+    }
   }
 
-  refusals == 3
+  refusals == 4
 }
 
 // Whatever the card holds, no call panics or hangs, or goes past the card's end.
@@ -189,6 +265,14 @@ pub fn append_to_any(edit card: FragileCard, edit journal: Journal, entry: [u8])
   with Card = edit card { journal.append(entry) }
 }
 
+pub fn release_on_any(edit card: FragileCard, edit journal: Journal, through: Int)
+    fails Problem | Fault {
+  claim never panics
+  claim terminates
+
+  with Card = edit card { journal.release(through) }
+}
+
 pub fn entries_of_any(card: FragileCard, journal: Journal) -> List<List<u8>> fails Problem | Fault {
   claim never panics
   claim terminates
@@ -203,4 +287,8 @@ fn root_on(card: FragileCard) -> Root? {
 
 fn is_current_on(card: FragileCard, journal: Journal) -> Bool {
   with Card = copy card { journal.is_current() } catch _ { false }
+}
+
+fn reader_on(card: FragileCard, journal: Journal) -> Reader? {
+  with Card = copy card { journal.reader() } catch _ { none }
 }

@@ -1,11 +1,12 @@
 // Lemmas about a card that holds a log: what's read from it, and what each write does to it.
 import ../card { blank }
 import ./checkpoint
-import ./history { History, Log }
+import ./history { History, Log, release_shortens_replay }
 import ./layout { Side, formatted_at, root_size, selector_at, signature_at }
 import ./plain_coder { code_of }
 import ./recent
 import ./record { mark, record_of }
+import ./ring
 import ./root { Root }
 
 // What `open` reads of such a card is enough to find its entries.
@@ -176,6 +177,41 @@ pub proof fn append_decides(history: History, before: [u8], after: [u8], entry: 
     records_stay(history, before, after)
     if after[log.end_address()] == mark(entry) { mark_commits(history, after, entry) }
     unfold history.is_left_on(after, entry)
+  }
+}
+
+// The next root is in its place, and names a checkpoint from after the released entries.
+pub spec fn has_released(next: Log, card: [u8]) -> Bool {
+  has_root(card, next.root) and checkpoint.holds(next.root.base.on(card), next.base_point())
+}
+
+// However far a release gets, it leaves all of its entries released or none.
+pub proof fn release_decides(history: History, before: [u8], after: [u8], through: Int) {
+  spec log = history.log()
+
+  require history.is_on(before), history.can_release(through)
+  require keeps_log(log, before, after), after[log.end_address()] == blank
+  require if has_switched(log, after) { has_released(history.release(through).log(), after) }
+
+  claim if has_switched(log, after) {
+    history.release(through).is_on(after)
+  } else {
+    history.is_on(after)
+  }
+
+  if has_switched(log, after) {
+    spec next = history.release(through).log()
+    spec size = history.size_of(history.released_count(), through)
+    unfold history.has_records_on(before)
+    parts_stay(history, before, after)
+    release_shortens_replay(history, through)
+    ring.turning_keeps_the_rest(log.root.ring, next.root.ring, after, size)
+    prove next.root.ring.on(after)[..next.end()] == log.root.ring.on(after)[size..log.end()]
+    prove next.root.ring.on(after)[..next.end()] == next.records()
+    prove next.has_header_on(after) and next.end_address() == log.end_address()
+    unfold history.release(through).has_records_on(after)
+  } else {
+    records_stay(history, before, after)
   }
 }
 

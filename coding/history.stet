@@ -60,6 +60,67 @@ pub spec fn History.plus(self, entry: [u8]) -> History {
   longer
 }
 
+// How many bytes the entries took, from after the number `from` up to the number `to`.
+pub spec fn History.size_of(self, from: Int, to: Int) -> Int {
+  require 0 <= from <= to <= @entries().size
+
+  @stream.records(from, to).size
+}
+
+pub spec fn History.can_release(self, through: Int) -> Bool {
+  @log().fits() and @released_count() < through <= @entries().size
+}
+
+// A release moves the root on. If it reaches the checkpoint, recovery starts from the release.
+pub spec fn History.release(self, through: Int) -> History {
+  opaque
+
+  require @can_release(through)
+
+  spec size = @size_of(@released_count(), through)
+  claim result.replay_limit == @replay_limit and result.stream == @stream
+  claim result.saved_count == max(@saved_count, through)
+  claim size <= @log().end() and result.log().records() == @log().records()[size..]
+  claim result.root
+    == @root.after_release(through, @root.ring.address_of(size), through < @saved_count)
+
+  proof stream.records_split(@stream, @released_count(), through, @entries().size)
+  oldest = @root.ring.address_of(@size_of(@released_count(), through))
+  History {
+    ..self,
+    root: @root.after_release(through, oldest, through < @saved_count),
+    saved_count: max(@saved_count, through),
+  }
+}
+
+// What's left to replay after a release is all that was, or the part after the released entries.
+pub proof fn release_shortens_replay(history: History, through: Int) {
+  require history.can_release(through), history.log().recent.is_within_limit()
+
+  spec log = history.log()
+  spec next = history.release(through).log()
+  spec size = history.size_of(history.released_count(), through)
+  claim next.recent.is_within_limit() and next.end() == log.end() - size
+  claim if through < history.saved_count {
+    size < log.older.size and next.recent == log.recent
+  } else {
+    size >= log.older.size
+      and next.older.is_empty()
+      and next.recent.saved == next.base_point()
+      and next.recent.records() == log.recent.records()[size - log.older.size..]
+  }
+
+  unfold history.log()
+  unfold history.release(through).log()
+  if through < history.saved_count {
+    stream.records_split(history.stream, history.released_count(), through, history.saved_count)
+  } else {
+    stream.records_split(history.stream, history.released_count(), history.saved_count, through)
+    prove next.recent.entries == log.recent.entries[through - history.saved_count..]
+    prove next.recent.text_size() <= log.recent.text_size()
+  }
+}
+
 // How they're laid out.
 pub spec fn History.log(self) -> Log {
   opaque

@@ -29,14 +29,15 @@ pub spec fn Reader.has_read(self, history: History, count: Int) -> Bool {
     0 <= count <= history.kept().size
       and @base == history.log().base
       and @has_learned(history.kept()[..count])
+      and @at == history.size_of(history.released_count(), history.released_count() + count)
+      and @model == history.stream.model_at(history.released_count() + count)
   }
 
-  from = history.released_count()
   0 <= count <= history.kept().size
     and @base == history.log().base
     and @records == history.log().records()
-    and @at == history.stream.records(from, from + count).size
-    and @model == history.stream.model_at(from + count)
+    and @at == history.size_of(history.released_count(), history.released_count() + count)
+    and @model == history.stream.model_at(history.released_count() + count)
     and @has_learned(history.kept()[..count])
 }
 

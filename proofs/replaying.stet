@@ -58,3 +58,19 @@ proof fn goes_on_past_mark(done: Recent, all: Recent, bytes: [u8], pending: [u8]
     unique_codes.codes_are_unique(code, done.model(), found, entry)
   }
 }
+
+// After a release, the rest of the journal's tail holds just what's left to replay.
+proof fn release_finds_the_rest(journal: Journal, history: History, through: Int) {
+  require journal.is_for(history), history.can_release(through)
+
+  spec next = history.release(through).log()
+  spec size = history.size_of(history.released_count(), through)
+  spec saved_at = journal.end - journal.tail.size
+  claim (through < history.saved_count) == (size < saved_at) and next.end() == journal.end - size
+  claim next.recent.saved
+    == if through < history.saved_count { journal.recent.saved } else { next.base_point() }
+  claim next.recent.is_in(journal.tail[max(size - saved_at, 0)..] + [blank], [])
+
+  release_shortens_replay(history, through)
+  unfold next.recent.is_in(journal.tail[max(size - saved_at, 0)..] + [blank], [])
+}
