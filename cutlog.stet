@@ -605,12 +605,17 @@ pub fn Journal.entries_from(self, first: Int) -> List<Numbered> fails Problem | 
 
   @check_readable(first)
   if first > @entry_count { return [] }
-  var kept = @read_all(@reader()), found = List<Numbered>()
-  for entry in take kept.split_off(first - @released_count - 1) {
-    found.push(Numbered { number: first + found.size, entry })
-  }
+  var kept = @read_all(@reader())
+  with_numbers(first, kept.split_off(first - @released_count - 1))
+}
 
-  found
+fn with_numbers(first: Count, take entries: List<List<u8>>) -> List<Numbered> {
+  claim result.size == entries.size
+  claim every at, found in result { found.number == first + at and found.entry == entries[at] }
+
+  var numbered = List<Numbered>()
+  for at, entry in take entries { numbered.push(Numbered { number: first + at, entry }) }
+  numbered
 }
 
 // A reader may start one past the newest entry, and then finds nothing.

@@ -5,10 +5,13 @@ import ./card { Card, Fault, Offset, blank }
 import ./coding/card_lemmas { has_hidden_record, has_released, has_saved, has_switched, keeps_log }
 import ./coding/history { History }
 import ./coding/layout { formatted_at }
+import ./coding/model { Model }
 import ./coding/reader { Reader }
+import ./coding/recent { model_after }
+import ./coding/record { record_of }
 import ./coding/root { Root }
 import ./coding/stream
-import ./cutlog { Journal, Problem, min_card_size }
+import ./cutlog { Journal, Numbered, Problem, min_card_size }
 import ./fragile_card { FragileCard }
 
 // The card may hold anything.
@@ -205,6 +208,95 @@ pub fn entries(
   with Card = copy card { journal.entries() }
 }
 
+// Reading from a number gives every later entry exactly, under its own number, or says why not.
+pub fn entries_from(
+  card: FragileCard,
+  journal: Journal,
+  first: Int,
+  history: ProofOnly<History>,
+  pending: List<u8>,
+) -> List<Numbered> fails Problem | Fault {
+  spec all = history.entries()
+  proved require history.is_left_on(card.bytes, pending) and journal.is_for(history)
+  claim if card.has_power {
+    (fails Problem.released) == (1 <= first <= history.released_count())
+      and (fails Problem.no_such_entry) == (first < 1 or first > all.size + 1)
+      and succeeds == (history.released_count() < first <= all.size + 1)
+  }
+
+  claim if succeeds {
+    result.size == all.size + 1 - first and every at, found in result {
+      found.number == first + at and found.entry == all[first + at - 1]
+    }
+  }
+
+  proof card_lemmas.recovery_reads_enough(history, card.bytes, pending)
+  proof unfold history.has_records_on(card.bytes)
+  proof stream.learning_carries_on(history.stream, history.released_count(), all.size)
+  prove if card.has_power { root_on(card) == history.root }
+  prove history.root.ring.part_on(card.bytes, 0, history.log().end()) == history.log().records()
+  prove if card.has_power {
+    reader_on(card, journal) is some(reader) and reader.has_read(history, 0)
+  }
+
+  with Card = copy card { journal.entries_from(first) }
+}
+
+// A released entry doesn't come back through a journal from before the release.
+pub fn read_behind_release(
+  card: FragileCard,
+  journal: Journal,
+  first: Int,
+  history: ProofOnly<History>,
+  pending: List<u8>,
+) -> Bool fails Fault {
+  proved require history.is_left_on(card.bytes, pending)
+  proved require journal.released_count < history.released_count()
+  claim if card.has_power { succeeds and result }
+
+  proof card_lemmas.recovery_reads_enough(history, card.bytes, pending)
+  prove if card.has_power { root_on(card) == history.root }
+  var refusals = 0
+  with Card = copy card {
+    _ = journal.entries() catch Problem(problem) {
+      if problem is :stale { refusals += 1 }
+    }
+
+    _ = journal.entries_from(first) catch Problem(problem) {
+      if problem is :stale { refusals += 1 }
+    }
+  }
+
+  refusals == 2
+}
+
+// An entry takes the record that all the entries before it give it, released or not, and at most
+// one byte more. What the earlier ones took doesn't change.
+pub proof fn append_takes_its_record(history: History, entry: [u8], from: Int, to: Int) {
+  require 0 <= from <= to <= history.entries().size, entry.size <= Size.max_items()
+
+  spec longer = history.plus(entry)
+  spec count = history.entries().size
+  spec taken = longer.size_of(count, count + 1)
+  claim longer.log().end() == history.log().end() + taken
+  claim 0 <= taken - record_of(model_after(Model {}, history.entries()), entry).size <= 1
+  claim longer.size_of(from, to) == history.size_of(from, to)
+
+  unfold history.plus(entry)
+  stream.earlier_records_stay(history.stream, entry, longer.stream.saves[count], from, to)
+}
+
+// A release frees just what its entries took, and changes no entry and no number.
+pub proof fn release_frees_its_records(history: History, through: Int) {
+  require history.can_release(through)
+
+  spec after = history.release(through)
+  claim after.released_count() == through and after.entries() == history.entries()
+  claim after.log().end()
+    == history.log().end() - history.size_of(history.released_count(), through)
+  claim after.root.ring.size() == history.root.ring.size()
+}
+
 // What a journal says of its log is true.
 pub proof fn journal_is_right(journal: Journal, history: History) {
   require journal.is_for(history)
@@ -237,6 +329,10 @@ pub fn use_unformatted(
       if problem is :stale { refusals += 1 }
     }
 
+    _ = journal.entries_from(number) catch Problem(problem) {
+      if problem is :stale { refusals += 1 }
+    }
+
     journal.append(entry) catch Problem(problem) {
       if problem is :stale { refusals += 1 }
     }
@@ -246,7 +342,7 @@ pub fn use_unformatted(
     }
   }
 
-  refusals == 4
+  refusals == 5
 }
 
 // Whatever the card holds, no call panics or hangs, or goes past the card's end.
@@ -278,6 +374,14 @@ pub fn entries_of_any(card: FragileCard, journal: Journal) -> List<List<u8>> fai
   claim terminates
 
   with Card = copy card { journal.entries() }
+}
+
+pub fn entries_from_any(card: FragileCard, journal: Journal, first: Int) -> List<Numbered>
+    fails Problem | Fault {
+  claim never panics
+  claim terminates
+
+  with Card = copy card { journal.entries_from(first) }
 }
 
 // The calls above begin with these reads. A step that says what they find splits a long proof.
