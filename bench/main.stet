@@ -27,4 +27,18 @@ fn main() {
 
     Console.print("read: {count} entries in {Clock.monotonic() - start}")
   }
+
+  // Each quarter should take as long as the first, however much has been released.
+  with Card = SimulatedCard.new(4096) {
+    var journal = cutlog.format(512)
+    for quarter in entries.chunks(entries.size / 4) {
+      start = Clock.monotonic()
+      for entry in quarter {
+        journal.append(entry)
+        if journal.entry_count % 50 == 0 { journal.release(journal.entry_count - 20) }
+      }
+
+      Console.print("4 KiB card: on to entry {journal.entry_count} in {Clock.monotonic() - start}")
+    }
+  }
 }

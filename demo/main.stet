@@ -1,4 +1,5 @@
-// A clinic keeps its log on a card of 4 KiB, through one blackout after another.
+// A clinic keeps its log on a card of 4 KiB, through one blackout after another. Whenever the
+// card is full, its entries are collected and released.
 import cutlog { Journal, Problem }
 import random
 import cutlog/card { Card, Fault, SimulatedCard }
@@ -12,34 +13,46 @@ fn start_up() -> Journal {
   cutlog.open() catch Problem.not_formatted { cutlog.format(replay_limit) }
 }
 
-fn log_the_rest(entries: [List<u8>]) {
+// The collector's copy outlasts the blackouts, so its size says where to carry on.
+fn collect(edit journal: Journal, edit collected: List<List<u8>>) {
+  journal.each_from(collected.size + 1, (_, entry) => collected.push(copy entry))
+  journal.release(collected.size)
+}
+
+fn log_the_rest(entries: [List<u8>], edit collected: List<List<u8>>) {
   var journal = start_up()
   Console.print(
-    "power on: {journal.entry_count} entries, and {journal.replay.text_bytes} bytes were replayed"
+    "power on: {journal.entry_count} entries, {journal.released_count} released, and "
+      + "{journal.replay.text_bytes} bytes were replayed"
   )
 
   // The count says whether the entry that was being written got in, so none is logged twice.
-  for entry in entries[journal.entry_count..] { journal.append(entry) }
+  for entry in entries[journal.entry_count..] {
+    journal.append(entry) catch Problem.full {
+      collect(edit journal, edit collected)
+      journal.append(entry)
+    }
+  }
 }
 
-fn report(entries: [List<u8>]) {
+fn report(entries: [List<u8>], collected: [List<u8>]) {
   journal = cutlog.open()
-  found = journal.entries()
-  if found != entries { panic("the log doesn't match what was written") }
+  kept = journal.entries()
+  if collected + kept != entries { panic("the log doesn't match what was written") }
 
-  Console.print("\nAll {found.size} entries read back exactly. The last three are:")
-  for entry in found.last_items(3) { Console.print("  {entry.utf8_lossy()}") }
-  text_size = found.sum(entry => entry.size)
+  Console.print("\nAll {entries.size} entries read back exactly. The last three are:")
+  for entry in kept.last_items(3) { Console.print("  {entry.utf8_lossy()}") }
+  text_size = kept.sum(entry => entry.size)
   used = card_size - cutlog.min_card_size - journal.free_bytes()
-  Console.print("Their {text_size} bytes take {used} on the card.")
+  Console.print("The card keeps {kept.size}, whose {text_size} bytes take {used}.")
 }
 
 fn main() {
-  entries = clinic.entries(125)
-  var card = SimulatedCard.new(card_size), blackouts = random.new(7)
+  entries = clinic.entries(400)
+  var card = SimulatedCard.new(card_size), blackouts = random.new(7), collected = List<List<u8>>()
   loop {
-    card.cut_power_after(blackouts.below(1500), torn: u8(blackouts.below(256)))
-    with Card = edit card { log_the_rest(entries) } catch Fault.power_cut {
+    card.cut_power_after(blackouts.below(4000), torn: u8(blackouts.below(256)))
+    with Card = edit card { log_the_rest(entries, edit collected) } catch Fault.power_cut {
       Console.print("  blackout!")
       continue
     }
@@ -47,5 +60,5 @@ fn main() {
     break
   }
 
-  with Card = edit card { report(entries) }
+  with Card = edit card { report(entries, collected) }
 }

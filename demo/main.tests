@@ -6,5 +6,5 @@ test "the clinic's log comes through its blackouts" {
   expect code == 0
   output = stdout.out.utf8_lossy()
   expect output.count("blackout!") >= 5
-  expect output.contains("All 125 entries read back exactly")
+  expect output.contains("All 400 entries read back exactly")
 }

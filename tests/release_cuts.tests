@@ -171,3 +171,26 @@ fn check_reading(journal: Journal, log: Log) {
     expect read_from(journal, first) == numbered(first, own)
   }
 }
+
+// This is how the README says to collect. The cut may come too late to matter.
+test "a collector that resumes after each cut gets every entry once, in order" (
+  cuts: List<(Few, u8)>,
+) {
+  with Card = SimulatedCard.new(cutlog.min_card_size + 30) {
+    _ = cutlog.format(20)
+    entries = List.filled_by(12, i => check_entry(i + 1))
+    var collected = List<List<u8>>()
+    for (writes_left, junk) in cuts.map(((few, junk)) => (Int(few), junk)) + [(1000, u8(0))] {
+      with Card = Spoiler { writes_left, junk } {
+        var journal = cutlog.open()
+        loop {
+          journal.each_from(collected.size + 1, (_, entry) => collected.push(copy entry))
+          journal.release(collected.size)
+          journal.append(entries.get(journal.entry_count) else break)
+        }
+      } catch Fault.power_cut {}
+    }
+
+    expect collected == entries and cutlog.open().released_count == 12
+  }
+}
