@@ -46,6 +46,7 @@
   - A damaged selector can undo the last save or release, with no warning. Undoing a save drops the entry that made it and all that follow. Undoing a release brings its entries back, or reads as damage if their room was reused. That takes four or more flipped bits, but only one may do if a cut tore the selector.
   - A first byte that turns to 0xff says "not formatted".
   - A damaged record before the last save hides every later entry, and so does damage to the model that the last release saved. `open` and `append` still succeed. Only reading and releasing report it, and nothing from there on can be released, so only a format frees that room.
+  - A release that stops short of the last save checks only each record's one-byte checksum, so it can pass a damaged record that reads as another entry.
 - **Two tasks mustn't use one card at once,** and nothing stops them. Two cores that appended together were acknowledged, and left the log damaged.
 - **A journal can miss a format when it reads,** if the new log starts with as many entries in as many bytes, as many of them released, with the same byte frequencies and the same records since the last save. So with a limit of 0, it can read "fuel 14%" from the new log where it wrote "fuel 41%". If the new log is damaged, it may read entries of either log.
 - **A very large limit slows appends,** since each reads as much as recovery does. With a limit as large as the card, the time to fill it grows with the square of its size: 4 MB takes about 40 s, against 0.07 s with a limit of 4,096.
