@@ -578,7 +578,6 @@ pub fn Journal.each_from<E>(self, first: Int, visit: fn(Int, [u8]) fails E)
   if first > @entry_count { return }
   var reader = @reader()
   while @read_next(edit reader) {
-    invariant reader.size() == @end
     decreases reader.bytes_left()
 
     number = @released_count + reader.entry_count
@@ -708,7 +707,6 @@ fn Journal.reads_to_end(self, take reader: Reader) -> Bool {
 
   spec start = reader
   while @read_next(edit reader) catch Problem(_) { return false } {
-    invariant reader.size() == @end
     invariant every history: History {
       if start.has_read(history, 0) { reader.has_read(history, reader.entry_count) }
     }

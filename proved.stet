@@ -205,6 +205,10 @@ pub fn entries(
   proof stream.learning_carries_on(history.stream, history.released_count(), history.entries().size)
   prove if card.has_power { root_on(card) == history.root }
   prove history.root.ring.part_on(card.bytes, 0, history.log().end()) == history.log().records()
+  prove if card.has_power {
+    reader_on(card, journal) is some(reader) and reader.has_read(history, 0)
+  }
+
   with Card = copy card { journal.entries() }
 }
 
@@ -282,7 +286,6 @@ pub proof fn append_takes_its_record(history: History, entry: [u8], from: Int, t
   claim 0 <= taken - record_of(model_after(Model {}, history.entries()), entry).size <= 1
   claim longer.size_of(from, to) == history.size_of(from, to)
 
-  unfold history.plus(entry)
   stream.earlier_records_stay(history.stream, entry, longer.stream.saves[count], from, to)
 }
 

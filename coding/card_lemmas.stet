@@ -6,7 +6,6 @@ import ./layout { Side, formatted_at, root_size, selector_at, signature_at }
 import ./plain_coder { code_of }
 import ./recent
 import ./record { mark, record_of }
-import ./ring
 import ./root { Root }
 
 // What `open` reads of such a card is enough to find its entries.
@@ -24,7 +23,6 @@ pub proof fn recovery_reads_enough(history: History, card: [u8], pending: [u8]) 
     and bytes[log.recent.records().size] == card[log.end_address()]
   claim not recent.is_damaged(log.recent.saved, bytes)
 
-  unfold history.has_records_on(card)
   unfold history.is_left_on(card, pending)
   spec all = log.root.ring.on(card)
   prove all[log.older.size..log.end()] == log.recent.records()
@@ -32,9 +30,7 @@ pub proof fn recovery_reads_enough(history: History, card: [u8], pending: [u8]) 
   prove all[log.end()] == card[log.end_address()]
   if card[log.end_address()] != blank {
     spec code = code_of(log.recent.model(), pending)
-    prove all[log.end() + 1..log.end() + 2 + code.size] == code + [blank]
     prove bytes[log.recent.records().size + 1..log.recent.records().size + 1 + code.size] == code
-    prove log.recent.is_torn(bytes, pending)
   }
 }
 
@@ -58,7 +54,6 @@ proof fn mark_decides(history: History, before: [u8], after: [u8], entry: [u8]) 
   records_stay(history, before, after)
   prove log.is_followed_on(after, entry)
   unfold history.is_left_on(after, entry)
-  if after[at] == mark(entry) { mark_commits(history, after, entry) }
 }
 
 proof fn mark_commits(history: History, card: [u8], entry: [u8]) {
@@ -71,13 +66,8 @@ proof fn mark_commits(history: History, card: [u8], entry: [u8]) {
 
   spec next = log.plus(entry)
   spec all = log.root.ring.on(card)
-  unfold history.has_records_on(card)
-  prove all[log.end()] == mark(entry)
-  prove all[log.end() + 1..next.end() + 1] == code_of(log.recent.model(), entry) + [blank]
   prove all[next.end()] == blank and card[next.end_address()] == blank
   prove all[log.end()..next.end()] == record_of(log.recent.model(), entry)
-  prove all[..next.end()] == next.records()
-  unfold history.plus(entry).has_records_on(card)
 }
 
 // Recovery writes to a torn mark, or else to nothing.
@@ -121,11 +111,6 @@ proof fn parts_stay(history: History, before: [u8], after: [u8]) {
   claim log.root.ring.on(after)[..log.end()] == log.records()
   claim log.root.released_count == 0 or checkpoint.holds(log.root.base.on(after), log.base_point())
   claim checkpoint.holds(log.root.saved.on(after), log.recent.saved)
-
-  unfold history.has_records_on(before)
-  prove log.root.ring.on(after)[..log.end()] == log.root.ring.on(before)[..log.end()]
-  prove log.root.saved.on(after) == log.root.saved.on(before)
-  prove log.root.released_count == 0 or log.root.base.on(after) == log.root.base.on(before)
 }
 
 pub spec fn has_switched(log: Log, card: [u8]) -> Bool {
@@ -176,7 +161,6 @@ pub proof fn append_decides(history: History, before: [u8], after: [u8], entry: 
   } else {
     records_stay(history, before, after)
     if after[log.end_address()] == mark(entry) { mark_commits(history, after, entry) }
-    unfold history.is_left_on(after, entry)
   }
 }
 
@@ -200,15 +184,9 @@ pub proof fn release_decides(history: History, before: [u8], after: [u8], throug
   }
 
   if has_switched(log, after) {
-    spec next = history.release(through).log()
-    spec size = history.size_of(history.released_count(), through)
     unfold history.has_records_on(before)
     parts_stay(history, before, after)
     release_shortens_replay(history, through)
-    ring.turning_keeps_the_rest(log.root.ring, next.root.ring, after, size)
-    prove next.root.ring.on(after)[..next.end()] == log.root.ring.on(after)[size..log.end()]
-    prove next.root.ring.on(after)[..next.end()] == next.records()
-    prove next.has_header_on(after) and next.end_address() == log.end_address()
     unfold history.release(through).has_records_on(after)
   } else {
     records_stay(history, before, after)
@@ -220,11 +198,7 @@ proof fn records_stay(history: History, before: [u8], after: [u8]) {
   require not has_switched(history.log(), after)
   claim history.has_records_on(after)
 
-  unfold history.has_records_on(before)
   parts_stay(history, before, after)
-  spec at = history.root.side.at
-  prove history.root.is_of_older_card() or after[at..at + root_size] == before[at..at + root_size]
-  unfold history.has_records_on(after)
 }
 
 proof fn saving_commits(history: History, before: [u8], after: [u8], entry: [u8]) {

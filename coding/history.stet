@@ -110,14 +110,9 @@ pub proof fn release_shortens_replay(history: History, through: Int) {
       and next.recent.records() == log.recent.records()[size - log.older.size..]
   }
 
-  unfold history.log()
-  unfold history.release(through).log()
-  if through < history.saved_count {
-    stream.records_split(history.stream, history.released_count(), through, history.saved_count)
-  } else {
+  if through >= history.saved_count {
     stream.records_split(history.stream, history.released_count(), history.saved_count, through)
     prove next.recent.entries == log.recent.entries[through - history.saved_count..]
-    prove next.recent.text_size() <= log.recent.text_size()
   }
 }
 

@@ -58,13 +58,6 @@ pub spec fn Ring.part_on(self, card: [u8], place: Int, size: Int) -> [u8] {
   }
 }
 
-// Moving the oldest place on leaves the later bytes where they are.
-pub proof fn turning_keeps_the_rest(before: Ring, after: Ring, card: [u8], place: Int) {
-  require card.size == before.card_size == after.card_size, after.start == before.start
-  require 0 <= place < before.size(), after.oldest == before.address_of(place)
-  claim after.on(card)[..before.size() - place] == before.on(card)[place..]
-}
-
 pub fn Ring.read(self, place: Offset, size: Offset) -> List<u8> {
   require place < @size() and size <= @size() - place
   claim if succeeds { result.size == size }

@@ -54,10 +54,7 @@ pub proof fn earlier_records_stay(stream: Stream, entry: [u8], is_saved: Bool, f
   decreases to
   claim stream.plus(entry, is_saved).records(from, to) == stream.records(from, to)
 
-  if from < to {
-    earlier_records_stay(stream, entry, is_saved, from, to - 1)
-    prove stream.plus(entry, is_saved).entries[..to - 1] == stream.entries[..to - 1]
-  }
+  if from < to { earlier_records_stay(stream, entry, is_saved, from, to - 1) }
 }
 
 pub proof fn learning_carries_on(stream: Stream, from: Int, to: Int) {
@@ -98,13 +95,8 @@ pub proof fn next_record_is_read(stream: Stream, from: Int, count: Int, found: [
 
   spec end = stream.records(from, count + 1).size
   records_split(stream, from, count + 1, stream.entries.size)
-  prove records[start..end] == stream.record(count)
   prove records[at..end] == record_of(model, entry)
-  prove starts_with_code(records[at + 1..], model, entry) by {
-    unfold starts_with_code(records[at + 1..], model, entry)
-  }
 
-  unfold has_no_code(records[at + 1..], model, Size.max_items())
   if starts_with_code(records[at + 1..], model, found) {
     codes_are_unique(records[at + 1..], model, found, entry)
   }

@@ -72,5 +72,4 @@ proof fn release_finds_the_rest(journal: Journal, history: History, through: Int
   claim next.recent.is_in(journal.tail[max(size - saved_at, 0)..] + [blank], [])
 
   release_shortens_replay(history, through)
-  unfold next.recent.is_in(journal.tail[max(size - saved_at, 0)..] + [blank], [])
 }
