@@ -1,16 +1,15 @@
 # Notes
 
 ## Open questions about the spec
-- **What becomes of an older card of 553 to 861 bytes?** It opens and gives its entries, but it's too small for the new fixed part, so `format` refuses it with `:card_too_small` and leaves it alone. It can never take another entry.
-- **May `open` read 18 bytes more than it did?** It has to learn where the kept entries start and how many are released, so it reads up to 298 bytes besides the replay limit, where it read 280. We take that as part of the growth of the fixed part.
+None.
 
 ## Rules that must always hold
-1. An entry that was acknowledged reads back exactly, in order and under its own number, wherever the power is cut, however often the room is reused, and whichever journal acknowledged it. Only a release or a format drops it.
+1. An entry that was acknowledged reads back exactly, in order and under its own number, wherever the power is cut, however often the room is reused or the limit is changed, and whichever journal acknowledged it. Only a release or a format drops it.
 2. Neither a half-written entry nor leftover bytes ever appear as an entry.
-3. Recovery never replays more than the chosen number of bytes.
-4. A cut costs nothing that was learned: later entries take the same bytes as if the power had stayed on. Nor does a release, give or take the one byte that a save adds.
+3. Recovery never replays more than the log's limit, even just after that's lowered. `open` reads at most 298 bytes besides.
+4. A cut costs nothing that was learned: later entries take the same bytes as if the power had stayed on. Nor does a release or a change of limit, give or take the one byte that a save adds.
 5. Each entry is sealed with the shortest ending that the range coder allows.
-6. An append or a release that's refused leaves the card and the journal as they were.
+6. An append, a release or a change of limit that's refused leaves the card and the journal as they were.
 7. After a cut while formatting, a card opens exactly as it did just before that format, or as "not formatted", or as the empty log with the new limit. That goes for any card, even an older one, and any number of cuts in a row.
 8. However often the power goes, a device that begins with a new card and starts as the README shows gets a working log once the power stays on.
 9. A released entry never comes back. Once a card has said that it isn't formatted, no earlier entry does.
@@ -21,29 +20,32 @@
 14. A release works on a full card, and the free bytes rise at once by just what its entries took.
 15. The time to open, append or read doesn't grow with how much has been released.
 16. A card that the version before releases wrote (an "older card") opens and gives its entries, whatever its size.
+17. After a cut in a change of limit, the log has the old limit or the new, and once `open` has said which, that stands.
+18. A change of limit works on a full card, and leaves the entries, their numbers, the released count and the free bytes as they were. Setting the limit that the log already has writes nothing.
 
 ## Other rules
 - The card's bytes can be rewritten one by one, like an EEPROM's. A write that's cut may leave anything in the bytes that it was given, and changes no others.
-- The replay limit bounds both the bytes on the card and those of the text. It's chosen when the card is formatted, and is kept on it. It may be 0, and then every entry saves the model.
+- The replay limit bounds both the bytes on the card and those of the text. It's chosen when the card is formatted, can be changed later, and is kept on the card. It may be 0, and then every entry saves the model.
+- The entries since the last save count toward a new limit as they did toward the old. If they already pass it, the change itself saves the model after them, which takes no room, and the replay is then 0.
 - An entry may be empty, or longer than the replay limit. One that would pass the limit is committed by saving the model after it, and takes one more byte.
 - An entry whose append was cut may appear, but only whole. One that an `open` has left out never appears later.
 - An entry that has no room is refused as `:full`, and so is any after number 4,294,967,295.
 - The model learns from an entry once that entry is committed, so the first entry isn't compressed. When a count would pass 255, all are halved, and a byte that was seen is never forgotten.
 - Reading decodes from the oldest kept entry, whichever number it's asked for. The limit is on recovery, and not on reading.
 - `open` writes only to clear a mark that a cut has torn, and does so on an older card too.
-- A journal only appends or releases if `open` would give that same journal. After another journal's entry or release, a format, or damage to what recovery reads, it fails with `:stale`.
-- `:stale` comes before any other refusal, and `:older_card` comes next, even for releasing through 0. A negative number is treated like 0.
-- A journal that has only fallen behind in appends reads the entries that it knows of, which takes twice as long, and judges a number by its own count. If one of those entries is damaged, it may fail with `:stale` and visit none.
+- A journal only appends, releases or sets the limit if `open` would give that same journal. After another journal's entry, release or change of limit, a format, or damage to what recovery reads, it fails with `:stale`. If the limit is changed and then changed back, it may be stale or may carry on.
+- `:stale` comes before any other refusal, and `:older_card` comes next, even for releasing through 0 or setting the limit that the log has. Releasing through a negative number is treated like 0.
+- A journal that has only fallen behind in appends or changes of limit reads the entries that it knows of, which takes twice as long, and judges a number by its own count. If one of those entries is damaged, it may fail with `:stale` and visit none.
 - Neither formatting nor releasing wipes the old records' bytes, but nothing reads them as entries unless the log is damaged.
 - A card whose first byte is 0xff is "not formatted", whatever else it holds, so a device formats over it.
-- A card has from 862 bytes to just under 4 GiB. An older card may have as few as 553.
+- A card has from 862 bytes to just under 4 GiB. An older card may have as few as 553, and one of 553 to 861 stays read-only for good, since `format` refuses it with `:card_too_small`.
 - Once a log has released anything, a copy of it on a card of another size opens as `:damaged`, since its records may go round the card's end.
 - Damage that isn't from a cut is reported as `:damaged` or `:not_a_log`, and isn't repaired, except as the limits below say. A journal that was open before the damage may say `:stale` instead. A record's checksum is one byte, so since the last save, up to about one damaged record in 255 reads as another entry.
 
 ### Limits
 - **Damage that isn't from a cut** can lose acknowledged entries:
   - A damaged record since the last save can look just like a cut one. `open` then drops it and all that follow, with no warning. With the demo's entries, one flipped bit does that about 12% of the time in the last record, 2.5% in the one before, 1% in the one before that, and less further back. A mark that turns blank always does.
-  - A damaged selector can undo the last save or release, with no warning. Undoing a save drops the entry that made it and all that follow. Undoing a release brings its entries back, or reads as damage if their room was reused. That takes four or more flipped bits, but only one may do if a cut tore the selector.
+  - A damaged selector can undo the last save, release or change of limit, with no warning. Undoing a save drops the entry that made it and all that follow. Undoing a release brings its entries back, or reads as damage if their room was reused. Undoing a change of limit brings the old limit back, or reads as damage if there's now more to replay than that allows. That takes four or more flipped bits, but only one may do if a cut tore the selector.
   - A first byte that turns to 0xff says "not formatted".
   - A damaged record before the last save hides every later entry, and so does damage to the model that the last release saved. `open` and `append` still succeed. Only reading and releasing report it, and nothing from there on can be released, so only a format frees that room.
   - A release that stops short of the last save checks only each record's one-byte checksum, so it can pass a damaged record that reads as another entry.
