@@ -5,6 +5,7 @@
 // catch a cut. For most entries that byte is the record's mark. For one that would take recovery
 // past its limit, it's the selector, which switches to a model that was saved after the entry. A
 // release is committed by the selector too, once it has saved the model that the kept entries need.
+// So is a change of limit, since the limit is kept with the saved model.
 
 pub module
 
@@ -397,7 +398,7 @@ fn Journal.check_writable(self) {
 }
 
 // Whether `open` would give this very journal. A write that failed may still have committed its
-// entry, another Journal may have added one, or the card may have been formatted again. A new log
+// change, another Journal may have made one, or the card may have been formatted again. A new log
 // can match the old one in all but one record, so nothing less than all that `open` reads will do.
 internal fn Journal.is_current(self) -> Bool {
   claim bytes_read() <= most_to_read(@replay_limit)
@@ -557,6 +558,61 @@ fn Journal.after_release(self, take reader: Reader, through: Count) -> (Checkpoi
   }
 
   (base, next)
+}
+
+// Sets a new limit, toward which the entries since the last save still count. Returning
+// acknowledges it. If the card fails first, the next `open` finds either the old limit or the new,
+// and `replay_limit` says which. Setting the limit that the log already has writes nothing.
+pub fn Journal.set_replay_limit(edit self, replay_limit: Offset) fails Problem | Fault uses Card {
+  // It needs no room, and writes over nothing that the log uses. The selector goes last.
+  claim before Card.write(at, bytes) { (old @root).can_spare(at, bytes.size) }
+  claim before Card.write(at, _) {
+    if at == selector_at { has_filled_spares(old @root) }
+  }
+
+  // A new limit is only acknowledged after that write.
+  claim if succeeds and replay_limit != old @replay_limit {
+    @replay_limit == replay_limit and last Card.write(at, _) returned _ and at == selector_at
+  }
+
+  claim if fails Problem or replay_limit == old @replay_limit { Card.write never called }
+  claim if fails or replay_limit == old @replay_limit { identical(self, old self) }
+
+  // It forgets nothing, and takes no room.
+  claim @model == old @model and @entry_count == old @entry_count
+  claim @released_count == old @released_count and @free_bytes() == (old self).free_bytes()
+
+  @check_writable()
+  if replay_limit == @replay_limit { return }
+
+  if @replay.card_bytes <= replay_limit and @replay.text_bytes <= replay_limit {
+    @set_limit_keeping_replay(replay_limit)
+  } else {
+    @set_limit_by_saving(replay_limit)
+  }
+}
+
+// The checkpoint is saved again with the new limit, so recovery still starts where it did.
+fn Journal.set_limit_keeping_replay(edit self, replay_limit: Offset) {
+  proved require @replay.card_bytes <= replay_limit and @replay.text_bytes <= replay_limit
+
+  var saved = checkpoint.decode(@saved) else never
+  saved.replay_limit = replay_limit
+  next = @root.after_save()
+  save(saved, next.saved, next)
+  @replay_limit = replay_limit
+  @root = next
+  @saved = checkpoint.encode(saved)
+  @recent = proof_only(Recent { ..@recent, saved: saved.point() })
+}
+
+// Recovery would pass the new limit, so it starts from the log's end instead. There's no record to
+// hide until the selector is written, so this save takes no blank as an append's does.
+fn Journal.set_limit_by_saving(edit self, replay_limit: Offset) {
+  saved = Checkpoint { replay_limit, end: @end_address(), entry_count: @entry_count, model: @model }
+  next = @root.after_save()
+  save(saved, next.saved, next)
+  self = Journal.from(saved, next, @end)
 }
 
 // How many bytes of the card are left. An entry typically takes fewer than its own size.

@@ -61,6 +61,7 @@ test "an older card of 600 bytes is read, and refuses all that would change it" 
     expect journal.entries_from(2) == [Numbered { number: 2, entry: copy "two".bytes }]
     expect journal.append("three") fails Problem.older_card
     expect journal.release(each(1, 0, 3)) fails Problem.older_card
+    expect journal.set_replay_limit(each(512, 0, 4096)) fails Problem.older_card
     expect cutlog.format(512) fails Problem.card_too_small
     expect Card.bytes == one_and_two().bytes
   }
@@ -92,5 +93,6 @@ test "an older card takes entries once it's formatted, and its journal is then s
     expect older.entries() fails Problem.stale
     expect older.append("late") fails Problem.stale
     expect older.release(1) fails Problem.stale
+    expect older.set_replay_limit(each(512, 4096)) fails Problem.stale
   }
 }

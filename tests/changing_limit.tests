@@ -1,0 +1,135 @@
+// Changes the replay limit of a log in use, and checks what stays, what's saved and what's refused.
+import cutlog { Journal, Problem, Replay }
+import cutlog/card { Card, SimulatedCard }
+import ./releasing { five, numbered, read_from, the_five }
+
+with Card = SimulatedCard.new(4096)
+
+const six: List<List<u8>> = five + [copy "six".bytes]
+const replay_of_five = Replay { card_bytes: 27, text_bytes: 19 }
+
+// A test that uses this runs twice: with the journal that made the change, and with a new one.
+fn maybe_open_again(edit journal: Journal) {
+  if each(false, true) { journal = cutlog.open() }
+}
+
+test "a new limit changes nothing else, and setting it again writes nothing" {
+  var journal = the_five()
+  journal.set_replay_limit(4096)
+  maybe_open_again(edit journal)
+  expect journal.replay_limit == 4096 and journal.entry_count == 5 and journal.released_count == 0
+  expect journal.free_bytes() == 3207 and journal.replay == replay_of_five
+  expect read_from(journal, 1) == numbered(1, five)
+
+  writes = Card.write.calls.size
+  journal.set_replay_limit(4096)
+  expect Card.write.calls.size == writes
+}
+
+test "the entries since the last save count toward a lower limit" {
+  var journal = the_five()
+  journal.set_replay_limit(30)
+  maybe_open_again(edit journal)
+  journal.append("six")
+  expect journal.replay == Replay {} and journal.free_bytes() == 3201
+  journal = cutlog.open()
+  expect journal.replay_limit == 30 and journal.entries() == six
+}
+
+test "after a higher limit, an append no longer saves the model" {
+  var journal = the_five(0)
+  expect journal.free_bytes() == 3202
+  journal.set_replay_limit(512)
+  maybe_open_again(edit journal)
+  written = Card.bytes_written
+  journal.append("six")
+  expect Card.bytes_written - written == 6 and journal.free_bytes() == 3197
+  expect journal.replay == Replay { card_bytes: 5, text_bytes: 3 }
+  expect cutlog.open().entries() == six
+}
+
+test "a limit that the bytes on the card already pass saves the model, and takes no room" {
+  var journal = the_five()
+  limit = each(0, 18, 19, 26, 27)
+  journal.set_replay_limit(limit)
+  maybe_open_again(edit journal)
+  expect journal.replay == if limit == 27 { replay_of_five } else { Replay {} }
+  expect journal.replay_limit == limit and journal.free_bytes() == 3207
+  expect journal.entries() == five
+  journal.append("six")
+  expect cutlog.open().entries() == six
+}
+
+test "so does a limit that only the text passes" {
+  var journal = cutlog.format(512)
+  entry = List.filled(50, u8('a'))
+  for _ in 0..2 { journal.append(entry) }
+  (replay, free) = (journal.replay, journal.free_bytes())
+  expect replay.card_bytes < 99 and replay.text_bytes == 100
+
+  limit = each(99, 100)
+  journal.set_replay_limit(limit)
+  maybe_open_again(edit journal)
+  expect journal.replay == if limit == 100 { replay } else { Replay {} }
+  expect journal.free_bytes() == free and journal.entries() == [entry, entry]
+}
+
+test "a completely full card can change its limit, which a release then keeps" {
+  with Card = SimulatedCard.new(2048) {
+    var journal = cutlog.format(512), entries = List<List<u8>>()
+    for entry in ["generator ok", ""] {
+      loop {
+        journal.append(entry) catch Problem.full { break }
+        entries.push(copy entry.bytes)
+      }
+    }
+
+    expect entries.size == 168 and journal.free_bytes() == 0
+    limit = each(4_294_967_295, 0)
+    journal.set_replay_limit(limit)
+    maybe_open_again(edit journal)
+    expect journal.free_bytes() == 0 and journal.entries() == entries
+
+    journal.release(10)
+    journal = cutlog.open()
+    expect journal.replay_limit == limit and read_from(journal, 11) == numbered(11, entries[10..])
+  }
+}
+
+test "releases before and after a change of limit stand, and so does the limit" {
+  var journal = the_five(each(0, 12, 512))
+  (earlier, later, limit) = (each(0..=5), each(0..=6), each(0, 15, 4096))
+  journal.release(earlier)
+  journal.set_replay_limit(limit)
+  expect cutlog.open().released_count == earlier and cutlog.open().entries() == five[earlier..]
+
+  journal.append("six")
+  journal.release(later)
+  expect cutlog.open().replay_limit == limit
+  expect cutlog.open().entries() == six[max(earlier, later)..]
+}
+
+test "a journal with the earlier limit is stale, but still reads its entries" {
+  var first = the_five(), second = cutlog.open()
+  limit = each(1024, 0)
+  second.set_replay_limit(limit)
+  written = Card.bytes_written
+  expect first.append("six") fails Problem.stale
+  expect first.release(1) fails Problem.stale
+  expect first.set_replay_limit(each(512, limit)) fails Problem.stale
+  expect first.entries() == five and read_from(first, 1) == numbered(1, five)
+  expect Card.bytes_written == written and first.replay_limit == 512
+}
+
+test "a journal that has missed an entry, a release or a format can't set the limit" {
+  var behind = the_five(), ahead = cutlog.open()
+  match each(0..3) {
+    0 => ahead.append("six")
+    1 => ahead.release(1)
+    else => ahead = cutlog.format(512)
+  }
+
+  written = Card.bytes_written
+  expect behind.set_replay_limit(each(512, 0, 4096)) fails Problem.stale
+  expect Card.bytes_written == written and behind.replay_limit == 512
+}
