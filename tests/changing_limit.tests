@@ -1,6 +1,6 @@
 // Changes the replay limit of a log in use, and checks what stays, what's saved and what's refused.
 import cutlog { Journal, Problem, Replay }
-import cutlog/card { Card, SimulatedCard }
+import cutlog/card { Card, Fault, SimulatedCard }
 import ./releasing { five, numbered, read_from, the_five }
 
 with Card = SimulatedCard.new(4096)
@@ -132,4 +132,32 @@ test "a journal that has missed an entry, a release or a format can't set the li
   written = Card.bytes_written
   expect behind.set_replay_limit(each(512, 0, 4096)) fails Problem.stale
   expect Card.bytes_written == written and behind.replay_limit == 512
+}
+
+test "after a cut in a change of limit, the same journal either carries on or is stale" {
+  var journal = the_five()
+  (limit, is_committed) = (each(4096, 0), each(false, true))
+
+  // The last of the change's 292 bytes is the selector.
+  Card.cut_power_after(291, if is_committed { some(u8(0xff)) } else { none })
+  expect journal.set_replay_limit(limit) fails Fault.power_cut
+  Card.restore_power()
+  expect journal.replay_limit == 512 and journal.entries() == five
+  if is_committed {
+    expect journal.append("six") fails Problem.stale
+    expect cutlog.open().replay_limit == limit and cutlog.open().entries() == five
+  } else {
+    journal.append("six")
+    expect cutlog.open().replay_limit == 512 and cutlog.open().entries() == six
+  }
+}
+
+test "a higher limit doesn't bring back an entry whose save was cut" {
+  var journal = the_five(0)
+  Card.cut_power_after(each(0..298))
+  expect journal.append("six") fails Fault.power_cut
+  Card.restore_power()
+  journal = cutlog.open()
+  journal.set_replay_limit(512)
+  expect cutlog.open().entries() == five
 }

@@ -1,13 +1,13 @@
-// Cuts the power under a log that releases entries and goes round its card.
+// Cuts the power under a log that releases entries, changes its limit and goes round its card.
 import cutlog { Journal, Problem }
 import cutlog/card { Card, Fault, Offset, SimulatedCard }
 import ./releasing { check_entry, five, numbered, read_from, the_five }
 import ./spoiler { Spoiler }
 
 // All that a log should hold, as a plain list.
-data Log { released_count: Int = 0, kept: List<List<u8>> = [] }
+data Log { limit: Offset, released_count: Int = 0, kept: List<List<u8>> = [] }
 
-type Call = append(List<u8>) | release(Int)
+type Call = append(List<u8>) | release(Int) | set_limit(Offset)
 
 fn Log.entry_count(self) -> Int { @released_count + @kept.size }
 
@@ -15,7 +15,12 @@ fn Log.after(self, call: Call) -> Log {
   match call {
     :append(entry) => Log { ..self, kept: @kept + [entry] }
     :release(through) if through <= @released_count => self
-    :release(through) => Log { released_count: through, kept: @kept[through - @released_count..] }
+    :release(through) => Log {
+      ..self,
+      released_count: through,
+      kept: @kept[through - @released_count..],
+    }
+    :set_limit(limit) => Log { ..self, limit }
   }
 }
 
@@ -23,15 +28,17 @@ fn make(edit journal: Journal, call: Call) {
   match call {
     :append(entry) => journal.append(entry)
     :release(through) => journal.release(through)
+    :set_limit(limit) => journal.set_replay_limit(limit)
   }
 }
 
 // Opens the log, and checks that recovery kept to the limit.
-fn recover(limit: Offset) -> Log {
+fn recover() -> Log {
   journal = cutlog.open()
+  limit = journal.replay_limit
   expect journal.replay.card_bytes <= limit and journal.replay.text_bytes <= limit
   found = journal.entries_from(journal.released_count + 1)
-  log = Log { released_count: journal.released_count, kept: found.map(item => item.entry) }
+  log = Log { limit, released_count: journal.released_count, kept: found.map(item => item.entry) }
   expect found == numbered(log.released_count + 1, log.kept)
   expect journal.entry_count == log.entry_count()
   log
@@ -61,16 +68,42 @@ test "a cut in a release leaves all of its entries released or none, for good" {
   set_time_limit(120s)
   var start = SimulatedCard.new(4096)
   with Card = edit start { _ = the_five() }
-  (before, after) = (Log { kept: five }, Log { released_count: 2, kept: five[2..] })
+  (before, after) =
+    (Log { limit: 512, kept: five }, Log { limit: 512, released_count: 2, kept: five[2..] })
   cut_at = each(0..after_call(start, :release(2)).bytes_written - start.bytes_written)
   for torn in 0..256 {
     with Card = after_cut(start, :release(2), cut_at, u8(torn)) {
-      found = recover(512)
+      found = recover()
       expect found == before or found == after
-      expect recover(512) == found
+      expect recover() == found
       var journal = cutlog.open()
       journal.release(2)
-      expect recover(512) == after
+      expect recover() == after
+    }
+  }
+}
+
+test "a cut in a change of limit leaves the old limit or the new, for good" {
+  set_time_limit(120s)
+  var start = SimulatedCard.new(4096)
+  with Card = edit start {
+    var journal = the_five()
+    journal.release(2)
+  }
+
+  // The three entries that are left pass a limit of 10, so that change saves the model.
+  limit = each(4096, 10)
+  before = Log { limit: 512, released_count: 2, kept: five[2..] }
+  after = Log { ..before, limit }
+  cut_at = each(0..after_call(start, :set_limit(limit)).bytes_written - start.bytes_written)
+  for torn in 0..256 {
+    with Card = after_cut(start, :set_limit(limit), cut_at, u8(torn)) {
+      found = recover()
+      expect found == before or found == after
+      expect recover() == found
+      var journal = cutlog.open()
+      journal.set_replay_limit(limit)
+      expect recover() == after
     }
   }
 }
@@ -89,13 +122,13 @@ fn thousand_checks() -> List<Call> {
 test "a cut at any byte of a long run leaves the log as it was before that call, or after it" {
   set_time_limit(120s)
   (limit, part) = (each(0, 512, 4_294_967_295), each(0..10))
-  var card = SimulatedCard.new(2048), log = Log {}
+  var card = SimulatedCard.new(2048), log = Log { limit }
   with Card = edit card { _ = cutlog.format(limit) }
   for index, call in thousand_checks() {
     (uncut, next) = (after_call(card, call), log.after(call))
     size = if index % 10 == part { uncut.bytes_written - card.bytes_written } else { 0 }
     for cut_at in 0..size {
-      found = with Card = after_cut(card, call, cut_at, u8.wrap(index + cut_at)) { recover(limit) }
+      found = with Card = after_cut(card, call, cut_at, u8.wrap(index + cut_at)) { recover() }
       expect found == log or (found == next and cut_at == size - 1)
     }
 
@@ -108,7 +141,7 @@ type Room = Int where 0 <= it <= 60
 type Few = Int where 0 <= it <= 8
 type Limit = Int where 0 <= it <= 40
 type Writer = ann | bo
-type Action = append(Few, u8) | release(Few) | open
+type Action = append(Few, u8) | release(Few) | set_limit(Limit) | open
 
 // The power may go in a later write than the action makes.
 data Turn { writer: Writer, action: Action, writes: Few, junk: u8 }
@@ -119,17 +152,28 @@ test "journals that take turns, cut after cut, agree with a plain list" (
   turns: List<Turn>,
 ) {
   with Card = SimulatedCard.new(cutlog.min_card_size + room) {
-    var journals = List.filled_by(2, _ => cutlog.format(limit)), log = Log {}
+    var journals = List.filled_by(2, _ => cutlog.format(limit)), log = Log { limit }
+    var has_missed_limit = [false, false]
     for turn in turns + turns + turns {
-      edit journal = journals[Int(turn.writer)]
+      writer = Int(turn.writer)
+      edit journal = journals[writer]
+
+      // If the limit has come back to its own, a journal may be stale or may carry on.
+      if replace(edit has_missed_limit[writer], false) and journal.replay_limit == log.limit {
+        journal.set_replay_limit(log.limit) catch Problem.stale { journal = cutlog.open() }
+      }
+
       var allowed: List<Log> = [log]
       with Card = Spoiler { writes_left: turn.writes, junk: turn.junk } {
         take_turn(edit journal, turn.action, log, edit allowed)
       } catch Fault.power_cut {}
 
-      log = recover(limit)
+      log = recover()
       expect allowed.has(log)
-      for other in journals { check_reading(other, log) }
+      for at, other in journals {
+        check_reading(other, log)
+        if other.replay_limit != log.limit { has_missed_limit[at] = true }
+      }
     }
   }
 }
@@ -139,13 +183,16 @@ fn take_turn(edit journal: Journal, action: Action, log: Log, edit allowed: List
   call: Call = match action {
     :append(size, byte) => :append(List.filled(size, byte))
     :release(count) => :release(min(log.released_count + count, log.entry_count()))
+    :set_limit(limit) => :set_limit(limit)
     :open => {
       journal = cutlog.open()
       return
     }
   }
 
-  if journal.entry_count < log.entry_count() or journal.released_count < log.released_count {
+  if journal.entry_count < log.entry_count()
+      or journal.released_count < log.released_count
+      or journal.replay_limit != log.limit {
     expect make(edit journal, call) fails Problem.stale
     journal = cutlog.open()
   }
