@@ -603,7 +603,7 @@ fn Journal.set_limit_keeping_replay(edit self, replay_limit: Offset) {
   @replay_limit = replay_limit
   @root = next
   @saved = checkpoint.encode(saved)
-  @recent = proof_only(Recent { ..@recent, saved: saved.point() })
+  @recent = proof_only(@recent.with_limit(replay_limit))
 }
 
 // Recovery would pass the new limit, so it starts from the log's end instead. There's no record to

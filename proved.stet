@@ -2,7 +2,9 @@
 // any write. What one claims of the card is what the next requires, so they cover any run of calls
 // and cuts. This file has no "pub module" line, so the package's users can't import it.
 import ./card { Card, Fault, Offset, blank }
-import ./coding/card_lemmas { has_hidden_record, has_released, has_saved, has_switched, keeps_log }
+import ./coding/card_lemmas {
+  has_checkpoint, has_hidden_record, has_released, has_saved, has_switched, keeps_log,
+}
 import ./coding/history { History }
 import ./coding/layout { formatted_at }
 import ./coding/model { Model }
@@ -189,6 +191,53 @@ pub fn release(
   with Card = edit card { journal.release(through) }
 }
 
+// The journal may be any at all, and so may the limit.
+pub fn set_replay_limit(
+  edit card: FragileCard,
+  edit journal: Journal,
+  replay_limit: Offset,
+  history: ProofOnly<History>,
+  pending: List<u8>,
+) fails Problem | Fault {
+  spec is_older = history.root.is_of_older_card()
+  spec changed = history.with_limit(replay_limit)
+  spec is_ready = (old journal).is_for(history) and history.is_on(old card.bytes)
+  spec is_due = is_ready and not is_older and replay_limit != history.replay_limit
+  proved require history.is_left_on(card.bytes, pending)
+
+  // A cut leaves the same entries, with the old limit or the new.
+  claim if is_due { history.is_on(card.bytes) or changed.is_on(card.bytes) } by {
+    spec log = history.log()
+    prove keeps_log(log, old card.bytes, card.bytes) and card.bytes[log.end_address()] == blank
+    prove if has_switched(log, card.bytes) { has_checkpoint(changed.log(), card.bytes) }
+    card_lemmas.limit_decides(history, old card.bytes, card.bytes, replay_limit)
+  }
+
+  // A limit that's acknowledged is on the card.
+  claim if is_due and succeeds { changed.is_on(card.bytes) and journal.is_for(changed) } by {
+    prove has_switched(history.log(), card.bytes)
+    card_lemmas.limit_decides(history, old card.bytes, card.bytes, replay_limit)
+  }
+
+  // It goes through if the power lasts, however full the card is.
+  claim if is_due and old card.has_power and old card.writes_left >= 3 { succeeds }
+
+  // Any other call changes nothing, and succeeds just if the log already has that limit.
+  claim if not is_due {
+    card.bytes == old card.bytes and identical(journal, old journal)
+  }
+
+  claim if old card.has_power {
+    (fails Problem.stale) == not is_ready and (fails Problem.older_card) == (is_ready and is_older)
+  }
+
+  claim if old card.has_power and is_ready and not is_older and not is_due { succeeds }
+
+  proof cutlog.matches_just_when_current(journal, history, card.bytes, pending)
+  prove if card.has_power { is_current_on(card, journal) == journal.matches(card.bytes) }
+  with Card = edit card { journal.set_replay_limit(replay_limit) }
+}
+
 // Reading gives every kept entry exactly, in order, and nothing else.
 pub fn entries(
   card: FragileCard,
@@ -300,6 +349,23 @@ pub proof fn release_frees_its_records(history: History, through: Int) {
   claim after.root.ring.size() == history.root.ring.size()
 }
 
+// A change of limit loses no entry, brings back no released one, takes no room and forgets nothing.
+// What's left to replay stays too, unless it would pass the new limit, and then there's none.
+pub proof fn new_limit_keeps_the_log(history: History, replay_limit: Offset) {
+  spec after = history.with_limit(replay_limit)
+  spec was = history.log().recent
+  spec now = after.log().recent
+  claim after.replay_limit == replay_limit
+  claim after.entries() == history.entries() and after.released_count() == history.released_count()
+  claim after.log().records() == history.log().records() and after.root.ring == history.root.ring
+  claim now.model() == was.model()
+  claim if was.records().size <= replay_limit and was.text_size() <= replay_limit {
+    now.records() == was.records() and now.text_size() == was.text_size()
+  } else {
+    now.entries.is_empty()
+  }
+}
+
 // What a journal says of its log is true.
 pub proof fn journal_is_right(journal: Journal, history: History) {
   require journal.is_for(history)
@@ -317,6 +383,7 @@ pub fn use_unformatted(
   edit journal: Journal,
   entry: [u8],
   number: Int,
+  replay_limit: Offset,
 ) -> Bool fails Fault {
   require card.bytes.size >= min_card_size and card.bytes[formatted_at] == blank
   claim card.bytes == old card.bytes
@@ -343,9 +410,13 @@ pub fn use_unformatted(
     journal.release(number) catch Problem(problem) {
       if problem is :stale { refusals += 1 }
     }
+
+    journal.set_replay_limit(replay_limit) catch Problem(problem) {
+      if problem is :stale { refusals += 1 }
+    }
   }
 
-  refusals == 5
+  refusals == 6
 }
 
 // Whatever the card holds, no call panics or hangs, or goes past the card's end.
@@ -370,6 +441,14 @@ pub fn release_on_any(edit card: FragileCard, edit journal: Journal, through: In
   claim terminates
 
   with Card = edit card { journal.release(through) }
+}
+
+pub fn set_limit_on_any(edit card: FragileCard, edit journal: Journal, replay_limit: Offset)
+    fails Problem | Fault {
+  claim never panics
+  claim terminates
+
+  with Card = edit card { journal.set_replay_limit(replay_limit) }
 }
 
 pub fn entries_of_any(card: FragileCard, journal: Journal) -> List<List<u8>> fails Problem | Fault {

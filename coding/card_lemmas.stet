@@ -1,5 +1,5 @@
 // Lemmas about a card that holds a log: what's read from it, and what each write does to it.
-import ../card { blank }
+import ../card { Offset, blank }
 import ./checkpoint
 import ./history { History, Log, release_shortens_replay }
 import ./layout { Side, formatted_at, root_size, selector_at, signature_at }
@@ -134,9 +134,12 @@ pub spec fn has_hidden_record(log: Log, card: [u8], entry: [u8]) -> Bool {
 // The next root is in its place, and names a checkpoint from after the entry.
 pub spec fn has_saved(log: Log, card: [u8], entry: [u8]) -> Bool {
   next = log.plus(entry)
-  next.fits()
-    and has_root(card, next.root)
-    and checkpoint.holds(next.root.saved.on(card), next.recent.saved)
+  next.fits() and has_checkpoint(next, card)
+}
+
+// The next root is in its place, and so is the checkpoint that its recovery starts from.
+pub spec fn has_checkpoint(next: Log, card: [u8]) -> Bool {
+  has_root(card, next.root) and checkpoint.holds(next.root.saved.on(card), next.recent.saved)
 }
 
 // However far an append gets, it leaves the earlier entries, and all of the new one or none of it.
@@ -188,6 +191,26 @@ pub proof fn release_decides(history: History, before: [u8], after: [u8], throug
     parts_stay(history, before, after)
     release_shortens_replay(history, through)
     unfold history.release(through).has_records_on(after)
+  } else {
+    records_stay(history, before, after)
+  }
+}
+
+// However far a change of limit gets, it leaves the same log with the old limit or the new.
+pub proof fn limit_decides(history: History, before: [u8], after: [u8], replay_limit: Offset) {
+  spec log = history.log()
+  spec changed = history.with_limit(replay_limit)
+
+  require history.is_on(before)
+  require keeps_log(log, before, after), after[log.end_address()] == blank
+  require if has_switched(log, after) { has_checkpoint(changed.log(), after) }
+
+  claim if has_switched(log, after) { changed.is_on(after) } else { history.is_on(after) }
+
+  if has_switched(log, after) {
+    unfold history.has_records_on(before)
+    parts_stay(history, before, after)
+    unfold changed.has_records_on(after)
   } else {
     records_stay(history, before, after)
   }

@@ -10,9 +10,16 @@ import ./record { mark, record_of }
 import ./root { Root }
 import ./stream { Stream }
 
-// The limit that a card was formatted with, and all the entries that have been added since. The
-// root says how many are released, and recovery starts after the first `saved_count`.
-pub spec data History { replay_limit: Int, stream: Stream, root: Root, saved_count: Int }
+// A log's limit, and all the entries that have been added since its format. The root says how many
+// are released, and recovery starts after the first `saved_count`. The checkpoint that the last
+// release saved still has the limit of that time, `base_limit`, which nothing goes by.
+pub spec data History {
+  replay_limit: Int,
+  base_limit: Int,
+  stream: Stream,
+  root: Root,
+  saved_count: Int,
+}
   where 0 <= replay_limit < 1 << 32,
     root.released_count <= saved_count <= stream.entries.size,
     every index in saved_count..stream.entries.size { not stream.saves[index] }
@@ -20,7 +27,13 @@ pub spec data History { replay_limit: Int, stream: Stream, root: Root, saved_cou
 pub spec fn History.new(replay_limit: Offset, card_size: Offset) -> History {
   require card_size > log_start
 
-  History { replay_limit, stream: Stream {}, root: Root.new(card_size), saved_count: 0 }
+  History {
+    replay_limit,
+    base_limit: replay_limit,
+    stream: Stream {},
+    root: Root.new(card_size),
+    saved_count: 0,
+  }
 }
 
 // The entry that has the number n is entries()[n - 1].
@@ -41,7 +54,7 @@ pub spec fn History.plus(self, entry: [u8]) -> History {
   is_saved = not @log().recent.plus(entry).is_within_limit()
   count = @entries().size
   longer = History {
-    replay_limit: @replay_limit,
+    ..self,
     stream: @stream.plus(entry, is_saved),
     root: if is_saved { @root.after_save() } else { @root },
     saved_count: if is_saved { count + 1 } else { @saved_count },
@@ -79,7 +92,7 @@ pub spec fn History.release(self, through: Int) -> History {
 
   spec size = @size_of(@released_count(), through)
   claim result.replay_limit == @replay_limit and result.stream == @stream
-  claim result.saved_count == max(@saved_count, through)
+  claim result.saved_count == max(@saved_count, through) and result.base_limit == @replay_limit
   claim size <= @log().end() and result.log().records() == @log().records()[size..]
   claim result.root
     == @root.after_release(through, @root.ring.address_of(size), through < @saved_count)
@@ -88,6 +101,7 @@ pub spec fn History.release(self, through: Int) -> History {
   oldest = @root.ring.address_of(@size_of(@released_count(), through))
   History {
     ..self,
+    base_limit: @replay_limit,
     root: @root.after_release(through, oldest, through < @saved_count),
     saved_count: max(@saved_count, through),
   }
@@ -116,12 +130,36 @@ pub proof fn release_shortens_replay(history: History, through: Int) {
   }
 }
 
+// A change of limit moves the root on, and touches no entry or record.
+pub spec fn History.with_limit(self, replay_limit: Offset) -> History {
+  opaque
+
+  claim result.replay_limit == replay_limit and result.stream == @stream
+  claim result.root == @root.after_save()
+  claim result.log() == @log().with_limit(replay_limit)
+
+  is_saved = not @log().recent.with_limit(replay_limit).is_within_limit()
+  changed = History {
+    ..self,
+    replay_limit,
+    root: @root.after_save(),
+    saved_count: if is_saved { @entries().size } else { @saved_count },
+  }
+
+  proof {
+    unfold changed.log()
+    unfold @log()
+  }
+
+  changed
+}
+
 // How they're laid out.
 pub spec fn History.log(self) -> Log {
   opaque
 
   claim result.root == @root and result.base == @stream.model_at(@released_count())
-  claim result.recent.saved.replay_limit == @replay_limit
+  claim result.recent.saved.replay_limit == @replay_limit and result.base_limit == @base_limit
   claim result.recent.saved.end == @root.ring.address_of(result.older.size)
   claim result.recent.saved.entry_count == @saved_count
   claim result.recent.entry_count() == @entries().size
@@ -145,6 +183,7 @@ pub spec fn History.log(self) -> Log {
   Log {
     root: @root,
     base: @stream.model_at(@released_count()),
+    base_limit: @base_limit,
     older,
     recent: Recent { saved, entries: @entries()[@saved_count..] },
   }
@@ -152,7 +191,7 @@ pub spec fn History.log(self) -> Log {
 
 // The model that has learned the released entries, the kept records before the current checkpoint,
 // and the entries after it.
-pub spec data Log { root: Root, base: Model, older: List<u8>, recent: Recent }
+pub spec data Log { root: Root, base: Model, base_limit: Int, older: List<u8>, recent: Recent }
 
 pub spec fn Log.records(self) -> List<u8> { @older + @recent.records() }
 pub spec fn Log.end(self) -> Int { @older.size + @recent.records().size }
@@ -169,7 +208,24 @@ pub spec fn Log.plus(self, entry: [u8]) -> Log {
   if more.is_within_limit() { return Log { ..self, recent: more } }
   older = @records() + [blank] + record_of(@recent.model(), entry)
   saved = @recent.saved_after(entry, @root.ring.address_of(older.size))
-  Log { root: @root.after_save(), base: @base, older, recent: Recent { saved } }
+  Log { ..self, root: @root.after_save(), older, recent: Recent { saved } }
+}
+
+// If the entries since the checkpoint pass the new limit, the model is saved after them.
+pub spec fn Log.with_limit(self, replay_limit: Int) -> Log {
+  same = @recent.with_limit(replay_limit)
+  if same.is_within_limit() {
+    return Log { ..self, root: @root.after_save(), recent: same }
+  }
+
+  saved = Point {
+    replay_limit,
+    end: @end_address(),
+    entry_count: @recent.entry_count(),
+    model: @recent.model(),
+  }
+
+  Log { ..self, root: @root.after_save(), older: @records(), recent: Recent { saved } }
 }
 
 // The card holds just these entries, and is ready for the next.
@@ -207,7 +263,7 @@ pub spec fn Log.has_header_on(self, card: [u8]) -> Bool {
 // The checkpoint that the last release saved.
 pub spec fn Log.base_point(self) -> Point {
   Point {
-    replay_limit: @recent.saved.replay_limit,
+    replay_limit: @base_limit,
     end: @root.ring.oldest,
     entry_count: @root.released_count,
     model: @base,

@@ -44,6 +44,10 @@ pub spec fn Recent.saved_after(self, entry: [u8], end: Int) -> Point {
   Point { ..@saved, end, entry_count: more.entry_count(), model: more.model() }
 }
 
+pub spec fn Recent.with_limit(self, replay_limit: Int) -> Recent {
+  Recent { ..self, saved: Point { ..@saved, replay_limit } }
+}
+
 pub spec fn Recent.is_within_limit(self) -> Bool {
   @records().size <= @saved.replay_limit and @text_size() <= @saved.replay_limit
 }
