@@ -295,6 +295,35 @@ pub fn entries_from(
   with Card = copy card { journal.entries_from(first) }
 }
 
+// A journal that has missed a change of limit still reads every kept entry.
+pub fn read_behind_limit(
+  card: FragileCard,
+  journal: Journal,
+  replay_limit: Offset,
+  history: ProofOnly<History>,
+  pending: List<u8>,
+) -> List<List<u8>> fails Problem | Fault {
+  spec changed = history.with_limit(replay_limit)
+  proved require changed.is_left_on(card.bytes, pending) and journal.is_for(history)
+  claim if card.has_power { succeeds and result == history.kept() }
+
+  proof card_lemmas.recovery_reads_enough(changed, card.bytes, pending)
+  proof unfold changed.has_records_on(card.bytes)
+  proof stream.learning_carries_on(history.stream, history.released_count(), history.entries().size)
+  prove if card.has_power { root_on(card) == changed.root }
+  prove history.root.ring.part_on(card.bytes, 0, history.log().end()) == history.log().records()
+  prove history.root.ring.part_on(
+    card.bytes,
+    history.log().older.size,
+    history.log().recent.records().size,
+  ) == history.log().recent.records()
+  prove if card.has_power {
+    reader_on(card, journal) is some(reader) and reader.has_read(history, 0)
+  }
+
+  with Card = copy card { journal.entries() }
+}
+
 // A released entry doesn't come back through a journal from before the release.
 pub fn read_behind_release(
   card: FragileCard,
