@@ -50,10 +50,8 @@ proof fn mark_decides(history: History, before: [u8], after: [u8], entry: [u8]) 
     history.is_left_on(after, entry)
   }
 
-  unfold history.has_records_on(before)
   records_stay(history, before, after)
   prove log.is_followed_on(after, entry)
-  unfold history.is_left_on(after, entry)
 }
 
 proof fn mark_commits(history: History, card: [u8], entry: [u8]) {
@@ -63,11 +61,6 @@ proof fn mark_commits(history: History, card: [u8], entry: [u8]) {
   require log.is_followed_on(card, entry), card[log.end_address()] == mark(entry)
 
   claim history.plus(entry).is_on(card)
-
-  spec next = log.plus(entry)
-  spec all = log.root.ring.on(card)
-  prove all[next.end()] == blank and card[next.end_address()] == blank
-  prove all[log.end()..next.end()] == record_of(log.recent.model(), entry)
 }
 
 // Recovery writes to a torn mark, or else to nothing.

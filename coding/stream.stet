@@ -93,9 +93,7 @@ pub proof fn next_record_is_read(stream: Stream, from: Int, count: Int, found: [
   claim not has_no_code(records[at + 1..], model, Size.max_items())
   claim if starts_with_code(records[at + 1..], model, found) { found == entry }
 
-  spec end = stream.records(from, count + 1).size
   records_split(stream, from, count + 1, stream.entries.size)
-  prove records[at..end] == record_of(model, entry)
 
   if starts_with_code(records[at + 1..], model, found) {
     codes_are_unique(records[at + 1..], model, found, entry)
