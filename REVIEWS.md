@@ -25,3 +25,28 @@ Each was seen. The card has 4,096 bytes, and "the five" is a log with a limit of
 8. **A first byte that turns to 0xff says "not formatted",** so a device that starts as the README shows formats over its log.
 9. **A journal can miss a format when it reads.** With a limit of 0, one that wrote "fuel 41%" read "fuel 14%" from the new log.
 10. **Two uses are slow on a large card.** Filling 4 MB takes 48 s with the largest limit, against 0.06 s with 4,096. Releasing its 170,624 entries one at a time takes 30 s. Filling 64 KB takes 4 ms even with the largest limit.
+
+## 2027-01-08, a second review of the same code
+**No bug found.** This one looked where the first didn't. The gaps below are for the owner to decide.
+
+### What was tried
+All of it was done from separate programs that added the package.
+- A `Card` on a real file, reached through a link, whose process was killed 500 times in the course of 27,354 entries, with releases and changes of limit. Nothing acknowledged was lost. Such a card has to sync by `Disk.sync`, since the port doesn't let `File.sync` wait.
+- An encoder in Python that uses whole numbers and tries every length of ending. For 10,000 entries under five limits, the card held just its bytes and read back exactly. About 40% of them were built to straddle a byte boundary, and so force long carries.
+- This version and the one before changes of limit, taking turns on one card for 300,000 calls with about 40,000 cuts, against a plain list. Also 50,000 states of cards that the very first version wrote. Both versions always gave the same entries.
+- Visitors that append to, release or format the card that's being read, or copy it to another card that fills up. A visit finishes the entries that it started with, even if they're released meanwhile. Changing the journal that's being read doesn't compile, and nor does copying one.
+- A journal used on the wrong card, a whole card as an entry, and a card cut short at every length. None gave a wrong answer.
+- An entry of 20 MB followed by 200,000 empty ones, and 10,000 changes of limit, under three limits. No step took half a second.
+- `stet release` of the README's first example, which needs no grants.
+
+### More gaps for the owner to decide, worst first
+Each was seen. The card and "the five" are as above. All but the last two need a card that's damaged or breaks the port's rules.
+
+11. **A worn-out byte loses acknowledged entries with no warning.** The README assumes that a write that returns has been kept. On the five, make writes to the selector do nothing, and then open and append 100 times with the demo's entries. All 100 are acknowledged, and 14 are there. With byte 888 stuck instead, none is. The selector is rewritten by every save, release and change of limit, so it's likely to wear out early.
+12. **After gap 3, a collector releases new entries that it never got.** Let it store the five without releasing them. Flip bit 4 of byte 868, append "new 1" to "new 6", and run the README's `collect`. The numbers 2 to 5 have been used again, so it gets only "new 5" and "new 6", and releases all six with no failure.
+13. **One wrong read loses entries for good, though the card was whole.** On the five, have the card misread bit 4 of byte 868 during one `open`. That `open` writes to the card, and every later one finds only "one". 14 of the 216 possible misreads of one bit in those records lose entries.
+14. **On a device that erases by the page, one cut can lose the whole log.** The README rules such a device out, but many EEPROMs are like this. With pages of 8 bytes, let a cut in a release's last write blank that page. The five then open as "not formatted", so a device formats over them. With pages of 32, a cut in appending "six" leaves them `:damaged`.
+15. **One damaged byte can bring back a formatted log.** Format the five, and set byte 861 to 0x5b. All five read back, with no warning.
+16. **Two flipped bits can make a card pass for an older one.** On the five, release through 2, and change byte 4 from "2" to "1". `open` succeeds and says that none is released, and `append` fails with `:older_card`, for which the README advises a format. Only reading says `:damaged`.
+17. **Unfamiliar text can be refused by a log that keeps nothing.** Append and release 1,000 of the demo's entries. "Генератор работает, топливо в норме" then takes 113 bytes for its 65. Thirty of it in one entry, which is 1,950 bytes, is refused as `:full` with 3,234 free, though a new log accepts it. There's nothing left to release, so a device that collects and tries again, as the demo does, can't get past it.
+18. **A new card that's all zeros doesn't start.** `open` says `:not_a_log`, so the README's first example never formats it. Only card.stet says that a new card has to be all 0xff.
