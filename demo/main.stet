@@ -4,6 +4,7 @@ import cutlog { Journal, Problem }
 import random
 import cutlog/card { Card, Fault, SimulatedCard }
 import ./clinic
+import ./collector { Collector }
 
 const card_size = 4096
 const replay_limit = 512
@@ -13,13 +14,7 @@ fn start_up() -> Journal {
   cutlog.open() catch Problem.not_formatted { cutlog.format(replay_limit) }
 }
 
-// The collector's copy outlasts the blackouts, so its size says where to carry on.
-fn collect(edit journal: Journal, edit collected: List<List<u8>>) {
-  journal.each_from(collected.size + 1, (_, entry) => collected.push(copy entry))
-  journal.release(collected.size)
-}
-
-fn log_the_rest(entries: [List<u8>], edit collected: List<List<u8>>) {
+fn log_the_rest(entries: [List<u8>], edit collector: Collector) {
   var journal = start_up()
   Console.print(
     "power on: {journal.entry_count} entries, {journal.released_count} released, and "
@@ -29,7 +24,7 @@ fn log_the_rest(entries: [List<u8>], edit collected: List<List<u8>>) {
   // The count says whether the entry that was being written got in, so none is logged twice.
   for entry in entries[journal.entry_count..] {
     journal.append(entry) catch Problem.full {
-      collect(edit journal, edit collected)
+      collector.collect(edit journal)
       journal.append(entry)
     }
   }
@@ -49,10 +44,10 @@ fn report(entries: [List<u8>], collected: [List<u8>]) {
 
 fn main() {
   entries = clinic.entries(400)
-  var card = SimulatedCard.new(card_size), blackouts = random.new(7), collected = List<List<u8>>()
+  var card = SimulatedCard.new(card_size), blackouts = random.new(7), collector = Collector {}
   loop {
     card.cut_power_after(blackouts.below(4000), torn: u8(blackouts.below(256)))
-    with Card = edit card { log_the_rest(entries, edit collected) } catch Fault.power_cut {
+    with Card = edit card { log_the_rest(entries, edit collector) } catch Fault.power_cut {
       Console.print("  blackout!")
       continue
     }
@@ -60,5 +55,5 @@ fn main() {
     break
   }
 
-  with Card = edit card { report(entries, collected) }
+  with Card = edit card { report(entries, collector.entries) }
 }

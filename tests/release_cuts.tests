@@ -1,6 +1,7 @@
 // Cuts the power under a log that releases entries, changes its limit and goes round its card.
 import cutlog { Journal, Problem }
 import cutlog/card { Card, Fault, Offset, SimulatedCard }
+import ../demo/collector { Collector }
 import ./releasing { check_entry, five, numbered, read_from, the_five }
 import ./spoiler { Spoiler }
 
@@ -226,18 +227,17 @@ test "a collector that resumes after each cut gets every entry once, in order" (
   with Card = SimulatedCard.new(cutlog.min_card_size + 30) {
     _ = cutlog.format(20)
     entries = List.filled_by(12, i => check_entry(i + 1))
-    var collected = List<List<u8>>()
+    var collector = Collector {}
     for (writes_left, junk) in cuts.map(((few, junk)) => (Int(few), junk)) + [(1000, u8(0))] {
       with Card = Spoiler { writes_left, junk } {
         var journal = cutlog.open()
         loop {
-          journal.each_from(collected.size + 1, (_, entry) => collected.push(copy entry))
-          journal.release(collected.size)
+          collector.collect(edit journal)
           journal.append(entries.get(journal.entry_count) else break)
         }
       } catch Fault.power_cut {}
     }
 
-    expect collected == entries and cutlog.open().released_count == 12
+    expect collector.entries == entries and cutlog.open().released_count == 12
   }
 }
