@@ -55,3 +55,70 @@ test "a collector is refused once damage has dropped its entries, and others hav
   expect_refusal(edit collector)
   expect cutlog.open().entries() == five[..1] + entries
 }
+
+// There are few words, so that different logs often look alike, and few steps, so that the model
+// never has to halve its counts.
+type Word = Int where 0 <= it < 4
+type Limit = Int where 0 <= it <= 40
+type Step = append(Word) | set_limit(Limit) | release_all | format | undo | collect(Bool)
+type Steps = List<Step> where it.size <= 40
+
+const words: List<Text> = ["", "ab", "ba", "fuel 40%"]
+
+data Log { entries: List<List<u8>> = [], released_count: Size = 0 }
+
+// Whether the log starts with as many entries as were read, made of the same bytes.
+fn Log.seems_to_start_with(self, seen: [List<u8>]) -> Bool {
+  seen.size <= @entries.size and seen.join([]).sorted() == @entries[..seen.size].join([]).sorted()
+}
+
+test "whatever becomes of the log, a collector gets all that it releases, or is refused" (
+  steps: Steps,
+) {
+  _ = cutlog.format(20)
+  var log = Log {}, earlier = List<(Log, List<u8>)>()
+
+  // `seen` is all that the log had when the collector last read from it.
+  var collector = Collector {}, seen = List<List<u8>>(), expected = List<List<u8>>()
+  for step in steps + steps + steps {
+    var journal = cutlog.open()
+    if step is not :undo { earlier.push((log, copy Card.bytes)) }
+    match step {
+      :append(word) => {
+        journal.append(words[word])
+        log.entries.push(copy words[word].bytes)
+      }
+      :set_limit(limit) => journal.set_replay_limit(limit)
+      :release_all => {
+        journal.release(log.entries.size)
+        log.released_count = log.entries.size
+      }
+      :format => {
+        _ = cutlog.format(20)
+        log = Log {}
+      }
+      // This is what a damaged mark or selector can do.
+      :undo => if earlier.pop() is some((was, bytes)) {
+        Card.write(0, bytes)
+        log = was
+      }
+      :collect(_) if seen.size < log.released_count or not log.seems_to_start_with(seen) => {
+        expect_refusal(edit collector)
+      }
+      :collect(is_cut) => {
+        if is_cut {
+          collect_until_cut(edit collector)
+        } else {
+          collect(edit collector)
+          log.released_count = log.entries.size
+        }
+
+        expected.extend(log.entries[seen.size..])
+        seen = log.entries
+      }
+    }
+
+    expect collector.entries == expected
+    expect cutlog.open().entries() == log.entries[log.released_count..]
+  }
+}
