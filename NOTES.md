@@ -22,6 +22,7 @@ None.
 16. A card that the version before releases wrote (an "older card") opens and gives its entries, whatever its size.
 17. After a cut in a change of limit, the log has the old limit or the new, and once `open` has said which, that stands.
 18. A change of limit works on a full card, and leaves the entries, their numbers, the released count and the free bytes as they were. Setting the limit that the log already has writes nothing.
+19. Collecting as the README shows gets every entry once, and never releases one that it didn't get, within the README's limit on telling logs apart. Appends, releases, changes of limit and cuts never make it fail with `:other_log`.
 
 ## Other rules
 - The card's bytes can be rewritten one by one, like an EEPROM's. A write that's cut may leave anything in the bytes that it was given, and changes no others.
@@ -36,6 +37,7 @@ None.
 - A journal only appends, releases or sets the limit if `open` would give that same journal. After another journal's entry, release or change of limit, a format, or damage to what recovery reads, it fails with `:stale`. If the limit is changed and then changed back, it may be stale or may carry on.
 - `:stale` comes before any other refusal, and `:older_card` comes next, even for releasing through 0 or setting the limit that the log has. Releasing through a negative number is treated like 0.
 - A journal that has only fallen behind in appends or changes of limit reads the entries that it knows of, which takes twice as long, and judges a number by its own count. If one of those entries is damaged, it may fail with `:stale` and visit none.
+- `entries_after` checks for `:stale`, then `:released`, and then `:other_log`. So another log that has released past the bookmark's number says `:released`. If a kept entry can't be read, it gives none of them.
 - Neither formatting nor releasing wipes the old records' bytes, but nothing reads them as entries unless the log is damaged.
 - A card whose first byte is 0xff is "not formatted", whatever else it holds, so a device formats over it.
 - A card has from 862 bytes to just under 4 GiB. An older card may have as few as 553, and one of 553 to 861 stays read-only for good, since `format` refuses it with `:card_too_small`.

@@ -14,6 +14,7 @@ part proofs/replaying, proofs/staleness
 // Every index and sum has to be proved, here and in the modules that this imports.
 must only panic explicitly
 
+import crc
 import ./card { Card, Fault, Offset, blank }
 import ./coding/card_lemmas
 import ./coding/checkpoint { Checkpoint, max_count }
@@ -42,6 +43,7 @@ pub type Problem =
   | stale
   | released
   | no_such_entry
+  | other_log
   | damaged(Offset)
 
 pub Problem is Shown {
@@ -55,6 +57,7 @@ pub Problem is Shown {
       :stale => "the log has changed since it was opened, so it has to be opened again"
       :released => "that entry has been released"
       :no_such_entry => "no entry has that number"
+      :other_log => "the log isn't the one that the bookmark came from"
       :damaged(at) => "the card is damaged, in the part that starts at byte {at}"
     }
   }
@@ -64,6 +67,20 @@ pub Problem is Shown {
 pub data Replay { card_bytes: Size = 0, text_bytes: Size = 0 }
 
 pub data Numbered { number: Int, entry: List<u8> }
+
+// How far a collector has read. Numbers are used again after a format, or damage that drops
+// entries, so it also has a checksum of what the log had learned by the end of that entry.
+pub data Bookmark { number: Count, checksum: u32 }
+
+// The bookmark before the first entry of any log.
+pub fn Bookmark.new() -> Bookmark { Bookmark.after(0, Model {}) }
+
+internal fn Bookmark.after(number: Count, model: Model) -> Bookmark {
+  Bookmark { number, checksum: crc.crc32c(0, model.counts) }
+}
+
+// An entry, and the bookmark that's just after it.
+pub data Bookmarked { entry: List<u8>, bookmark: Bookmark }
 
 // An open log. It can't be copied, since a copy would fall behind the card.
 pub unique type Journal {
@@ -671,6 +688,51 @@ fn with_numbers(first: Count, take entries: List<List<u8>>) -> List<Numbered> {
   var numbered = List<Numbered>()
   for at, entry in take entries { numbered.push(Numbered { number: first + at, entry }) }
   numbered
+}
+
+// Returns the entries after the bookmark, each with its own. It fails with :other_log if this log
+// wouldn't have given that bookmark, since its numbers then stand for other entries.
+pub fn Journal.entries_after(self, bookmark: Bookmark) -> List<Bookmarked> fails Problem | Fault
+    uses Card {
+  claim never uses Card.write
+
+  // A journal that has fallen behind would take a later bookmark of its own log for another's.
+  if not @is_current() { fail Problem.stale }
+  if bookmark.number < @released_count { fail Problem.released }
+  if bookmark.number > @entry_count { fail Problem.other_log }
+
+  reader = @reader()
+  var model = reader.model
+  var seen = @read_all(reader)
+  unseen = seen.split_off(bookmark.number - @released_count)
+  for entry in seen { model.learn(entry) }
+  if Bookmark.after(bookmark.number, model) != bookmark { fail Problem.other_log }
+  with_bookmarks(bookmark.number, model, unseen)
+}
+
+// The entries come after `count` others, which taught the model.
+fn with_bookmarks(
+  count: Count,
+  take model: Model,
+  take entries: List<List<u8>>,
+) -> List<Bookmarked> {
+  proved require count + entries.size <= max_count
+
+  var found = List<Bookmarked>()
+  for at, entry in take entries {
+    model.learn(entry)
+    found.push(Bookmarked { entry, bookmark: Bookmark.after(count + at + 1, model) })
+  }
+
+  found
+}
+
+// The bookmark just before the oldest kept entry, for a collector that has to start again.
+pub fn Journal.oldest_bookmark(self) -> Bookmark fails Problem | Fault uses Card {
+  claim never uses Card.write
+
+  if not @is_current() { fail Problem.stale }
+  Bookmark.after(@released_count, @base_model())
 }
 
 // A reader may start one past the newest entry, and then finds nothing.

@@ -1,8 +1,9 @@
 // Collects as the README shows, from logs that are and aren't the one that was last read.
-import cutlog { Problem }
+import cutlog { Bookmark, Problem }
+import random
 import cutlog/card { Card, Fault, SimulatedCard }
 import ../demo/collector { Collector }
-import ./releasing { five, the_five }
+import ./releasing { check_entry, five, the_five }
 import ./spoiler { Spoiler }
 
 with Card = SimulatedCard.new(4096)
@@ -26,9 +27,14 @@ fn append_new(count: Size) -> List<List<u8>> {
   entries
 }
 
-fn expect_refusal(edit collector: Collector) {
+fn start_again(edit collector: Collector) {
+  collector.start_again(cutlog.open())
+  collect(edit collector)
+}
+
+fn expect_refusal(edit collector: Collector, problem: Problem) {
   (bytes, before) = (copy Card.bytes, copy collector)
-  expect collect(edit collector) fails Problem(_)
+  expect collect(edit collector) fails Problem(found) and found == problem
   expect Card.bytes == bytes and collector == before
 }
 
@@ -40,8 +46,10 @@ test "a collector that has missed a format is refused" {
 
   _ = cutlog.format(512)
   entries = append_new(each(7, 0, 3, 5))
-  expect_refusal(edit collector)
+  expect_refusal(edit collector, :other_log)
   expect cutlog.open().entries() == entries
+  start_again(edit collector)
+  expect collector.entries == five + entries
 }
 
 test "a collector is refused once damage has dropped its entries, and others have their numbers" {
@@ -52,15 +60,71 @@ test "a collector is refused once damage has dropped its entries, and others hav
 
   Card.write(868, [Card.bytes[868] ^ 0x10])
   entries = append_new(6)
-  expect_refusal(edit collector)
+  expect_refusal(edit collector, :other_log)
   expect cutlog.open().entries() == five[..1] + entries
+  start_again(edit collector)
+  expect collector.entries == five + five[..1] + entries
+}
+
+test "each entry's bookmark gives just the later entries, until one of those is released" {
+  var journal = the_five(each(0, 9, 512))
+  all = journal.entries_after(Bookmark.new())
+  expect all.map(found => found.entry) == five
+
+  (count, through) = (each(1..=5), each(0..=5))
+  bookmark = all[count - 1].bookmark
+  expect bookmark.number == count
+  journal.release(through)
+  if through > count {
+    expect journal.entries_after(bookmark) fails Problem.released
+  } else {
+    expect journal.entries_after(bookmark) == all[count..]
+  }
+
+  expect (journal.oldest_bookmark() == bookmark) == (through == count)
+}
+
+// Collectors store bookmarks, so this mustn't change. A separate program worked it out.
+test "a bookmark is the same as ever" {
+  expect the_five().entries_after(Bookmark.new())[4].bookmark
+    == Bookmark { number: 5, checksum: 0xf2ac2af5 }
+}
+
+test "a journal that has fallen behind the collector is stale, and not another log" {
+  var behind = the_five(), collector = Collector {}
+  _ = append_new(1)
+  collect_until_cut(edit collector)
+  expect collector.collect(edit behind) fails Problem.stale
+  expect collector.start_again(behind) fails Problem.stale
+}
+
+test "appends, releases, changes of limit and cuts never get a collector refused" (seed: Int) {
+  entries = List.filled_by(1000, i => check_entry(i + 1))
+  var card = SimulatedCard.new(2048), cuts = random.new(seed), collector = Collector {}
+  with Card = edit card { _ = cutlog.format(512) }
+  while collector.entries.size < entries.size {
+    card.cut_power_after(cuts.below(2000), torn: u8(cuts.below(256)))
+    with Card = edit card {
+      var journal = cutlog.open()
+      loop {
+        if journal.entry_count % 20 == 0 and journal.entry_count > 0 {
+          collector.collect(edit journal)
+          journal.set_replay_limit([0, 512, 4096][(journal.entry_count / 20 - 1) % 3])
+        }
+
+        journal.append(entries.get(journal.entry_count) else break)
+      }
+    } catch Fault.power_cut {}
+  }
+
+  expect collector.entries == entries
 }
 
 // There are few words, so that different logs often look alike, and few steps, so that the model
 // never has to halve its counts.
 type Word = Int where 0 <= it < 4
 type Limit = Int where 0 <= it <= 40
-type Step = append(Word) | set_limit(Limit) | release_all | format | undo | collect(Bool)
+type Step = append(Word) | set_limit(Limit) | release_all | format | undo | collect(Bool) | restart
 type Steps = List<Step> where it.size <= 40
 
 const words: List<Text> = ["", "ab", "ba", "fuel 40%"]
@@ -102,9 +166,12 @@ test "whatever becomes of the log, a collector gets all that it releases, or is 
         Card.write(0, bytes)
         log = was
       }
-      :collect(_) if seen.size < log.released_count or not log.seems_to_start_with(seen) => {
-        expect_refusal(edit collector)
+      :restart => {
+        collector.start_again(journal)
+        seen = log.entries[..log.released_count]
       }
+      :collect(_) if seen.size < log.released_count => expect_refusal(edit collector, :released)
+      :collect(_) if not log.seems_to_start_with(seen) => expect_refusal(edit collector, :other_log)
       :collect(is_cut) => {
         if is_cut {
           collect_until_cut(edit collector)
