@@ -20,12 +20,14 @@ pub port Card {
   write(at: Offset, bytes: [u8]) keeps fails Fault
 }
 
-pub type Fault = power_cut | other(Text)
+// `not_kept` has the first byte of a write that didn't read back as it was written.
+pub type Fault = power_cut | not_kept(Offset) | other(Text)
 
 pub Fault is Shown {
   fn text(self) -> Text {
     match self {
       :power_cut => "the card lost power"
+      :not_kept(at) => "the card didn't keep what was written to byte {at}"
       :other(reason) => "the card failed: {reason}"
     }
   }
