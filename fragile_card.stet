@@ -2,9 +2,15 @@
 import ./card { Card, Fault, Offset }
 
 // The power lasts for `writes_left` more writes. It then goes during the next, which leaves `junk`
-// in its place, and that may be any bytes. A card that `has_power` can be read.
-pub data FragileCard { bytes: List<u8>, has_power: Bool, writes_left: Size, junk: List<u8> }
-  where bytes.size < 1 << 32
+// in its place, and that may be any bytes. A card that `has_power` can be read. One that `is_worn`
+// spoils that write with no cut, and returns as if it had kept it.
+pub data FragileCard {
+  bytes: List<u8>,
+  has_power: Bool,
+  writes_left: Size,
+  junk: List<u8>,
+  is_worn: Bool = false,
+} where bytes.size < 1 << 32
 
 pub FragileCard is Card {
   fn size(self) -> Offset { @bytes.size }
@@ -17,6 +23,7 @@ pub FragileCard is Card {
   fn write(edit self, at: Offset, bytes: [u8]) {
     if @writes_left == 0 {
       if @junk.size >= bytes.size { @bytes[at..at + bytes.size].copy_from(@junk[..bytes.size]) }
+      if @is_worn { return }
       fail Fault.power_cut
     }
 

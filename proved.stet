@@ -1,6 +1,7 @@
 // The log's main rules. Each function here makes one real call on a card whose power may be cut in
-// any write. What one claims of the card is what the next requires, so they cover any run of calls
-// and cuts. This file has no "pub module" line, so the package's users can't import it.
+// any write, or which may silently not keep one. What one claims of the card is what the next
+// requires, so they cover any run of calls and cuts. This file has no "pub module" line, so the
+// package's users can't import it.
 import ./card { Card, Fault, Offset, blank }
 import ./coding/card_lemmas {
   has_checkpoint, has_hidden_record, has_released, has_saved, has_switched, keeps_log,
@@ -59,7 +60,10 @@ pub fn open(edit card: FragileCard, history: ProofOnly<History>, pending: List<u
   claim never fails Problem
   claim if old card.has_power and old card.writes_left >= 1 { succeeds }
   claim if history.is_on(old card.bytes) { card.bytes == old card.bytes }
-  claim if succeeds { history.is_on(card.bytes) and result.is_for(history) }
+  claim if succeeds { result.is_for(history) }
+
+  // It clears a torn mark, unless the card doesn't keep that write.
+  claim if succeeds and (old card.writes_left >= 1 or not card.is_worn) { history.is_on(card.bytes) }
 
   // A cut in recovery loses nothing. It may tear a torn mark to the right one.
   claim history.is_left_on(card.bytes, pending) or history.plus(pending).is_on(card.bytes) by {

@@ -1,5 +1,5 @@
 // Wears out a byte of the card, and checks that nothing which needed it is acknowledged.
-import cutlog
+import cutlog { Problem }
 import cutlog/card { Card, Fault, Offset, SimulatedCard }
 import ./releasing { five, the_five }
 
@@ -45,4 +45,49 @@ test "a release and a change of limit fail if the selector isn't kept" {
 
 test "a format fails if the card's first byte isn't kept" {
   with Card = Worn { at: 0 } { expect cutlog.format(512) fails Fault.not_kept(0) }
+}
+
+type Call = append | append_and_save | release | raise_limit | lower_limit | format
+
+fn make(call: Call) {
+  var journal = cutlog.open()
+  match call {
+    :append => journal.append("six")
+    :append_and_save => journal.append("one two three four")
+    :release => journal.release(5)
+    :raise_limit => journal.set_replay_limit(4096)
+    :lower_limit => journal.set_replay_limit(0)
+    :format => _ = cutlog.format(512)
+  }
+}
+
+test "whichever byte is worn, a call does all that it would have, or names that byte" {
+  // The ring is so small that the next record goes round its end.
+  var start = SimulatedCard.new(cutlog.min_card_size + 30)
+  with Card = edit start {
+    var journal = the_five(16)
+    journal.release(4)
+  }
+
+  call = each(Call.all)
+  var sound = copy start
+  with Card = edit sound { make(call) }
+  for at in 0..start.bytes.size {
+    with Card = copy start {
+      // A format changes the first byte, and then changes it back.
+      if sound.bytes[at] == start.bytes[at] and (call, at) != (:format, 0) {
+        with Card = Worn { at } { make(call) }
+        expect Card.bytes == sound.bytes
+        continue
+      }
+
+      with Card = Worn { at } { expect make(call) fails Fault.not_kept(at) }
+      if call is :format and at > 0 {
+        expect cutlog.open() fails Problem.not_formatted
+      } else {
+        journal = cutlog.open()
+        expect journal.entries() == five[4..] and journal.replay_limit == 16
+      }
+    }
+  }
 }
