@@ -23,6 +23,7 @@ None.
 17. After a cut in a change of limit, the log has the old limit or the new, and once `open` has said which, that stands.
 18. A change of limit works on a full card, and leaves the entries, their numbers, the released count and the free bytes as they were. Setting the limit that the log already has writes nothing.
 19. Collecting as the README shows gets every entry once, and never releases one that it didn't get, within the README's limit on telling logs apart. Appends, releases, changes of limit and cuts never make it fail with `:other_log`.
+20. No append, release, change of limit or format is acknowledged unless the card kept all that it wrote. A write that isn't kept leaves the log as a cut in it would.
 
 ## Other rules
 - The card's bytes can be rewritten one by one, like an EEPROM's. A write that's cut may leave anything in the bytes that it was given, and changes no others.
@@ -33,7 +34,7 @@ None.
 - An entry that has no room is refused as `:full`, and so is any after number 4,294,967,295.
 - The model learns from an entry once that entry is committed, so the first entry isn't compressed. When a count would pass 255, all are halved, and a byte that was seen is never forgotten.
 - Reading decodes from the oldest kept entry, whichever number it's asked for. The limit is on recovery, and not on reading.
-- `open` writes only to clear a mark that a cut has torn, and does so on an older card too.
+- `open` writes only to clear a mark that a cut has torn, and does so on an older card too. It doesn't check that write. If the card doesn't keep it, the log can still be read, but every change fails with `:stale`, and so does collecting by a bookmark.
 - A journal only appends, releases or sets the limit if `open` would give that same journal. After another journal's entry, release or change of limit, a format, or damage to what recovery reads, it fails with `:stale`. If the limit is changed and then changed back, it may be stale or may carry on.
 - `:stale` comes before any other refusal, and `:older_card` comes next, even for releasing through 0 or setting the limit that the log has. Releasing through a negative number is treated like 0.
 - A journal that has only fallen behind in appends or changes of limit reads the entries that it knows of, which takes twice as long, and judges a number by its own count. If one of those entries is damaged, it may fail with `:stale` and visit none.

@@ -16,7 +16,8 @@ pub port Card {
     guarded claim if succeeds { result.size == size }
 
   // Returns only once the bytes would survive a cut. A write that fails may leave anything in the
-  // bytes that it was given, but mustn't change any others.
+  // bytes that it was given, but mustn't change any others. A worn-out byte may go unreported, so
+  // long as `read` then gives what the card really holds, and not a cached copy.
   write(at: Offset, bytes: [u8]) keeps fails Fault
 }
 
@@ -31,6 +32,15 @@ pub Fault is Shown {
       :other(reason) => "the card failed: {reason}"
     }
   }
+}
+
+// A worn-out byte doesn't make its write fail, so each write that a change needs is read back.
+internal fn write_and_check(at: Offset, bytes: [u8]) {
+  proved require at + bytes.size < 1 << 32
+
+  Card.write(at, bytes)
+  kept = Card.read(at, bytes.size)
+  if kept != bytes { fail Fault.not_kept(at + kept.common_prefix(bytes).size) }
 }
 
 pub type SimulatedCard {

@@ -15,7 +15,7 @@ part proofs/replaying, proofs/staleness
 must only panic explicitly
 
 import crc
-import ./card { Card, Fault, Offset, blank }
+import ./card { Card, Fault, Offset, blank, write_and_check }
 import ./coding/card_lemmas
 import ./coding/checkpoint { Checkpoint, max_count }
 import ./coding/history { History, release_shortens_replay }
@@ -170,11 +170,11 @@ pub fn format(replay_limit: Offset) -> Journal fails Problem | Fault uses Card {
   first = Root.new(card_size)
 
   // A cut could tear a blank that's written again, and `open` would then trust what's behind it.
-  if Card.read(formatted_at, 1)[0] != blank { Card.write(formatted_at, [blank]) }
-  Card.write(signature_at, signature)
+  if Card.read(formatted_at, 1)[0] != blank { write_and_check(formatted_at, [blank]) }
+  write_and_check(signature_at, signature)
   save(saved, first.saved, first)
-  Card.write(log_start, [blank])
-  Card.write(formatted_at, [0])
+  write_and_check(log_start, [blank])
+  write_and_check(formatted_at, [0])
   Journal.from(saved, first, 0)
 }
 
@@ -202,9 +202,9 @@ spec fn has_empty_log() -> Bool {
 
 // Fills a slot, writes a root that names it, and only then makes that root the current one.
 fn save(saved: Checkpoint, slot: Slot, next: Root) {
-  Card.write(slot.at, checkpoint.encode(saved))
-  Card.write(next.side.at, root.encode(next))
-  Card.write(selector_at, [next.side.selector])
+  write_and_check(slot.at, checkpoint.encode(saved))
+  write_and_check(next.side.at, root.encode(next))
+  write_and_check(selector_at, [next.side.selector])
 }
 
 // Opens the card's log, and recovers from a cut if there was one.
@@ -225,7 +225,8 @@ pub fn open() -> Journal fails Problem | Fault uses Card {
 
   (journal, is_torn) = find_log(current_root())
 
-  // The cut tore the last mark, so that entry was never acknowledged.
+  // The cut tore the last mark, so that entry was never acknowledged. This write isn't checked,
+  // since the entries can be read even if it isn't kept. The journal is then stale for any change.
   if is_torn { Card.write(journal.end_address(), [blank]) }
   journal
 }
@@ -435,7 +436,7 @@ fn Journal.append_by_mark(edit self, entry: [u8]) {
   if @buffer.size - 1 > @free_bytes() { fail Problem.full }
 
   @root.ring.write(@end + 1, @buffer[1..])
-  Card.write(@end_address(), @buffer[..1])
+  write_and_check(@end_address(), @buffer[..1])
 
   // Passing our own field to `add` would copy it.
   buffer = replace(edit @buffer, [])

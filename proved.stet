@@ -63,7 +63,9 @@ pub fn open(edit card: FragileCard, history: ProofOnly<History>, pending: List<u
   claim if succeeds { result.is_for(history) }
 
   // It clears a torn mark, unless the card doesn't keep that write.
-  claim if succeeds and (old card.writes_left >= 1 or not card.is_worn) { history.is_on(card.bytes) }
+  claim if succeeds and (old card.writes_left >= 1 or not card.is_worn) {
+    history.is_on(card.bytes)
+  }
 
   // A cut in recovery loses nothing. It may tear a torn mark to the right one.
   claim history.is_left_on(card.bytes, pending) or history.plus(pending).is_on(card.bytes) by {

@@ -1,7 +1,7 @@
 // The part of a card that holds the records. They go round it, so one may start at the card's end
 // and finish at the ring's start. A "place" counts bytes from the oldest record, and an "address"
 // counts them from the start of the card.
-import ../card { Card, Offset }
+import ../card { Card, Offset, write_and_check }
 
 pub data Ring { start: Offset, oldest: Offset, card_size: Offset } where start <= oldest < card_size
 
@@ -77,9 +77,9 @@ pub fn Ring.write(self, place: Offset, bytes: [u8]) {
   at = @address(place)
   room = @card_size - at
   if bytes.size <= room {
-    Card.write(at, bytes)
+    write_and_check(at, bytes)
   } else {
-    Card.write(at, bytes[..room])
-    Card.write(@start, bytes[room..])
+    write_and_check(at, bytes[..room])
+    write_and_check(@start, bytes[room..])
   }
 }

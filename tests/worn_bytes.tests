@@ -91,3 +91,47 @@ test "whichever byte is worn, a call does all that it would have, or names that 
     }
   }
 }
+
+test "a journal carries on after a write that wasn't kept" {
+  var journal = the_five(each(0, 512))
+  at = 4096 - journal.free_bytes()
+  with Card = Worn { at } { expect journal.append("six") fails Fault.not_kept(at) }
+  journal.append("seven")
+  expect cutlog.open().entries() == five + [copy "seven".bytes]
+}
+
+test "a torn mark that can't be cleared leaves the log readable, and nothing is acknowledged" {
+  var journal = the_five()
+  Card.cut_power_after(5, 0x5a)
+  expect journal.append("six") fails Fault.power_cut
+  Card.restore_power()
+  with Card = Worn { at: 888 } {
+    journal = cutlog.open()
+    expect journal.entries() == five
+    expect journal.append("six") fails Problem.stale
+  }
+}
+
+// The power goes just after a write, so that it can't be read back.
+data Fading { writes_left: Size }
+
+Fading is Card {
+  forward size
+
+  fn read(self, at: Offset, size: Offset) -> List<u8> {
+    if @writes_left == 0 { fail Fault.power_cut }
+    Card.read(at, size)
+  }
+
+  fn write(edit self, at: Offset, bytes: [u8]) {
+    @writes_left -= 1
+    Card.write(at, bytes)
+  }
+}
+
+test "a write that can't be read back isn't acknowledged, and is like any other cut" {
+  var journal = the_five(0)
+  writes_left = each(1..=4)
+  with Card = Fading { writes_left } { expect journal.append("six") fails Fault.power_cut }
+  expect cutlog.open().entries() == if writes_left == 4 { five + [copy "six".bytes] } else { five }
+}
