@@ -1,8 +1,9 @@
 // Gets the entries in front of the damage from a card that won't open.
 import cutlog { Numbered, Problem }
-import cutlog/card { Card, Offset, SimulatedCard }
+import cutlog/card { Card, Fault, Offset, SimulatedCard }
 import ../demo/clinic
 import ./releasing { five, numbered, the_five }
+import ./spoiler { Spoiler }
 
 with Card = SimulatedCard.new(4096)
 
@@ -43,4 +44,74 @@ test "a flipped bit in the newest of 100 entries leaves the other 99" {
   flip(3140)
   expect cutlog.open() fails Problem.damaged(3127)
   expect salvaged() == (numbered(1, entries[..99]), some(3127))
+}
+
+// The ring is so small that most logs go round it.
+const ring_start = 861
+const ring_size = 80
+
+type Few = Int where 0 <= it <= 8
+type Limit = Int where 0 <= it <= 80
+type Bits = u8 where it != 0
+
+// Appends runs of one byte, and releases the oldest to make room. Returns the kept entries, and how
+// many bytes had been taken before each of them and after the last.
+fn fill(limit: Limit, runs: [(Few, u8)]) -> (List<Numbered>, List<Int>) {
+  var journal = cutlog.format(limit), taken: List<Int> = [0]
+  entries = runs.map(((size, byte)) => List.filled(size, byte))
+  for count, entry in entries {
+    while journal.free_bytes() < 25 { journal.release(journal.released_count + 1) }
+    free = journal.free_bytes()
+    journal.append(entry)
+    taken.push(taken[count] + free - journal.free_bytes())
+  }
+
+  released_count = journal.released_count
+  (numbered(released_count + 1, entries[released_count..]), taken[released_count..])
+}
+
+fn open_and_read() -> List<List<u8>> { cutlog.open().entries() }
+
+test "whichever byte of the records is damaged, all the entries before it can be had" (
+  limit: Limit,
+  runs: List<(Few, u8)>,
+  bits: Bits,
+) {
+  with Card = SimulatedCard.new(ring_start + ring_size) {
+    (kept, taken) = fill(limit, runs)
+    for place in taken[0]..=taken[kept.size] {
+      flip(ring_start + place % ring_size, bits)
+      (found, damage) = salvaged()
+      count = taken[1..].count(end => end <= place)
+      expect found.first_items(count) == kept[..count]
+
+      // It only misses damage that opening and reading miss too.
+      with Card = SimulatedCard.holding(Card.bytes) {
+        if damage is none {
+          expect open_and_read() == found.map(item => item.entry)
+        } else {
+          expect open_and_read() fails Problem.damaged(_)
+        }
+      }
+
+      flip(ring_start + place % ring_size, bits)
+    }
+  }
+}
+
+test "on a sound card, even just after a cut, it's the same as opening and reading" (
+  limit: Limit,
+  runs: List<(Few, u8)>,
+  junk: u8,
+) {
+  with Card = SimulatedCard.new(ring_start + ring_size) {
+    _ = fill(limit, runs)
+    var journal = cutlog.open()
+    with Card = Spoiler { writes_left: each(0..=5), junk } {
+      journal.append("a") catch Fault.power_cut | Problem.full {}
+    }
+
+    (found, damage) = salvaged()
+    expect damage is none and found == cutlog.open().entries_from(journal.released_count + 1)
+  }
 }
