@@ -242,14 +242,18 @@ spec fn most_to_read(replay_limit: Int) -> Int {
 
 // Returns the card's log, and whether it ends in a torn mark where its blank should be.
 fn find_log(current: Root) -> (Journal, Bool) {
+  var journal = journal_at_checkpoint(current)
+  is_torn = journal.recover()
+  (journal, is_torn)
+}
+
+// The journal that recovery starts from.
+fn journal_at_checkpoint(current: Root) -> Journal {
   at = current.saved.at
   saved = checkpoint.decode(Card.read(at, checkpoint.size)) else fail Problem.damaged(at)
   end = current.ring.place_of(saved.end) else fail Problem.damaged(at)
   if saved.entry_count < current.released_count { fail Problem.damaged(at) }
-
-  var journal = Journal.from(saved, current, end)
-  is_torn = journal.recover()
-  (journal, is_torn)
+  Journal.from(saved, current, end)
 }
 
 internal fn current_root() -> Root {
@@ -650,6 +654,22 @@ pub fn Journal.each_from<E>(self, first: Int, visit: fn(Int, [u8]) fails E)
 
   @check_readable(first)
   if first > @entry_count { return }
+  @visit_from(first, visit)
+}
+
+// Visits the kept entries of a log that may not open, oldest first, each with its number. If it
+// meets damage it fails with :damaged, having visited those before it.
+pub fn salvage<E>(visit: fn(Int, [u8]) fails E) fails E | Problem | Fault uses Card {
+  claim never uses Card.write except [visit]
+
+  // A recovery that fails leaves the journal of all the entries before the damaged one.
+  var journal = journal_at_checkpoint(current_root()), damage: Problem? = none
+  _ = journal.recover() catch Problem(problem) { damage = problem }
+  journal.visit_from(journal.released_count + 1, visit)
+  if damage is some(problem) { fail problem }
+}
+
+fn Journal.visit_from<E>(self, first: Int, visit: fn(Int, [u8]) fails E) fails E | Problem | Fault {
   var reader = @reader()
   while @read_next(edit reader) {
     decreases reader.bytes_left()

@@ -2,6 +2,7 @@
 import cutlog { Numbered, Problem }
 import cutlog/card { Card, Fault, Offset, SimulatedCard }
 import ../demo/clinic
+import ./older_cards { older_card }
 import ./releasing { five, numbered, the_five }
 import ./spoiler { Spoiler }
 
@@ -11,12 +12,10 @@ with Card = SimulatedCard.new(4096)
 fn salvaged() -> (List<Numbered>, Offset?) {
   var found = List<Numbered>(), damage: Offset? = none
   writes = Card.write.calls.size
-  {
-    journal = cutlog.open()
-    journal.each_from(journal.released_count + 1, (number, entry) => {
-      found.push(Numbered { number, entry })
-    })
-  } catch Problem.damaged(at) {
+  cutlog.salvage((number, entry) => found.push(Numbered {
+    number,
+    entry,
+  })) catch Problem.damaged(at) {
     damage = at
   }
 
@@ -44,6 +43,35 @@ test "a flipped bit in the newest of 100 entries leaves the other 99" {
   flip(3140)
   expect cutlog.open() fails Problem.damaged(3127)
   expect salvaged() == (numbered(1, entries[..99]), some(3127))
+}
+
+test "of two damaged records, it stops at the earlier" {
+  // The third entry saves the model, so opening only sees the later damage.
+  _ = the_five(12)
+  for at in [868, 880] { flip(at) }
+  expect cutlog.open() fails Problem.damaged(879)
+  expect salvaged() == (numbered(1, five[..1]), some(867))
+}
+
+test "damage to the saved model or the root gives nothing, and says where it is" {
+  _ = the_five()
+  at = each(6, 825)
+  flip(at + 3)
+  expect salvaged() == (numbered(1, []), some(at))
+}
+
+test "a card that has no log says why, as it does when it's opened" {
+  expect salvaged() fails Problem.not_formatted
+  Card.write(0, "PK")
+  expect salvaged() fails Problem.not_a_log
+}
+
+test "an older card is salvaged too" {
+  with Card = older_card(600, 512, five) {
+    expect salvaged() == (numbered(1, five), none)
+    flip(570)
+    expect salvaged() == (numbered(1, five[..3]), some(569))
+  }
 }
 
 // The ring is so small that most logs go round it.
