@@ -69,6 +69,22 @@ test "a device starts after a cut in the first byte of formatting a new card" {
   }
 }
 
+fn zeroed_card() -> SimulatedCard { SimulatedCard.holding(List.filled(card_size, u8(0))) }
+
+test "a device starts on a card of zeros, after a cut at any byte" {
+  set_time_limit(120s)
+  expect answer_of(zeroed_card()) == not_formatted
+  cut_at = each(0..bytes_to_format(zeroed_card()))
+  for torn in 0..256 {
+    var card = zeroed_card()
+    card.cut_power_after(cut_at, u8(torn))
+    with Card = edit card { expect start_up() fails Fault.power_cut }
+    card.restore_power()
+    with Card = edit card { _ = start_up() }
+    expect answer_of(card) == empty_log(512)
+  }
+}
+
 test "a second cut doesn't make a half-formatted card look damaged" {
   var card = SimulatedCard.new(card_size)
   cut_format(edit card, 100)
