@@ -32,8 +32,16 @@ pub fn format(edit card: FragileCard, replay_limit: Offset) -> Journal fails Pro
     or card.bytes[formatted_at] == blank
     or empty.is_on(card.bytes)
 
+  // So however often it's cut, a new card never comes to look like one that holds other data.
+  claim if is_unformatted(old card.bytes) { is_unformatted(card.bytes) or empty.is_on(card.bytes) }
+
   proof unfold empty.log()
   with Card = edit card { cutlog.format(replay_limit) }
+}
+
+// This is the README's rule. It takes in a new card, whether that's all 0xff or all zeros.
+spec fn is_unformatted(card: [u8]) -> Bool {
+  card.size >= min_card_size and (card[0] == 0xff or every at in 1..=278 { card[at] == 0 })
 }
 
 // At most the byte that says "formatted" has changed, to another value that says so too.
@@ -420,7 +428,7 @@ pub fn use_unformatted(
   number: Int,
   replay_limit: Offset,
 ) -> Bool fails Fault {
-  require card.bytes.size >= min_card_size and card.bytes[formatted_at] == blank
+  proved require is_unformatted(card.bytes)
   claim card.bytes == old card.bytes
   claim if card.has_power { succeeds and result }
 

@@ -185,7 +185,7 @@ test "on any card, cut after cut, a format changes nothing, or leaves no log or 
 test "however often the power goes, a device with no log gets one, and no old entry comes back" (
   cuts: List<Cut>,
 ) {
-  var card = each(SimulatedCard.new(card_size), fuel_log()), acknowledged = 0
+  var card = each(SimulatedCard.new(card_size), zeroed_card(), fuel_log()), acknowledged = 0
   if answer_of(card) is :log(_) { cut_format(edit card, 1) }
   expect answer_of(card) == not_formatted
 
