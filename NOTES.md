@@ -11,7 +11,7 @@ None.
 5. Each entry is sealed with the shortest ending that the range coder allows.
 6. An append, a release or a change of limit that's refused leaves the card and the journal as they were.
 7. After a cut while formatting, a card opens exactly as it did just before that format, or as "not formatted", or as the empty log with the new limit. That goes for any card, even an older one, and any number of cuts in a row.
-8. However often the power goes, a device that begins with a new card and starts as the README shows gets a working log once the power stays on.
+8. However often the power goes, a device that begins with a new card, all 0xff or all zeros, and starts as the README shows gets a working log once the power stays on.
 9. A released entry never comes back. Once a card has said that it isn't formatted, no earlier entry does.
 10. An entry that needs no more than the free bytes is accepted, wherever they lie, unless the journal is stale, the card is an older one or fails, or numbers have run out.
 11. No card's contents make a call panic.
@@ -41,7 +41,6 @@ None.
 - A journal that has only fallen behind in appends or changes of limit reads the entries that it knows of, which takes twice as long, and judges a number by its own count. If one of those entries is damaged, it may fail with `:stale` and visit none.
 - `entries_after` checks for `:stale`, then `:released`, and then `:other_log`. So another log that has released past the bookmark's number says `:released`. If a kept entry can't be read, it gives none of them.
 - Neither formatting nor releasing wipes the old records' bytes, but nothing reads them as entries unless the log is damaged.
-- A card whose first byte is 0xff is "not formatted", whatever else it holds, so a device formats over it.
 - A card has from 862 bytes to just under 4 GiB. An older card may have as few as 553, and one of 553 to 861 stays read-only for good, since `format` refuses it with `:card_too_small`.
 - Once a log has released anything, a copy of it on a card of another size opens as `:damaged`, since its records may go round the card's end.
 - Damage that isn't from a cut is reported as `:damaged` or `:not_a_log`, and isn't repaired, except as the limits below say. A journal that was open before the damage may say `:stale` instead. A record's checksum is one byte, so since the last save, up to about one damaged record in 255 reads as another entry.

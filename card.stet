@@ -2,7 +2,7 @@
 
 pub module
 
-// What every byte of a new card holds.
+// What every byte of an erased card holds. A new card may also be all zeros.
 pub const blank: u8 = 0xff
 
 // A place on a card, or a number of bytes. The log saves these in 32 bits.

@@ -262,7 +262,7 @@ internal fn current_root() -> Root {
 
   header = Card.read(0, layout.header_size)
   side = Side.selected_by(header[selector_at])
-  is_formatted = header[formatted_at] != blank
+  is_formatted = header[formatted_at] != blank and not is_zeroed(header)
   if is_formatted and header[signature_at..selector_at] != signature {
     if header[signature_at..selector_at] != layout.older_signature { fail Problem.not_a_log }
     return Root.of_older_card(side, card_size)
@@ -272,6 +272,16 @@ internal fn current_root() -> Root {
   if not is_formatted { fail Problem.not_formatted }
   root.decode(Card.read(side.at, layout.root_size), side, card_size)
     else fail Problem.damaged(side.at)
+}
+
+// Whether the card that has this header looks like a new one that's all zeros. The first byte
+// doesn't count, since a cut in formatting may have torn it. A log's first slot is never all zeros,
+// so one whose header was wiped isn't formatted over. Reading much more would pass `open`'s limit.
+fn is_zeroed(header: [u8]) -> Bool {
+  require header.size == layout.header_size
+
+  header[signature_at..] == [u8(0); layout.header_size - signature_at]
+    and Card.read(Slot.first.at, checkpoint.size) == [u8(0); checkpoint.size]
 }
 
 // Replays the records after the checkpoint. It reads no further than the limit, and the one byte

@@ -109,8 +109,28 @@ test "a format that isn't cut leaves the empty log, with the new limit" {
   expect answer_of(formatted(either_fuel_log())) == empty_log(512)
 }
 
+test "one byte of other data among zeros is noticed, if it's from byte 1 to byte 278" {
+  var bytes = List.filled(card_size, u8(0))
+  at = each(0..300)
+  bytes[at] = 1
+  expect answer_of(SimulatedCard.holding(bytes))
+    == if 1 <= at <= 278 { :refused(:not_a_log) } else { not_formatted }
+}
+
+test "a log whose header has turned to zeros isn't taken for a new card" {
+  var bytes = copy either_fuel_log().bytes
+  for at in 0..6 { bytes[at] = 0 }
+  expect answer_of(SimulatedCard.holding(bytes)) == :refused(:not_a_log)
+}
+
+test "a card of zeros that's too small to format says so" {
+  card = SimulatedCard.holding(List.filled(each(552, 553, 861), u8(0)))
+  expect answer_of(card) == :refused(:card_too_small)
+}
+
 test "a card that holds something else never looks damaged while it's formatted" {
-  var card = SimulatedCard.holding(List.filled(card_size, u8(0)))
+  var card = zeroed_card()
+  with Card = edit card { Card.write(0, "name,dose,ward") }
   not_a_log = Answer.refused(:not_a_log)
   expect answer_of(card) == not_a_log
   expect answer_of(formatted(card)) == empty_log(512)
