@@ -25,6 +25,7 @@ None.
 19. Collecting as the README shows gets every entry once, and never releases one that it didn't get, within the README's limit on telling logs apart. Appends, releases, changes of limit and cuts never make it fail with `:other_log`.
 20. No append, release, change of limit or format is acknowledged unless the card kept all that it wrote. A write that isn't kept leaves the log as a cut in it would.
 21. `salvage` writes nothing, and gives every kept entry before a damaged record. On a sound card it gives just what opening and reading would.
+22. An entry of n bytes takes at most 2.5 × n + 5 of the free bytes, rounded up.
 
 ## Other rules
 - The card's bytes can be rewritten one by one, like an EEPROM's. A write that's cut may leave anything in the bytes that it was given, and changes no others.

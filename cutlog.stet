@@ -647,7 +647,8 @@ fn Journal.set_limit_by_saving(edit self, replay_limit: Offset) {
   self = Journal.from(saved, next, @end)
 }
 
-// How many bytes of the card are left. An entry typically takes fewer than its own size.
+// How many bytes of the card are left. An entry typically takes fewer than its own size, but
+// unfamiliar text can take 2.5 times as many, rounded up, and 5 more.
 pub fn Journal.free_bytes(self) -> Offset { @root.ring.size() - @end - 1 }
 
 // Calls visit with each kept entry, oldest first, and stops at the first call that fails.

@@ -81,6 +81,18 @@ test "what's learned from earlier entries shrinks later ones" {
   expect (free - journal.free_bytes()) * 100 < entries[50..].sum(entry => entry.size) * 66
 }
 
+test "the least familiar text takes no more than the README says, and nearly that much" {
+  with Card = SimulatedCard.new(1_000_000) {
+    var journal = format(0)
+    journal.append(List.filled_by(255 * 255, i => u8(1 + i % 255)))
+    (size, free) = (each(0, 1, 2, 3, 96, 100, 101), journal.free_bytes())
+    journal.append(List.filled(size, u8(0)))
+    (taken, most) = (free - journal.free_bytes(), (5 * size).ceil_div(2) + 5)
+    expect most - 1 <= taken <= most
+    if size == 100 { expect taken == 254 }
+  }
+}
+
 test "the model is saved by the first entry that would pass the limit, and no sooner" {
   var journal = format(300)
   for entry in clinic.entries(100) {

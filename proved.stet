@@ -6,6 +6,7 @@ import ./card { Card, Fault, Offset, blank }
 import ./coding/card_lemmas {
   has_checkpoint, has_hidden_record, has_released, has_saved, has_switched, keeps_log,
 }
+import ./coding/code_size
 import ./coding/history { History }
 import ./coding/layout { formatted_at }
 import ./coding/model { Model }
@@ -379,6 +380,15 @@ pub proof fn append_takes_its_record(history: History, entry: [u8], from: Int, t
   claim longer.size_of(from, to) == history.size_of(from, to)
 
   stream.earlier_records_stay(history.stream, entry, longer.stream.saves[count], from, to)
+}
+
+// Whatever its text and whatever came before, an entry takes at most 2.5 bytes for each of its own,
+// rounded up, and 5 more.
+pub proof fn append_takes_at_most(history: History, entry: [u8]) {
+  require entry.size <= Size.max_items()
+  claim history.plus(entry).log().end() - history.log().end() <= (5 * entry.size + 1) / 2 + 5
+
+  code_size.code_is_bounded(history.log().recent.model(), entry)
 }
 
 // A release frees just what its entries took, and changes no entry and no number.

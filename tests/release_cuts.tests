@@ -200,8 +200,8 @@ fn take_turn(edit journal: Journal, action: Action, log: Log, edit allowed: List
 
   allowed.push(log.after(call))
   make(edit journal, call) catch Problem.full {
-    // No symbol takes more than three bytes, and the mark, the ending and a save take few more.
-    expect call is :append(entry) and journal.free_bytes() < 3 * entry.size + 7
+    // This is the most that the README says an entry can take.
+    expect call is :append(entry) and journal.free_bytes() < (5 * entry.size).ceil_div(2) + 5
     allowed = [log]
     return
   }
