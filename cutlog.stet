@@ -262,10 +262,14 @@ internal fn current_root() -> Root {
 
   header = Card.read(0, layout.header_size)
   side = Side.selected_by(header[selector_at])
-  is_formatted = header[formatted_at] != blank and not is_zeroed(header)
+  var is_formatted = header[formatted_at] != blank
   if is_formatted and header[signature_at..selector_at] != signature {
-    if header[signature_at..selector_at] != layout.older_signature { fail Problem.not_a_log }
-    return Root.of_older_card(side, card_size)
+    if header[signature_at..selector_at] == layout.older_signature {
+      return Root.of_older_card(side, card_size)
+    }
+
+    if not is_zeroed(header) { fail Problem.not_a_log }
+    is_formatted = false
   }
 
   if card_size < min_card_size { fail Problem.card_too_small }
@@ -617,34 +621,38 @@ pub fn Journal.set_replay_limit(edit self, replay_limit: Offset) fails Problem |
   @check_writable()
   if replay_limit == @replay_limit { return }
 
-  if @replay.card_bytes <= replay_limit and @replay.text_bytes <= replay_limit {
-    @set_limit_keeping_replay(replay_limit)
+  saved = @saved_with_limit(replay_limit)
+  next = @root.after_save()
+  save(saved, next.saved, next)
+  if @replay.is_within(replay_limit) {
+    @replay_limit = replay_limit
+    @root = next
+    @saved = checkpoint.encode(saved)
+    @recent = proof_only(@recent.with_limit(replay_limit))
   } else {
-    @set_limit_by_saving(replay_limit)
+    self = Journal.from(saved, next, @end)
   }
 }
 
-// The checkpoint is saved again with the new limit, so recovery still starts where it did.
-fn Journal.set_limit_keeping_replay(edit self, replay_limit: Offset) {
-  proved require @replay.card_bytes <= replay_limit and @replay.text_bytes <= replay_limit
+fn Replay.is_within(self, limit: Offset) -> Bool { @card_bytes <= limit and @text_bytes <= limit }
 
-  var saved = checkpoint.decode(@saved) else never
-  saved.replay_limit = replay_limit
-  next = @root.after_save()
-  save(saved, next.saved, next)
-  @replay_limit = replay_limit
-  @root = next
-  @saved = checkpoint.encode(saved)
-  @recent = proof_only(@recent.with_limit(replay_limit))
-}
+// The checkpoint that commits a change of limit.
+fn Journal.saved_with_limit(self, replay_limit: Offset) -> Checkpoint {
+  claim every history: History {
+    if @is_for(history) {
+      result.point() == history.with_limit(replay_limit).log().recent.saved
+    }
+  }
 
-// Recovery would pass the new limit, so it starts from the log's end instead. There's no record to
-// hide until the selector is written, so this save takes no blank as an append's does.
-fn Journal.set_limit_by_saving(edit self, replay_limit: Offset) {
-  saved = Checkpoint { replay_limit, end: @end_address(), entry_count: @entry_count, model: @model }
-  next = @root.after_save()
-  save(saved, next.saved, next)
-  self = Journal.from(saved, next, @end)
+  // Recovery still starts where it did, if it can.
+  if @replay.is_within(replay_limit) {
+    saved = checkpoint.decode(@saved) else never
+    return Checkpoint { ..saved, replay_limit }
+  }
+
+  // Otherwise it starts from the log's end. There's no record to hide until the selector is
+  // written, so this save takes no blank as an append's does.
+  Checkpoint { replay_limit, end: @end_address(), entry_count: @entry_count, model: @model }
 }
 
 // How many bytes of the card are left. An entry typically takes fewer than its own size, but
@@ -734,7 +742,7 @@ pub fn Journal.entries_after(self, bookmark: Bookmark) -> List<Bookmarked> fails
   if bookmark.number > @entry_count { fail Problem.other_log }
 
   reader = @reader()
-  var model = reader.model
+  var model = copy reader.model
   var seen = @read_all(reader)
   unseen = seen.split_off(bookmark.number - @released_count)
   for entry in seen { model.learn(entry) }
@@ -742,15 +750,11 @@ pub fn Journal.entries_after(self, bookmark: Bookmark) -> List<Bookmarked> fails
   with_bookmarks(bookmark.number, model, unseen)
 }
 
-// The entries come after `count` others, which taught the model.
-fn with_bookmarks(
-  count: Count,
-  take model: Model,
-  take entries: List<List<u8>>,
-) -> List<Bookmarked> {
+// The entries come after `count` others, which taught the model `learned`.
+fn with_bookmarks(count: Count, learned: Model, take entries: List<List<u8>>) -> List<Bookmarked> {
   proved require count + entries.size <= max_count
 
-  var found = List<Bookmarked>()
+  var found = List<Bookmarked>(), model = copy learned
   for at, entry in take entries {
     model.learn(entry)
     found.push(Bookmarked { entry, bookmark: Bookmark.after(count + at + 1, model) })

@@ -3,7 +3,7 @@ import ./card { Card, Fault, Offset }
 
 // The power lasts for `writes_left` more writes. It then goes during the next, which leaves `junk`
 // in its place, and that may be any bytes. A card that `has_power` can be read. One that `is_worn`
-// spoils that write with no cut, and returns as if it had kept it.
+// says nothing if that write left the wrong bytes, and returns as if it had kept it.
 pub data FragileCard {
   bytes: List<u8>,
   has_power: Bool,
@@ -23,7 +23,7 @@ pub FragileCard is Card {
   fn write(edit self, at: Offset, bytes: [u8]) {
     if @writes_left == 0 {
       if @junk.size >= bytes.size { @bytes[at..at + bytes.size].copy_from(@junk[..bytes.size]) }
-      if @is_worn { return }
+      if @is_worn and @bytes[at..at + bytes.size] != bytes { return }
       fail Fault.power_cut
     }
 

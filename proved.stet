@@ -442,6 +442,8 @@ pub fn use_unformatted(
   claim card.bytes == old card.bytes
   claim if card.has_power { succeeds and result }
 
+  // Saying what the first reads find keeps this proof short.
+  prove root_on(card) is none and not is_current_on(card, journal)
   var refusals = 0
   with Card = edit card {
     _ = cutlog.open() catch Problem(problem) {
