@@ -15,7 +15,7 @@ import ./coding/recent { model_after }
 import ./coding/record { record_of }
 import ./coding/root { Root }
 import ./coding/stream
-import ./cutlog { Journal, Numbered, Problem, min_card_size }
+import ./cutlog { Bookmark, Bookmarked, Journal, Numbered, Problem, min_card_size }
 import ./fragile_card { FragileCard }
 
 // The card may hold anything.
@@ -310,6 +310,72 @@ pub fn entries_from(
   with Card = copy card { journal.entries_from(first) }
 }
 
+// Reading from a bookmark gives every later entry exactly, each with its own bookmark, or says why
+// not. The journal may be any at all, and so may the bookmark.
+pub fn entries_after(
+  card: FragileCard,
+  journal: Journal,
+  bookmark: Bookmark,
+  history: ProofOnly<History>,
+  pending: List<u8>,
+) -> List<Bookmarked> fails Problem | Fault {
+  spec is_ready = journal.is_for(history) and history.is_on(card.bytes)
+  spec is_behind = bookmark.number < history.released_count()
+  proved require history.is_left_on(card.bytes, pending)
+  claim if card.has_power {
+    (fails Problem.stale) == not is_ready
+      and (fails Problem.released) == (is_ready and is_behind)
+      and (fails Problem.other_log) == (is_ready and not is_behind and not bookmark.is_in(history))
+      and succeeds == (is_ready and not is_behind and bookmark.is_in(history))
+  }
+
+  claim if succeeds { cutlog.is_rest_of(history, bookmark.number, result) }
+
+  proof cutlog.matches_just_when_current(journal, history, card.bytes, pending)
+  proof unfold history.has_records_on(card.bytes)
+  prove history.root.ring.part_on(card.bytes, 0, history.log().end()) == history.log().records()
+  prove if card.has_power { is_current_on(card, journal) == journal.matches(card.bytes) }
+  prove if card.has_power and is_ready {
+    reader_on(card, journal) is some(reader) and reader.has_read(history, 0)
+  }
+
+  with Card = copy card { journal.entries_after(bookmark) }
+}
+
+// A collector that starts again gets the log's own bookmark, from before all that it keeps.
+pub fn oldest_bookmark(card: FragileCard, journal: Journal, history: ProofOnly<History>) -> Bookmark
+    fails Problem | Fault {
+  proved require history.is_on(card.bytes) and journal.is_for(history)
+  claim if card.has_power {
+    succeeds and result.number == history.released_count() and result.is_in(history)
+  }
+
+  proof cutlog.matches_just_when_current(journal, history, card.bytes, [])
+  proof unfold history.has_records_on(card.bytes)
+  prove if card.has_power { is_current_on(card, journal) }
+  with Card = copy card { journal.oldest_bookmark() }
+}
+
+// A bookmark stays good through any append, release or change of limit. A cut leaves the log from
+// before one of those or after it, so that can't spoil a bookmark either.
+pub proof fn bookmark_stays(
+  bookmark: Bookmark,
+  history: History,
+  entry: [u8],
+  through: Int,
+  replay_limit: Offset,
+) {
+  require bookmark.is_in(history), entry.size <= Size.max_items()
+  claim bookmark.is_in(history.plus(entry)) and bookmark.is_in(history.with_limit(replay_limit))
+  claim if history.can_release(through) { bookmark.is_in(history.release(through)) }
+
+  prove history.plus(entry).entries()[..bookmark.number] == history.entries()[..bookmark.number]
+}
+
+pub proof fn new_bookmark_suits_any_log(history: History) {
+  claim Bookmark.new().number == 0 and Bookmark.new().is_in(history)
+}
+
 // A journal that has missed a change of limit still reads every kept entry.
 pub fn read_behind_limit(
   card: FragileCard,
@@ -519,6 +585,34 @@ pub fn entries_from_any(card: FragileCard, journal: Journal, first: Int) -> List
   claim terminates
 
   with Card = copy card { journal.entries_from(first) }
+}
+
+pub fn entries_after_any(
+  card: FragileCard,
+  journal: Journal,
+  bookmark: Bookmark,
+) -> List<Bookmarked> fails Problem | Fault {
+  claim never panics
+  claim terminates
+
+  with Card = copy card { journal.entries_after(bookmark) }
+}
+
+pub fn oldest_bookmark_of_any(card: FragileCard, journal: Journal) -> Bookmark
+    fails Problem | Fault {
+  claim never panics
+  claim terminates
+
+  with Card = copy card { journal.oldest_bookmark() }
+}
+
+pub fn salvage_any(card: FragileCard) fails Problem | Fault {
+  claim never panics
+  claim terminates
+
+  with Card = copy card {
+    cutlog.salvage((_, _) => {})
+  }
 }
 
 // The calls above begin with these reads. A step that says what they find splits a long proof.
