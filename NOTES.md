@@ -1,7 +1,7 @@
 # Notes
 
 ## Open questions about the spec
-None.
+- Should `open` read the whole of a card before it calls it all zeros? It reads only as far as byte 278, to keep to rule 3. So a device formats over other data that starts with that many zeros, as some disk images do.
 
 ## Rules that must always hold
 1. An entry that was acknowledged reads back exactly, in order and under its own number, wherever the power is cut, however often the room is reused or the limit is changed, and whichever journal acknowledged it. Only a release or a format drops it.
@@ -48,11 +48,19 @@ None.
 
 ### Limits
 - **Damage that isn't from a cut** can lose acknowledged entries:
-  - A damaged record since the last save can look just like a cut one. `open` then drops it and all that follow, with no warning. With the demo's entries, one flipped bit does that about 12% of the time in the last record, 2.5% in the one before, 1% in the one before that, and less further back. A mark that turns blank always does.
-  - A damaged selector can undo the last save, release or change of limit, with no warning. Undoing a save drops the entry that made it and all that follow. Undoing a release brings its entries back, or reads as damage if their room was reused. Undoing a change of limit brings the old limit back, or reads as damage if there's now more to replay than that allows. That takes four or more flipped bits, but only one may do if a cut tore the selector.
-  - A first byte that turns to 0xff says "not formatted".
-  - A damaged record before the last save hides every later entry, and so does damage to the model that the last release saved. `open` and `append` still succeed. Only reading and releasing report it, and nothing from there on can be released, so only a format frees that room.
+  - A damaged record since the last save can look just like a cut one. `open` then drops it and all that follow, with no warning. With the demo's entries, one flipped bit does that about 12% of the time in the last record, 2.5% in the one before, 1% in the one before that, and less further back. A mark that turns blank always does. Their numbers are then used again.
+  - A damaged selector can undo the last save, release or change of limit, with no warning. Undoing a save drops the entry that made it and all that follow. Undoing a release brings its entries back, or reads as damage if their room was reused. Undoing a change of limit brings the old limit back, or reads as damage if there's now more to replay than that allows. It can also undo a format, which brings the old log back in place of the new, or finish a cut save, release or change of limit that `open` had left out. Any of those takes four or more flipped bits, but only one may do if a cut tore the selector.
+  - A first byte that turns to 0xff says "not formatted", so a device formats over the log. So do bytes 1 to 278, if they all turn to zero.
+  - Other damage since the last save stops the log from opening. `salvage` gives the entries before it, but none after. If the damage is in the signature, the current root or a saved model that's in use, it gives none.
+  - A damaged record before the last save hides every later entry, and so does damage to the model that the last release saved. `open` and `append` still succeed. Only reading, salvaging and releasing report it, and nothing from there on can be released, so only a format frees that room.
   - A release that stops short of the last save checks only each record's one-byte checksum, so it can pass a damaged record that reads as another entry.
-- **Two tasks mustn't use one card at once,** and nothing stops them. Two cores that appended together were acknowledged, and left the log damaged.
+- **Damage can also give entries that aren't the log's:**
+  - `each`, `each_from` and `salvage` can visit a false entry before they fail with `:damaged`. A damaged last record can read as a false entry by any call, with no failure.
+  - One damaged byte at the end of a log that was just formatted can bring back the old log's entries, with no warning.
+- **Two flipped bits in the signature can make a card pass for an older one.** `open` then succeeds and says that nothing is released, and changes fail with `:older_card`. Only reading says `:damaged`.
+- **One wrong read during `open` can lose entries for good,** though the card was whole. If it makes a record look like a cut one, `open` clears that record's mark, which drops it and all that follow.
+- **A device that erases by the page isn't safe,** and many EEPROMs do. One cut there can leave the whole log damaged, or "not formatted".
+- **Two tasks mustn't use one card at once,** and nothing stops them. Both can be acknowledged, and leave the log damaged, or lose an entry with no warning.
 - **A journal can miss a format when it reads,** if the new log starts with as many entries in as many bytes, as many of them released, with the same byte frequencies and the same records since the last save. So with a limit of 0, it can read "fuel 14%" from the new log where it wrote "fuel 41%". If the new log is damaged, it may read entries of either log.
 - **A very large limit slows appends,** since each reads as much as recovery does. With a limit as large as the card, the time to fill it grows with the square of its size: 4 MB takes about 40 s, against 0.07 s with a limit of 4,096.
+- **Releasing one entry at a time is slow on a large card,** since each release reads all the kept records. Emptying 4 MB in that way takes about 30 s.

@@ -1,4 +1,5 @@
 # Reviews
+Each describes the code of its day. Gaps 1, 2, 11, 12, 17 and 18 have since been dealt with, and NOTES.md states the others as limits.
 
 ## 2027-01-08, after "Change the replay limit of a log in use"
 **No bug found.** No run of calls and cuts lost, invented or brought back an entry, or passed the replay limit. The gaps below are for the owner to decide.
