@@ -773,9 +773,6 @@ fn Journal.read_after(self, take reader: Reader, bookmark: Bookmark) -> List<Boo
     spec all = history.entries()
     stream.learning_carries_on(history.stream, @released_count, all.size)
     stream.learning_carries_on(history.stream, @released_count, bookmark.number)
-    prove history.kept()[..bookmark.number - @released_count]
-      == all[@released_count..bookmark.number]
-    prove history.kept()[bookmark.number - @released_count..] == all[bookmark.number..]
   }
 
   var model = copy reader.model
@@ -813,8 +810,6 @@ fn with_bookmarks(count: Count, learned: Model, take entries: List<List<u8>>) ->
   } by {
     prove every at in 0..entries.size {
       model_after(learned, entries[..at + 1]) == history.stream.model_at(count + at + 1)
-    } by {
-      stream.learning_carries_on(history.stream, count, count + at + 1)
     }
   }
 

@@ -299,7 +299,6 @@ pub fn entries_from(
   }
 
   proof card_lemmas.recovery_reads_enough(history, card.bytes, pending)
-  proof unfold history.has_records_on(card.bytes)
   proof stream.learning_carries_on(history.stream, history.released_count(), all.size)
   prove if card.has_power { root_on(card) == history.root }
   prove history.root.ring.part_on(card.bytes, 0, history.log().end()) == history.log().records()
@@ -368,8 +367,6 @@ pub proof fn bookmark_stays(
   require bookmark.is_in(history), entry.size <= Size.max_items()
   claim bookmark.is_in(history.plus(entry)) and bookmark.is_in(history.with_limit(replay_limit))
   claim if history.can_release(through) { bookmark.is_in(history.release(through)) }
-
-  prove history.plus(entry).entries()[..bookmark.number] == history.entries()[..bookmark.number]
 }
 
 pub proof fn new_bookmark_suits_any_log(history: History) {
@@ -389,7 +386,6 @@ pub fn read_behind_limit(
   claim if card.has_power { succeeds and result == history.kept() }
 
   proof card_lemmas.recovery_reads_enough(changed, card.bytes, pending)
-  proof unfold changed.has_records_on(card.bytes)
   proof stream.learning_carries_on(history.stream, history.released_count(), history.entries().size)
   prove if card.has_power { root_on(card) == changed.root }
   prove history.root.ring.part_on(card.bytes, 0, history.log().end()) == history.log().records()
@@ -417,8 +413,6 @@ pub fn read_behind_release(
   proved require journal.released_count < history.released_count()
   claim if card.has_power { succeeds and result }
 
-  proof card_lemmas.recovery_reads_enough(history, card.bytes, pending)
-  prove if card.has_power { root_on(card) == history.root }
   var refusals = 0
   with Card = copy card {
     _ = journal.entries() catch Problem(problem) {

@@ -8,7 +8,6 @@ pub proof fn code_is_bounded(model: Model, entry: [u8]) {
 
   bytes_are_bounded(model, entry)
   symbol_is_bounded(model, span_after(model, entry), entry.size, end_of_entry)
-  ending_is_bounded(span_of(model, entry), entry.size + 1)
 }
 
 // Whether a span is at least as wide as this many symbols of five half-bytes each would leave it.
@@ -48,11 +47,6 @@ proof fn symbol_is_bounded(model: Model, span: Span, symbols: Int, symbol: Symbo
   share_is_wide_enough(model, span.range, symbol)
 }
 
-proof fn ending_is_bounded(span: Span, symbols: Int) {
-  require costs_at_most(span, symbols)
-  claim span.moved + span.ending_size() <= 5 * symbols / 2 + 1
-}
-
 proof fn share_is_wide_enough(model: Model, range: Int, symbol: Symbol) {
   require 1 << 32 <= range < 1 << 64
   claim (model.unit(range) * model.weight(symbol)) << 20 >= range
@@ -61,8 +55,9 @@ proof fn share_is_wide_enough(model: Model, range: Int, symbol: Symbol) {
   unfold model.unit(range)
   if model.weight(symbol) == 1 {
     total_without(model, symbol, symbol_count)
+
+    // The total is far enough below 2^20 to make up for rounding the unit down.
     prove reciprocal >= (1 << 44) + (1 << 32)
-    prove range * reciprocal >= range * ((1 << 44) + (1 << 32))
   } else {
     prove reciprocal >= (1 << 43) + (1 << 32)
     prove range * reciprocal >= range * ((1 << 43) + (1 << 32))
