@@ -1,31 +1,22 @@
 # Notes
 
-## Open questions about the spec
-- Should `open` read the whole of a card before it calls it all zeros? It reads only as far as byte 278, to keep to rule 3. So a device formats over other data that starts with that many zeros, as some disk images do.
-
 ## Rules that must always hold
-1. An entry that was acknowledged reads back exactly, in order and under its own number, wherever the power is cut, however often the room is reused or the limit is changed, and whichever journal acknowledged it. Only a release or a format drops it.
-2. Neither a half-written entry nor leftover bytes ever appear as an entry.
+1. An entry that was acknowledged reads back exactly, in order and under its own number, through any cuts and calls by any journal. Only a format, or a release that asked for it, drops it. Numbers go from 1 after a format, and are never changed or reused.
+2. Nothing else ever appears as an entry: not a half-written one, leftover bytes, a released one, or one from before the card said that it wasn't formatted.
 3. Recovery never replays more than the log's limit, even just after that's lowered. `open` reads at most 298 bytes besides.
-4. A cut costs nothing that was learned: later entries take the same bytes as if the power had stayed on. Nor does a release or a change of limit, give or take the one byte that a save adds.
-5. Each entry is sealed with the shortest ending that the range coder allows.
-6. An append, a release or a change of limit that's refused leaves the card and the journal as they were.
-7. After a cut while formatting, a card opens exactly as it did just before that format, or as "not formatted", or as the empty log with the new limit. That goes for any card, even an older one, and any number of cuts in a row.
-8. However often the power goes, a device that begins with a new card, all 0xff or all zeros, and starts as the README shows gets a working log once the power stays on.
-9. A released entry never comes back. Once a card has said that it isn't formatted, no earlier entry does.
-10. An entry that needs no more than the free bytes is accepted, wherever they lie, unless the journal is stale, the card is an older one or fails, or numbers have run out.
-11. No card's contents make a call panic.
-12. Entries are numbered from 1 since the format. A number never changes and is never reused.
-13. After a cut in a release, all of its entries are released or none is, and once `open` has said which, that stands. Nothing is ever released unasked.
-14. A release works on a full card, and the free bytes rise at once by just what its entries took.
-15. The time to open, append or read doesn't grow with how much has been released.
-16. A card that the version before releases wrote (an "older card") opens and gives its entries, whatever its size.
-17. After a cut in a change of limit, the log has the old limit or the new, and once `open` has said which, that stands.
-18. A change of limit works on a full card, and leaves the entries, their numbers, the released count and the free bytes as they were. Setting the limit that the log already has writes nothing.
-19. Collecting as the README shows gets every entry once, and never releases one that it didn't get, within the README's limit on telling logs apart. Appends, releases, changes of limit and cuts never make it fail with `:other_log`.
-20. No append, release, change of limit or format is acknowledged unless the card kept all that it wrote. A write that isn't kept leaves the log as a cut in it would.
-21. `salvage` writes nothing, and gives every kept entry before a damaged record. On a sound card it gives just what opening and reading would.
-22. An entry of n bytes takes at most 2.5 × n + 5 of the free bytes, rounded up.
+4. No cut, release or change of limit costs anything that was learned. After a cut, later entries take the same bytes as if the power had stayed on. After the other two, they may differ by the one byte that a save adds.
+5. Each entry is sealed with the shortest ending that the range coder allows, and never takes more than the README says that it can.
+6. An entry that needs no more than the free bytes is accepted, wherever they lie, unless the journal is stale, the card is an older one or fails, or numbers have run out.
+7. A release and a change of limit both work on a full card. A release at once frees just what its entries took. A change of limit leaves the entries, their numbers, the released count and the free bytes as they were.
+8. After a cut, a release or a change of limit has been made in full or not at all, and once `open` has said which, that stands.
+9. After any number of cuts while formatting, any card opens exactly as it did just before the last of those formats, or as "not formatted", or as the empty log with the new limit. A device that begins with a new card, and starts as the README shows, gets a working log once the power stays on.
+10. An append, a release or a change of limit that's refused leaves the card and the journal as they were. Setting the limit that the log already has writes nothing.
+11. No append, release, change of limit or format is acknowledged unless the card kept all that it wrote. A write that isn't kept leaves the log as a cut in it would.
+12. Collecting as the README shows gets every entry once, and never releases one that it didn't get, within the README's limit on telling logs apart. Appends, releases, changes of limit and cuts never make it fail with `:other_log`.
+13. `salvage` writes nothing, and gives every kept entry before a damaged record. On a sound card it gives just what opening and reading would.
+14. An older card, from before there were releases, opens and gives its entries, whatever its size.
+15. No card's contents make a call panic.
+16. The time to open, append or read doesn't grow with how much has been released.
 
 ## Other rules
 - The card's bytes can be rewritten one by one, like an EEPROM's. A write that's cut may leave anything in the bytes that it was given, and changes no others.
