@@ -20,3 +20,7 @@ test "nothing works until the power is back" with Card = SimulatedCard.holding([
   Card.restore_power()
   expect Card.read(0, 2) == [1, 2]
 }
+
+test "a fault says what it is, as text" {
+  expect "{Fault.not_kept(888)}" == "the card didn't keep what was written to byte 888"
+}

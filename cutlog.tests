@@ -43,6 +43,12 @@ test "a card that has no log says why" {
   }
 }
 
+test "a problem says what it is, as text" {
+  expect "{Problem.card_too_small}" == "a log needs a card of at least 862 bytes"
+  expect "{Problem.other_log}" == "the log isn't the one that the bookmark came from"
+  expect "{Problem.damaged(878)}" == "the card is damaged, in the part that starts at byte 878"
+}
+
 test "formatting drops the old log" {
   var journal = format(256)
   journal.append("old")

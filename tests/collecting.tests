@@ -3,8 +3,10 @@ import cutlog { Bookmark, Problem }
 import random
 import cutlog/card { Card, Fault, SimulatedCard }
 import ../demo/collector { Collector }
+import ./older_cards { older_card }
 import ./releasing { check_entry, five, the_five }
 import ./spoiler { Spoiler }
+import ./worn_bytes { Worn }
 
 with Card = SimulatedCard.new(4096)
 
@@ -64,6 +66,47 @@ test "a collector is refused once damage has dropped its entries, and others hav
   expect cutlog.open().entries() == five[..1] + entries
   start_again(edit collector)
   expect collector.entries == five + five[..1] + entries
+}
+
+test "an older card is collected once, though it can't release, and is another log once formatted" {
+  fuel = ["fuel 40%", "fuel 35%", "fuel 30%"].map(text => copy text.bytes)
+  with Card = older_card(4096, 512, fuel) {
+    var collector = Collector {}
+    expect collect(edit collector) fails Problem.older_card
+    expect collector.entries == fuel
+    expect_refusal(edit collector, :older_card)
+
+    _ = cutlog.format(512)
+    entries = append_new(1)
+    expect_refusal(edit collector, :other_log)
+    start_again(edit collector)
+    expect collector.entries == fuel + entries
+  }
+}
+
+test "a collector takes nothing from a log that has a damaged record" {
+  _ = the_five(0)
+  Card.write(877, [Card.bytes[877] ^ 1])
+  expect cutlog.open().entry_count == 5
+
+  var collector = Collector {}
+  written = Card.bytes_written
+  expect_refusal(edit collector, :damaged(875))
+  expect Card.bytes_written == written
+}
+
+test "a card whose selector is worn out is still collected, though nothing is released" {
+  _ = the_five()
+  var collector = Collector {}
+  with Card = Worn { at: 5 } {
+    expect collect(edit collector) fails Fault.not_kept(5)
+    expect collector.entries == five
+
+    var journal = cutlog.open()
+    journal.append("six")
+    expect collector.collect(edit journal) fails Fault.not_kept(5)
+    expect collector.entries == five + [copy "six".bytes] and cutlog.open().released_count == 0
+  }
 }
 
 test "each entry's bookmark gives just the later entries, until one of those is released" {

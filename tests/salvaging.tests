@@ -9,7 +9,7 @@ import ./spoiler { Spoiler }
 with Card = SimulatedCard.new(4096)
 
 // Returns the entries that can be had, and where the damage is.
-fn salvaged() -> (List<Numbered>, Offset?) {
+pub fn salvaged() -> (List<Numbered>, Offset?) {
   var found = List<Numbered>(), damage: Offset? = none
   writes = Card.write.calls.size
   cutlog.salvage((number, entry) => found.push(Numbered {
@@ -58,6 +58,37 @@ test "damage to the saved model or the root gives nothing, and says where it is"
   at = each(6, 825)
   flip(at + 3)
   expect salvaged() == (numbered(1, []), some(at))
+}
+
+test "the entries before a damaged one can be had, if the log opens but can't be read" {
+  _ = the_five(0)
+  flip(877)
+  expect cutlog.open().entry_count == 5
+  expect salvaged() == (numbered(1, five[..2]), some(875))
+}
+
+test "damage to the model that a release saved gives no entry and no bookmark" {
+  var journal = the_five(0)
+  journal.release(2)
+  flip(572)
+  journal = cutlog.open()
+  expect journal.entry_count == 5 and journal.released_count == 2
+  expect journal.oldest_bookmark() fails Problem.damaged(552)
+  expect salvaged() == (numbered(1, []), some(552))
+}
+
+data Stop {}
+
+test "a visitor's own failure comes before the damage that follows" {
+  _ = the_five()
+  flip(879)
+  var numbers = List<Int>()
+  expect cutlog.salvage((number, _) => {
+    numbers.push(number)
+    if number == 3 { fail Stop {} }
+  }) fails Stop {}
+
+  expect numbers == [1, 2, 3]
 }
 
 test "a card that has no log says why, as it does when it's opened" {

@@ -1,7 +1,9 @@
 // Wears out a byte of the card, and checks that nothing which needed it is acknowledged.
 import cutlog { Problem }
 import cutlog/card { Card, Fault, Offset, SimulatedCard }
-import ./releasing { five, the_five }
+import ../demo/collector { Collector }
+import ./releasing { five, numbered, the_five }
+import ./salvaging { salvaged }
 
 with Card = SimulatedCard.new(4096)
 
@@ -45,6 +47,14 @@ test "a release and a change of limit fail if the selector isn't kept" {
 
 test "a format fails if the card's first byte isn't kept" {
   with Card = Worn { at: 0 } { expect cutlog.format(512) fails Fault.not_kept(0) }
+}
+
+test "a card of zeros isn't formatted if its first byte or the log's blank isn't kept" {
+  at = each(0, 861)
+  with Card = SimulatedCard.holding(List.filled(4096, u8(0))), Card = Worn { at } {
+    expect cutlog.format(512) fails Fault.not_kept(at)
+    expect cutlog.open() fails Problem.not_formatted
+  }
 }
 
 type Call = append | append_and_save | release | raise_limit | lower_limit | format
@@ -109,6 +119,14 @@ test "a torn mark that can't be cleared leaves the log readable, and nothing is 
     journal = cutlog.open()
     expect journal.entries() == five
     expect journal.append("six") fails Problem.stale
+
+    var collector = Collector {}
+    expect collector.collect(edit journal) fails Problem.stale
+    expect collector.start_again(journal) fails Problem.stale
+    expect journal.release(1) fails Problem.stale
+    expect journal.set_replay_limit(0) fails Problem.stale
+    expect journal.entries_from(4) == numbered(4, five[3..])
+    expect salvaged() == (numbered(1, five), none)
   }
 }
 
