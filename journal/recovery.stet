@@ -6,7 +6,8 @@ pub fn open() -> Journal fails Problem | Fault uses Card {
   // All that it may write is one blank, at the end of the log that it found, over a torn mark.
   claim Card.write.calls.size <= 1
   claim before Card.write(at, bytes) {
-    bytes == [blank] and any find_log(_) returned found { found.1 and at == found.0.end_address() }
+    bytes == [blank]
+      and any find_log(_) returned found { found.is_torn and at == found.journal.end_address() }
   }
 
   claim if succeeds {
@@ -17,7 +18,7 @@ pub fn open() -> Journal fails Problem | Fault uses Card {
 
   claim if succeeds { bytes_read() <= most_to_read(result.replay_limit) }
 
-  (journal, is_torn) = find_log(current_root())
+  FoundLog { journal, is_torn } = find_log(current_root())
 
   // The cut tore the last mark, so that entry was never acknowledged. This write isn't checked,
   // since the entries can be read even if it isn't kept. The journal is then stale for any change.
@@ -32,11 +33,13 @@ spec fn most_to_read(replay_limit: Int) -> Int {
   layout.header_size + layout.root_size + checkpoint.size + replay_limit + 1
 }
 
-// Returns the card's log, and whether it ends in a torn mark where its blank should be.
-fn find_log(current: Root) -> (Journal, Bool) {
+// The card's log, and whether it ends in a torn mark where its blank should be.
+unique type FoundLog { journal: Journal, is_torn: Bool }
+
+fn find_log(current: Root) -> FoundLog {
   var journal = journal_at_checkpoint(current)
   is_torn = journal.recover()
-  (journal, is_torn)
+  FoundLog { journal, is_torn }
 }
 
 // The journal that recovery starts from.

@@ -26,25 +26,27 @@ pub fn Journal.release(edit self, through: Int) fails Problem | Fault uses Card 
   if through > @entry_count { fail Problem.no_such_entry }
   if through <= @released_count { return }
 
-  (base, next) = @after_release(@reader(), through)
+  Release { base, next } = @after_release(@reader(), through)
   save(base, next.root.base, next.root)
   self = next
 }
 
-// Returns the checkpoint just after the entry `through`, and the journal that starts there.
-fn Journal.after_release(self, take reader: Reader, through: Count) -> (Checkpoint, Journal)
-    fails Problem {
+// The checkpoint just after the released entries, and the journal that starts there.
+unique type Release { base: Checkpoint, next: Journal }
+
+// Works out a release, and writes nothing.
+fn Journal.after_release(self, take reader: Reader, through: Count) -> Release fails Problem {
   proved require reader.size() == @end and reader.entry_count == 0
   proved require @released_count < through <= @entry_count
   claim if succeeds {
-    result.1.root.side == @root.side.other() and result.1.root.base == @root.spare()
+    result.next.root.side == @root.side.other() and result.next.root.base == @root.spare()
   }
 
   claim every history: History {
     if @is_for(history) and reader.has_read(history, 0) {
       succeeds
-        and result.1.is_for(history.release(through))
-        and result.0.point() == history.release(through).log().base_point()
+        and result.next.is_for(history.release(through))
+        and result.base.point() == history.release(through).log().base_point()
     }
   } by {
     release_finds_the_rest(self, history, through)
@@ -85,5 +87,5 @@ fn Journal.after_release(self, take reader: Reader, through: Count) -> (Checkpoi
     fail Problem.damaged(@root.ring.oldest)
   }
 
-  (base, next)
+  Release { base, next }
 }

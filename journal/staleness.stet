@@ -26,7 +26,7 @@ fn Journal.was_dropped(self) -> Bool {
   if @is_current() { return false }
   current = current_root() catch Problem(_) { return true }
   if current.ring != @root.ring or current.released_count != @released_count { return true }
-  (latest, _) = find_log(current) catch Problem(_) { return false }
+  latest = find_log(current).journal catch Problem(_) { return false }
 
   // A format leaves the old records past the new log's end.
   if latest.end < @end { return true }
