@@ -57,20 +57,26 @@ internal fn current_root() -> Root {
 
   header = Card.read(0, layout.header_size)
   side = Side.selected_by(header[selector_at])
-  var is_formatted = header[formatted_at] != blank
-  if is_formatted and header[signature_at..selector_at] != signature {
-    if header[signature_at..selector_at] == layout.older_signature {
-      return Root.of_older_card(side, card_size)
-    }
-
-    if not is_zeroed(header) { fail Problem.not_a_log }
-    is_formatted = false
+  match contents_of(header) {
+    :older_log => Root.of_older_card(side, card_size)
+    :other_data => fail Problem.not_a_log
+    :nothing | :log if card_size < min_card_size => fail Problem.card_too_small
+    :nothing => fail Problem.not_formatted
+    :log => root.decode(Card.read(side.at, layout.root_size), side, card_size)
+      else fail Problem.damaged(side.at)
   }
+}
 
-  if card_size < min_card_size { fail Problem.card_too_small }
-  if not is_formatted { fail Problem.not_formatted }
-  root.decode(Card.read(side.at, layout.root_size), side, card_size)
-    else fail Problem.damaged(side.at)
+// What a card holds, going by its first bytes.
+type Contents = nothing | log | older_log | other_data
+
+fn contents_of(header: [u8]) -> Contents {
+  require header.size == layout.header_size
+
+  if header[formatted_at] == blank { return :nothing }
+  if header[signature_at..selector_at] == signature { return :log }
+  if header[signature_at..selector_at] == layout.older_signature { return :older_log }
+  if is_zeroed(header) { :nothing } else { :other_data }
 }
 
 // Whether the card that has this header looks like a new one that's all zeros. The first byte
