@@ -35,7 +35,7 @@ pub fn Journal.entries_after(self, bookmark: Bookmark) -> List<Bookmarked> fails
   claim never uses Card.write
 
   // A journal that has fallen behind would take a later bookmark of its own log for another's.
-  if not @is_current() { fail Problem.stale }
+  @check_current()
   if bookmark.number < @released_count { fail Problem.released }
   if bookmark.number > @entry_count { fail Problem.other_log }
   @read_after(@reader(), bookmark)
@@ -117,6 +117,6 @@ fn with_bookmarks(count: Count, learned: Model, take entries: List<List<u8>>) ->
 pub fn Journal.oldest_bookmark(self) -> Bookmark fails Problem | Fault uses Card {
   claim never uses Card.write
 
-  if not @is_current() { fail Problem.stale }
+  @check_current()
   Bookmark.after(@released_count, @base_model())
 }

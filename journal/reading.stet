@@ -39,7 +39,7 @@ pub fn Journal.entries(self) -> List<List<u8>> fails Problem | Fault uses Card {
     any Journal.base_model returned base { @has_learned(base, result) }
   }
 
-  if @was_dropped() { fail Problem.stale }
+  @check_not_dropped()
   @read_all(@reader())
 }
 
@@ -64,7 +64,7 @@ fn with_numbers(first: Count, take entries: List<List<u8>>) -> List<Numbered> {
 
 // A reader may start one past the newest entry, and then finds nothing.
 fn Journal.check_readable(self, first: Int) {
-  if @was_dropped() { fail Problem.stale }
+  @check_not_dropped()
   if not (1 <= first <= @entry_count + 1) { fail Problem.no_such_entry }
   if first <= @released_count { fail Problem.released }
 }

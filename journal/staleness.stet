@@ -1,10 +1,19 @@
-// Whether a journal still suits its card. A change, or a call about bookmarks, needs a journal that
-// `is_current`. Reading asks for less: just that none of the journal's entries `was_dropped`.
+// Whether a journal is stale, which depends on what it's asked to do. To change the log, or to use
+// a bookmark, it has to be current. To read, it's enough that none of its entries has been dropped.
 part of cutlog
 
 fn Journal.check_writable(self) {
-  if not @is_current() { fail Problem.stale }
+  @check_current()
   if @root.is_of_older_card() { fail Problem.older_card }
+}
+
+fn Journal.check_current(self) {
+  if not @is_current() { fail Problem.stale }
+}
+
+// Damage is left for the reading to find, so that the entries before it can still be read.
+fn Journal.check_not_dropped(self) {
+  if @fate_of_entries() is :dropped { fail Problem.stale }
 }
 
 // Whether `open` would give this very journal. A write that failed may still have committed its
@@ -19,23 +28,31 @@ internal fn Journal.is_current(self) -> Bool {
   found[..@tail.size] == @tail and found[@tail.size] == blank
 }
 
-// Whether a format or another journal's release has dropped any of this journal's entries. Damage
-// that recovery would report is left for the reading to find, so that the entries before it can
-// still be read.
-fn Journal.was_dropped(self) -> Bool {
-  if @is_current() { return false }
-  current = current_root() catch Problem(_) { return true }
-  if current.ring != @root.ring or current.released_count != @released_count { return true }
-  latest = find_log(current).journal catch Problem(_) { return false }
+// What has become of the entries that a journal knows of. They're :dropped if a format or another
+// journal's release took any of them, or if the card can't show that its log is still theirs.
+type Fate = kept | dropped | in_damaged_log
+
+fn Journal.fate_of_entries(self) -> Fate {
+  if @is_current() { return :kept }
+
+  // A card whose format was cut has no root, and without one nothing says whose the records are.
+  current = current_root() catch Problem(_) { return :dropped }
+  if current.ring != @root.ring or current.released_count != @released_count { return :dropped }
+
+  // The log starts where the journal's did. No cut or change makes recovery fail, but damage does.
+  found = find_log(current) catch Problem(_) { return :in_damaged_log }
 
   // A format leaves the old records past the new log's end.
-  if latest.end < @end { return true }
+  if found.journal.end < @end { return :dropped }
 
-  // The card's log is either this one with more entries, or another. Only its records can say.
-  if @root.ring.read(@end - @tail.size, @tail.size) != @tail { return true }
-  not @reads_to_end(@reader() catch Problem(_) { return true })
+  // The card's log is either this one with more entries, or another. Only its records can say, so
+  // it counts as another if the model that they start from can't be read.
+  if @root.ring.read(@end - @tail.size, @tail.size) != @tail { return :dropped }
+  reader = @reader() catch Problem(_) { return :dropped }
+  if @reads_to_end(reader) { :kept } else { :dropped }
 }
 
+// Whether the reader's records are as many as this journal knows of, and teach the same model.
 fn Journal.reads_to_end(self, take reader: Reader) -> Bool {
   proved require reader.size() == @end
   claim every history: History {
