@@ -84,7 +84,7 @@ pub unique type Journal {
   end: Offset,  // This is the place in the ring of the blank after the last record.
   model: Model,
   // These two are a copy of what recovery would read: the checkpoint, and the records after it.
-  saved: [u8; checkpoint.size],
+  checkpoint_bytes: [u8; checkpoint.size],
   tail: List<u8> = [],
   buffer: List<u8> = [],
   recent: ProofOnly<Recent>,  // This is what those two stand for.
@@ -93,11 +93,11 @@ pub unique type Journal {
   claim @replay.card_bytes <= @replay_limit and @replay.text_bytes <= @replay_limit
   claim @tail.size <= @end < @root.ring.size()
   claim @tail.size == @replay.card_bytes
-  claim @released_count == @root.released_count <= @recent.saved.entry_count
+  claim @released_count == @root.released_count <= @recent.point.entry_count
   // All that it knows follows from its checkpoint and the entries since, however it was made.
-  claim checkpoint.holds(@saved, @recent.saved) and @tail == @recent.records()
-  claim @replay_limit == @recent.saved.replay_limit and @replay.text_bytes == @recent.text_size()
-  claim @recent.saved.end == @root.ring.address_of(@end - @tail.size)
+  claim checkpoint.holds(@checkpoint_bytes, @recent.point) and @tail == @recent.records()
+  claim @replay_limit == @recent.point.replay_limit and @replay.text_bytes == @recent.text_size()
+  claim @recent.point.end == @root.ring.address_of(@end - @tail.size)
   claim @model == @recent.model() and @entry_count == @recent.entry_count()
 
 // Whether this is the journal of just these entries, with all that they taught the model.
@@ -109,7 +109,7 @@ internal spec fn Journal.is_for(self, history: History) -> Bool {
 fn Journal.from(saved: Checkpoint, root: Root, end: Offset) -> Journal {
   proved require end < root.ring.size() and saved.end == root.ring.address_of(end)
   proved require root.released_count <= saved.entry_count
-  claim result.recent == Recent { saved: saved.point() }
+  claim result.recent == Recent { point: saved.point() }
   claim result.root == root and result.end == end
 
   Checkpoint { replay_limit, entry_count, model, .. } = saved
@@ -120,8 +120,8 @@ fn Journal.from(saved: Checkpoint, root: Root, end: Offset) -> Journal {
     root,
     end,
     model,
-    saved: checkpoint.encode(saved),
-    recent: proof_only(Recent { saved: saved.point() }),
+    checkpoint_bytes: checkpoint.encode(saved),
+    recent: proof_only(Recent { point: saved.point() }),
   }
 }
 

@@ -102,9 +102,9 @@ test "the least familiar text takes no more than the README says, and nearly tha
 test "the model is saved by the first entry that would pass the limit, and no sooner" {
   var journal = format(300)
   for entry in clinic.entries(100) {
-    (replay, slot) = (journal.replay, journal.root.saved)
+    (replay, slot) = (journal.replay, journal.root.recovery_slot)
     journal.append(entry)
-    expect (journal.root.saved != slot) == (replay.text_bytes + entry.size > 300)
+    expect (journal.root.recovery_slot != slot) == (replay.text_bytes + entry.size > 300)
   }
 }
 

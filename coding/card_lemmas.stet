@@ -15,13 +15,13 @@ pub proof fn recovery_reads_enough(history: History, card: [u8], pending: [u8]) 
   spec log = history.log()
   spec bytes = history.recovery_bytes(card)
   claim log.has_header_on(card)
-  claim log.root.ring.place_of(log.recent.saved.end) == log.older.size
+  claim log.root.ring.place_of(log.recent.point.end) == log.older.size
   claim log.root.is_of_older_card()
     or root.decode(card[log.root.side.at..log.root.side.at + root_size], log.root.side, card.size)
       == log.root
   claim log.recent.is_in(bytes, pending)
     and bytes[log.recent.records().size] == card[log.end_address()]
-  claim not recent.is_damaged(log.recent.saved, bytes)
+  claim not recent.is_damaged(log.recent.point, bytes)
 
   unfold history.is_left_on(card, pending)
   spec all = log.root.ring.on(card)
@@ -90,8 +90,8 @@ spec fn is_used(log: Log, at: Int) -> Bool {
   if at >= ring.start { return at + ring.size() - ring.oldest < log.end() }
   at < selector_at
     or log.root.side.at <= at < log.root.side.at + root_size
-    or log.root.saved.at <= at < log.root.saved.at + checkpoint.size
-    or log.root.base.at <= at < log.root.base.at + checkpoint.size
+    or log.root.recovery_slot.at <= at < log.root.recovery_slot.at + checkpoint.size
+    or log.root.base_slot.at <= at < log.root.base_slot.at + checkpoint.size
 }
 
 proof fn parts_stay(history: History, before: [u8], after: [u8]) {
@@ -102,8 +102,9 @@ proof fn parts_stay(history: History, before: [u8], after: [u8]) {
   claim after[formatted_at] != blank
     and after[signature_at..selector_at] == before[signature_at..selector_at]
   claim log.root.ring.on(after)[..log.end()] == log.records()
-  claim log.root.released_count == 0 or checkpoint.holds(log.root.base.on(after), log.base_point())
-  claim checkpoint.holds(log.root.saved.on(after), log.recent.saved)
+  claim log.root.released_count == 0
+    or checkpoint.holds(log.root.base_slot.on(after), log.base_point())
+  claim checkpoint.holds(log.root.recovery_slot.on(after), log.recent.point)
 }
 
 pub spec fn has_switched(log: Log, card: [u8]) -> Bool {
@@ -132,7 +133,8 @@ pub spec fn has_saved(log: Log, card: [u8], entry: [u8]) -> Bool {
 
 // The next root is in its place, and so is the checkpoint that its recovery starts from.
 pub spec fn has_checkpoint(next: Log, card: [u8]) -> Bool {
-  has_root(card, next.root) and checkpoint.holds(next.root.saved.on(card), next.recent.saved)
+  has_root(card, next.root)
+    and checkpoint.holds(next.root.recovery_slot.on(card), next.recent.point)
 }
 
 // However far an append gets, it leaves the earlier entries, and all of the new one or none of it.
@@ -162,7 +164,7 @@ pub proof fn append_decides(history: History, before: [u8], after: [u8], entry: 
 
 // The next root is in its place, and names a checkpoint from after the released entries.
 pub spec fn has_released(next: Log, card: [u8]) -> Bool {
-  has_root(card, next.root) and checkpoint.holds(next.root.base.on(card), next.base_point())
+  has_root(card, next.root) and checkpoint.holds(next.root.base_slot.on(card), next.base_point())
 }
 
 // However far a release gets, it leaves all of its entries released or none.

@@ -26,16 +26,16 @@ pub spec fn Checkpoint.point(self) -> Point {
 }
 
 // Whether these bytes are the checkpoint, as it's kept on the card.
-pub spec fn holds(bytes: [u8], saved: Point) -> Bool {
+pub spec fn holds(bytes: [u8], point: Point) -> Bool {
   opaque
 
   claim if result { is_intact(bytes) }
 
   is_intact(bytes)
-    and bytes.load_le32(replay_limit_at) == saved.replay_limit
-    and bytes.load_le32(end_at) == saved.end
-    and bytes.load_le32(entry_count_at) == saved.entry_count
-    and bytes[counts_at..checksum_at] == saved.model.counts
+    and bytes.load_le32(replay_limit_at) == point.replay_limit
+    and bytes.load_le32(end_at) == point.end
+    and bytes.load_le32(entry_count_at) == point.entry_count
+    and bytes[counts_at..checksum_at] == point.model.counts
 }
 
 pub spec fn is_intact(bytes: [u8]) -> Bool {
@@ -53,8 +53,8 @@ pub proof fn holds_only_one(bytes: [u8], first: Point, second: Point) {
   claim first == second
 }
 
-pub proof fn is_held_in_one_way(first: [u8], second: [u8], saved: Point) {
-  require holds(first, saved), holds(second, saved)
+pub proof fn is_held_in_one_way(first: [u8], second: [u8], point: Point) {
+  require holds(first, point), holds(second, point)
   claim first == second
 }
 

@@ -120,7 +120,7 @@ pub proof fn release_shortens_replay(history: History, through: Int) {
   } else {
     size >= log.older.size
       and next.older.is_empty()
-      and next.recent.saved == next.base_point()
+      and next.recent.point == next.base_point()
       and next.recent.records() == log.recent.records()[size - log.older.size..]
   }
 
@@ -159,9 +159,9 @@ pub spec fn History.log(self) -> Log {
   opaque
 
   claim result.root == @root and result.base == @stream.model_at(@released_count())
-  claim result.recent.saved.replay_limit == @replay_limit and result.base_limit == @base_limit
-  claim result.recent.saved.end == @root.ring.address_of(result.older.size)
-  claim result.recent.saved.entry_count == @saved_count
+  claim result.recent.point.replay_limit == @replay_limit and result.base_limit == @base_limit
+  claim result.recent.point.end == @root.ring.address_of(result.older.size)
+  claim result.recent.point.entry_count == @saved_count
   claim result.recent.entry_count() == @entries().size
   claim result.recent.model() == model_after(Model {}, @entries())
   claim result.records() == @stream.records(@released_count(), @entries().size)
@@ -173,7 +173,7 @@ pub spec fn History.log(self) -> Log {
   }
 
   older = @stream.records(@released_count(), @saved_count)
-  saved = Point {
+  point = Point {
     replay_limit: @replay_limit,
     end: @root.ring.address_of(older.size),
     entry_count: @saved_count,
@@ -185,7 +185,7 @@ pub spec fn History.log(self) -> Log {
     base: @stream.model_at(@released_count()),
     base_limit: @base_limit,
     older,
-    recent: Recent { saved, entries: @entries()[@saved_count..] },
+    recent: Recent { point, entries: @entries()[@saved_count..] },
   }
 }
 
@@ -207,8 +207,8 @@ pub spec fn Log.plus(self, entry: [u8]) -> Log {
   more = @recent.plus(entry)
   if more.is_within_limit() { return Log { ..self, recent: more } }
   older = @records() + [blank] + record_of(@recent.model(), entry)
-  saved = @recent.saved_after(entry, @root.ring.address_of(older.size))
-  Log { ..self, root: @root.after_save(), older, recent: Recent { saved } }
+  point = @recent.point_after(entry, @root.ring.address_of(older.size))
+  Log { ..self, root: @root.after_save(), older, recent: Recent { point } }
 }
 
 // If the entries since the checkpoint pass the new limit, the model is saved after them.
@@ -218,14 +218,14 @@ pub spec fn Log.with_limit(self, replay_limit: Int) -> Log {
     return Log { ..self, root: @root.after_save(), recent: same }
   }
 
-  saved = Point {
+  point = Point {
     replay_limit,
     end: @end_address(),
     entry_count: @recent.entry_count(),
     model: @recent.model(),
   }
 
-  Log { ..self, root: @root.after_save(), older: @records(), recent: Recent { saved } }
+  Log { ..self, root: @root.after_save(), older: @records(), recent: Recent { point } }
 }
 
 // The card holds just these entries, and is ready for the next.
@@ -256,8 +256,8 @@ pub spec fn History.has_records_on(self, card: [u8]) -> Bool {
 
 pub spec fn Log.has_header_on(self, card: [u8]) -> Bool {
   @root.is_on(card)
-    and checkpoint.holds(@root.saved.on(card), @recent.saved)
-    and (@root.released_count == 0 or checkpoint.holds(@root.base.on(card), @base_point()))
+    and checkpoint.holds(@root.recovery_slot.on(card), @recent.point)
+    and (@root.released_count == 0 or checkpoint.holds(@root.base_slot.on(card), @base_point()))
 }
 
 // The checkpoint that the last release saved.

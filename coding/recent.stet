@@ -20,36 +20,36 @@ pub spec fn records_of(model: Model, entries: [List<u8>]) -> List<u8> {
   records_of(model, earlier) + record_of(model_after(model, earlier), last)
 }
 
-pub spec data Recent { saved: Point, entries: List<List<u8>> = [] }
+pub spec data Recent { point: Point, entries: List<List<u8>> = [] }
 
-pub spec fn Recent.model(self) -> Model { model_after(@saved.model, @entries) }
-pub spec fn Recent.records(self) -> List<u8> { records_of(@saved.model, @entries) }
-pub spec fn Recent.entry_count(self) -> Int { @saved.entry_count + @entries.size }
+pub spec fn Recent.model(self) -> Model { model_after(@point.model, @entries) }
+pub spec fn Recent.records(self) -> List<u8> { records_of(@point.model, @entries) }
+pub spec fn Recent.entry_count(self) -> Int { @point.entry_count + @entries.size }
 pub spec fn Recent.text_size(self) -> Int { @entries.sum(entry => entry.size) }
 
 pub spec fn Recent.plus(self, entry: [u8]) -> Recent {
   opaque
 
-  claim result.saved == @saved and result.entries == @entries + [entry]
+  claim result.point == @point and result.entries == @entries + [entry]
   claim result.model() == @model().after(entry)
   claim result.records() == @records() + record_of(@model(), entry)
   claim result.text_size() == @text_size() + entry.size
 
-  Recent { saved: @saved, entries: @entries + [entry] }
+  Recent { point: @point, entries: @entries + [entry] }
 }
 
 // The checkpoint that commits one more entry, whose record ends at the address `end`.
-pub spec fn Recent.saved_after(self, entry: [u8], end: Int) -> Point {
+pub spec fn Recent.point_after(self, entry: [u8], end: Int) -> Point {
   more = @plus(entry)
-  Point { ..@saved, end, entry_count: more.entry_count(), model: more.model() }
+  Point { ..@point, end, entry_count: more.entry_count(), model: more.model() }
 }
 
 pub spec fn Recent.with_limit(self, replay_limit: Int) -> Recent {
-  Recent { ..self, saved: Point { ..@saved, replay_limit } }
+  Recent { ..self, point: Point { ..@point, replay_limit } }
 }
 
 pub spec fn Recent.is_within_limit(self) -> Bool {
-  @records().size <= @saved.replay_limit and @text_size() <= @saved.replay_limit
+  @records().size <= @point.replay_limit and @text_size() <= @point.replay_limit
 }
 
 // Whether these bytes, which come after the checkpoint's end, hold just these entries. After them
@@ -83,24 +83,24 @@ pub spec fn Recent.is_followed_by(self, bytes: [u8], entry: [u8]) -> Bool {
 }
 
 // Whether no entries, and no cut, could have left these bytes after the checkpoint.
-pub spec fn is_damaged(saved: Point, bytes: [u8]) -> Bool {
+pub spec fn is_damaged(point: Point, bytes: [u8]) -> Bool {
   opaque
 
   every all: Recent {
-    every pending: List<u8> { all.saved != saved or not all.is_in(bytes, pending) }
+    every pending: List<u8> { all.point != point or not all.is_in(bytes, pending) }
   }
 }
 
 // A reader that has got through some whole records is either at the end of those that the bytes
 // hold, or in front of the next of them.
 pub proof fn reading_is_on_course(done: Recent, all: Recent, bytes: [u8], pending: [u8]) {
-  require done.saved == all.saved, done.records().is_prefix_of(bytes), all.is_in(bytes, pending)
+  require done.point == all.point, done.records().is_prefix_of(bytes), all.is_in(bytes, pending)
   claim done == all
     or (done.entries.size < all.entries.size
       and done.is_followed_by(bytes, all.entries[done.entries.size])
       and bytes[done.records().size] == mark(all.entries[done.entries.size]))
 
-  spec model = all.saved.model
+  spec model = all.point.model
   if done.entries.size <= all.entries.size {
     records_are_unique(bytes, model, done.entries, all.entries)
     if done.entries.size < all.entries.size {

@@ -14,15 +14,15 @@ pub data Root {
   side: Side,
   ring: Ring,
   released_count: Count = 0,
-  saved: Slot,  // Recovery starts from this slot's checkpoint.
-  base: Slot,   // Reading starts from this one's, if anything has been released.
+  recovery_slot: Slot,  // Recovery starts from this slot's checkpoint.
+  base_slot: Slot,      // Reading starts from this one's, if anything has been released.
 } where ring.start == log_start or ring.start == older_log_start
 
 const oldest_at = 0
 const released_count_at = 4
 const card_size_at = 8
-const saved_at = 12
-const base_at = 13
+const recovery_slot_at = 12
+const base_slot_at = 13
 const checksum_at = 14
 
 // The root of an empty log.
@@ -30,7 +30,7 @@ pub fn Root.new(card_size: Offset) -> Root {
   require card_size > log_start
 
   ring = Ring { start: log_start, oldest: log_start, card_size }
-  Root { side: :left, ring, saved: :first, base: :first }
+  Root { side: :left, ring, recovery_slot: :first, base_slot: :first }
 }
 
 // An older card keeps no root, but this one would describe it.
@@ -39,17 +39,17 @@ pub fn Root.of_older_card(side: Side, card_size: Offset) -> Root {
 
   ring = Ring { start: older_log_start, oldest: older_log_start, card_size }
   slot: Slot = if side is :left { :first } else { :second }
-  Root { side, ring, saved: slot, base: slot }
+  Root { side, ring, recovery_slot: slot, base_slot: slot }
 }
 
 pub fn Root.is_of_older_card(self) -> Bool { @ring.start == older_log_start }
 
 // The slot for the next checkpoint.
 pub fn Root.spare(self) -> Slot {
-  claim result != @saved and result != @base
+  claim result != @recovery_slot and result != @base_slot
 
-  if @saved != :first and @base != :first { return :first }
-  if @saved != :second and @base != :second { :second } else { :third }
+  if @recovery_slot != :first and @base_slot != :first { return :first }
+  if @recovery_slot != :second and @base_slot != :second { :second } else { :third }
 }
 
 // Whether a write only goes to the spare slot, the other side or the selector.
@@ -60,18 +60,20 @@ pub spec fn Root.can_spare(self, at: Int, size: Int) -> Bool {
 }
 
 // The next root, once the model has been saved in the spare slot.
-pub fn Root.after_save(self) -> Root { Root { ..self, side: @side.other(), saved: @spare() } }
+pub fn Root.after_save(self) -> Root {
+  Root { ..self, side: @side.other(), recovery_slot: @spare() }
+}
 
 // The next root, once the spare slot has the checkpoint that's just after the entry `through`.
-pub fn Root.after_release(self, through: Count, oldest: Offset, keeps_saved: Bool) -> Root {
+pub fn Root.after_release(self, through: Count, oldest: Offset, keeps_checkpoint: Bool) -> Root {
   require @ring.start <= oldest < @ring.card_size
 
   Root {
     side: @side.other(),
     ring: Ring { ..@ring, oldest },
     released_count: through,
-    saved: if keeps_saved { @saved } else { @spare() },
-    base: @spare(),
+    recovery_slot: if keeps_checkpoint { @recovery_slot } else { @spare() },
+    base_slot: @spare(),
   }
 }
 
@@ -101,8 +103,8 @@ pub spec fn holds(bytes: [u8], root: Root) -> Bool {
     and bytes.load_le32(oldest_at) == root.ring.oldest
     and bytes.load_le32(released_count_at) == root.released_count
     and (root.released_count == 0 or bytes.load_le32(card_size_at) == root.ring.card_size)
-    and bytes[saved_at] == Int(root.saved)
-    and bytes[base_at] == Int(root.base)
+    and bytes[recovery_slot_at] == Int(root.recovery_slot)
+    and bytes[base_slot_at] == Int(root.base_slot)
 }
 
 pub proof fn holds_only_one(bytes: [u8], first: Root, second: Root) {
@@ -120,8 +122,8 @@ pub fn encode(root: Root) -> [u8; root_size] {
   bytes.store_le32(oldest_at, u32(root.ring.oldest))
   bytes.store_le32(released_count_at, u32(root.released_count))
   bytes.store_le32(card_size_at, u32(root.ring.card_size))
-  bytes[saved_at] = u8(Int(root.saved))
-  bytes[base_at] = u8(Int(root.base))
+  bytes[recovery_slot_at] = u8(Int(root.recovery_slot))
+  bytes[base_slot_at] = u8(Int(root.base_slot))
   bytes.store_le32(checksum_at, crc.crc32c(0, bytes[..checksum_at]))
   bytes
 }
@@ -147,7 +149,7 @@ pub fn decode(bytes: [u8], side: Side, card_size: Offset) -> Root? {
     side,
     ring: Ring { start: log_start, oldest, card_size },
     released_count,
-    saved: try Slot.all.get(bytes[saved_at]),
-    base: try Slot.all.get(bytes[base_at]),
+    recovery_slot: try Slot.all.get(bytes[recovery_slot_at]),
+    base_slot: try Slot.all.get(bytes[base_slot_at]),
   }
 }

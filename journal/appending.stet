@@ -84,7 +84,7 @@ fn Journal.append_by_saving(edit self, entry: [u8]) {
   saved = @saved_after(entry)
   @root.ring.write(@end + 1, @buffer)
   next = @root.after_save()
-  save(saved, next.saved, next)
+  save(saved, next.recovery_slot, next)
   self = Journal.from(saved, next, @end + @buffer.size)
 }
 
@@ -92,7 +92,7 @@ fn Journal.append_by_saving(edit self, entry: [u8]) {
 fn Journal.saved_after(self, entry: [u8]) -> Checkpoint {
   proved require @buffer == record_of(@model, entry) + [blank]
   proved require @buffer.size <= @free_bytes() and @entry_count < max_count
-  claim result.point() == @recent.saved_after(entry, @root.ring.address_of(@end + @buffer.size))
+  claim result.point() == @recent.point_after(entry, @root.ring.address_of(@end + @buffer.size))
 
   var saved = Checkpoint {
     replay_limit: @replay_limit,

@@ -28,11 +28,11 @@ pub fn Journal.set_replay_limit(edit self, replay_limit: Offset) fails Problem |
 
   saved = @saved_with_limit(replay_limit)
   next = @root.after_save()
-  save(saved, next.saved, next)
+  save(saved, next.recovery_slot, next)
   if @replay.is_within(replay_limit) {
     @replay_limit = replay_limit
     @root = next
-    @saved = checkpoint.encode(saved)
+    @checkpoint_bytes = checkpoint.encode(saved)
     @recent = proof_only(@recent.with_limit(replay_limit))
   } else {
     self = Journal.from(saved, next, @end)
@@ -45,13 +45,13 @@ fn Replay.is_within(self, limit: Offset) -> Bool { @card_bytes <= limit and @tex
 fn Journal.saved_with_limit(self, replay_limit: Offset) -> Checkpoint {
   claim every history: History {
     if @is_for(history) {
-      result.point() == history.with_limit(replay_limit).log().recent.saved
+      result.point() == history.with_limit(replay_limit).log().recent.point
     }
   }
 
   // Recovery still starts where it did, if it can.
   if @replay.is_within(replay_limit) {
-    saved = checkpoint.decode(@saved) else never
+    saved = checkpoint.decode(@checkpoint_bytes) else never
     return Checkpoint { ..saved, replay_limit }
   }
 

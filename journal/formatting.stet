@@ -38,7 +38,7 @@ pub fn format(replay_limit: Offset) -> Journal fails Problem | Fault uses Card {
   // A cut could tear a blank that's written again, and `open` would then trust what's behind it.
   if Card.read(formatted_at, 1)[0] != blank { write_and_check(formatted_at, [blank]) }
   write_and_check(signature_at, signature)
-  save(saved, first.saved, first)
+  save(saved, first.recovery_slot, first)
   write_and_check(log_start, [blank])
   write_and_check(formatted_at, [0])
   Journal.from(saved, first, 0)

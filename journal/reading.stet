@@ -76,7 +76,7 @@ fn Journal.base_model(self) -> Model {
   claim if @released_count == 0 { succeeds and result == Model {} }
 
   if @released_count == 0 { return Model {} }
-  at = @root.base.at
+  at = @root.base_slot.at
   base = checkpoint.decode(Card.read(at, checkpoint.size)) else fail Problem.damaged(at)
   if base.entry_count != @released_count { fail Problem.damaged(at) }
   base.model

@@ -44,7 +44,7 @@ fn find_log(current: Root) -> FoundLog {
 
 // The journal that recovery starts from.
 fn journal_at_checkpoint(current: Root) -> Journal {
-  at = current.saved.at
+  at = current.recovery_slot.at
   saved = checkpoint.decode(Card.read(at, checkpoint.size)) else fail Problem.damaged(at)
   end = current.ring.place_of(saved.end) else fail Problem.damaged(at)
   if saved.entry_count < current.released_count { fail Problem.damaged(at) }
@@ -112,7 +112,7 @@ fn Journal.add_records(edit self, bytes: [u8]) -> Bool fails Problem {
   // Whatever entries the bytes hold, it finds just those, even if a torn one follows them.
   claim every all: Recent {
     every pending: List<u8> {
-      if all.saved == old @recent.saved and all.is_in(bytes, pending) {
+      if all.point == old @recent.point and all.is_in(bytes, pending) {
         succeeds and @recent == all
       }
     }
@@ -125,13 +125,13 @@ fn Journal.add_records(edit self, bytes: [u8]) -> Bool fails Problem {
   }
 
   // The next two say the same in the terms that proved.stet needs, of a whole card.
-  claim if fails { recent.is_damaged(old @recent.saved, bytes) }
+  claim if fails { recent.is_damaged(old @recent.point, bytes) }
   claim every history: History {
     every card: List<u8> {
       every pending: List<u8> {
         if history.is_left_on(card, pending)
             and history.root == @root
-            and history.log().recent.saved == old @recent.saved
+            and history.log().recent.point == old @recent.point
             and bytes == history.recovery_bytes(card) {
           succeeds and @is_for(history) and result == (card[history.log().end_address()] != blank)
         }
@@ -143,7 +143,7 @@ fn Journal.add_records(edit self, bytes: [u8]) -> Bool fails Problem {
 
   var entry = List<u8>()
   while bytes[@tail.size] != blank {
-    invariant @recent.saved == old @recent.saved
+    invariant @recent.point == old @recent.point
       and @root == old @root
       and @end == old @end + @tail.size
     invariant @tail.size < bytes.size and @tail == bytes[..@tail.size]

@@ -27,7 +27,7 @@ pub fn Journal.release(edit self, through: Int) fails Problem | Fault uses Card 
   if through <= @released_count { return }
 
   Release { base, next } = @after_release(@reader(), through)
-  save(base, next.root.base, next.root)
+  save(base, next.root.base_slot, next.root)
   self = next
 }
 
@@ -39,7 +39,7 @@ fn Journal.after_release(self, take reader: Reader, through: Count) -> Release f
   proved require reader.size() == @end and reader.entry_count == 0
   proved require @released_count < through <= @entry_count
   claim if succeeds {
-    result.next.root.side == @root.side.other() and result.next.root.base == @root.spare()
+    result.next.root.side == @root.side.other() and result.next.root.base_slot == @root.spare()
   }
 
   claim every history: History {
@@ -72,17 +72,17 @@ fn Journal.after_release(self, take reader: Reader, through: Count) -> Release f
   }
 
   // Recovery can't start among the released records, since their room will be used again.
-  saved = checkpoint.decode(@saved) else never
-  saved_at = @end - @tail.size
-  keeps_saved = through < saved.entry_count
-  if keeps_saved != (reader.at < saved_at) { fail Problem.damaged(@root.ring.oldest) }
+  saved = checkpoint.decode(@checkpoint_bytes) else never
+  tail_place = @end - @tail.size
+  keeps_checkpoint = through < saved.entry_count
+  if keeps_checkpoint != (reader.at < tail_place) { fail Problem.damaged(@root.ring.oldest) }
 
-  next_root = @root.after_release(through, base.end, keeps_saved)
-  start = max(saved_at, reader.at)
-  var next = Journal.from(if keeps_saved { saved } else { base }, next_root, start - reader.at)
+  next_root = @root.after_release(through, base.end, keeps_checkpoint)
+  start = max(tail_place, reader.at)
+  var next = Journal.from(if keeps_checkpoint { saved } else { base }, next_root, start - reader.at)
 
   // A damaged record can pass for a good one, and recovery mustn't start from what that taught.
-  _ = next.add_records(@tail[start - saved_at..] + [blank])
+  _ = next.add_records(@tail[start - tail_place..] + [blank])
   if next.model != @model or next.entry_count != @entry_count or next.end != @end - reader.at {
     fail Problem.damaged(@root.ring.oldest)
   }

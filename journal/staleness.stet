@@ -23,7 +23,10 @@ internal fn Journal.is_current(self) -> Bool {
   claim bytes_read() <= most_to_read(@replay_limit)
 
   current = current_root() catch Problem(_) { return false }
-  if current != @root or Card.read(current.saved.at, checkpoint.size) != @saved { return false }
+  if current != @root or Card.read(current.recovery_slot.at, checkpoint.size) != @checkpoint_bytes {
+    return false
+  }
+
   found = @root.ring.read(@end - @tail.size, @tail.size + 1)
   found[..@tail.size] == @tail and found[@tail.size] == blank
 }

@@ -9,7 +9,7 @@ spec fn next_code(done: Recent, bytes: [u8]) -> [u8] {
 }
 
 proof fn stops_at_blank(done: Recent, all: Recent, bytes: [u8], pending: [u8]) {
-  require done.saved == all.saved, done.records().is_prefix_of(bytes), all.is_in(bytes, pending)
+  require done.point == all.point, done.records().is_prefix_of(bytes), all.is_in(bytes, pending)
   require bytes.get(done.records().size) == blank
   claim done == all
 
@@ -26,14 +26,14 @@ proof fn goes_on_past_mark(done: Recent, all: Recent, bytes: [u8], pending: [u8]
   spec entry = next_entry(done, all, pending)
   spec at = done.records().size
 
-  require done.saved == all.saved, done.records().is_prefix_of(bytes), all.is_in(bytes, pending)
-  require at < bytes.size, bytes[at] != blank, done.saved.replay_limit < 1 << 32
+  require done.point == all.point, done.records().is_prefix_of(bytes), all.is_in(bytes, pending)
+  require at < bytes.size, bytes[at] != blank, done.point.replay_limit < 1 << 32
 
   claim at + 1 < bytes.size
   claim not has_no_code(
     next_code(done, bytes),
     done.model(),
-    done.saved.replay_limit - done.text_size(),
+    done.point.replay_limit - done.text_size(),
   )
   claim every found: List<u8> {
     if starts_with_code(next_code(done, bytes), done.model(), found) and bytes[at] != mark(found) {
@@ -65,11 +65,11 @@ proof fn release_finds_the_rest(journal: Journal, history: History, through: Int
 
   spec next = history.release(through).log()
   spec size = history.size_of(history.released_count(), through)
-  spec saved_at = journal.end - journal.tail.size
-  claim (through < history.saved_count) == (size < saved_at) and next.end() == journal.end - size
-  claim next.recent.saved
-    == if through < history.saved_count { journal.recent.saved } else { next.base_point() }
-  claim next.recent.is_in(journal.tail[max(size - saved_at, 0)..] + [blank], [])
+  spec tail_place = journal.end - journal.tail.size
+  claim (through < history.saved_count) == (size < tail_place) and next.end() == journal.end - size
+  claim next.recent.point
+    == if through < history.saved_count { journal.recent.point } else { next.base_point() }
+  claim next.recent.is_in(journal.tail[max(size - tail_place, 0)..] + [blank], [])
 
   release_shortens_replay(history, through)
 }

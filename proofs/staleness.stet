@@ -3,7 +3,7 @@ part of cutlog
 
 internal spec fn Journal.matches(self, card: [u8]) -> Bool {
   @root.is_on(card)
-    and @root.saved.on(card) == @saved
+    and @root.recovery_slot.on(card) == @checkpoint_bytes
     and @root.ring.part_on(card, @end - @tail.size, @tail.size + 1) == @tail + [blank]
 }
 
@@ -17,18 +17,18 @@ internal proof fn matches_just_when_current(
   claim journal.matches(card) == (journal.is_for(history) and history.is_on(card))
 
   spec log = history.log()
-  spec saved = log.root.saved.on(card)
+  spec on_card = log.root.recovery_slot.on(card)
   card_lemmas.recovery_reads_enough(history, card, pending)
   unfold history.has_records_on(card)
   prove log.root.ring.on(card)[log.older.size..log.end()] == log.recent.records()
   if journal.matches(card) {
     prove journal.root == log.root
-    prove journal.recent.saved == log.recent.saved
+    prove journal.recent.point == log.recent.point
     prove journal.end - journal.tail.size == log.older.size
     stops_at_blank(journal.recent, log.recent, history.recovery_bytes(card), pending)
   }
 
   if journal.is_for(history) {
-    checkpoint.is_held_in_one_way(saved, journal.saved, log.recent.saved)
+    checkpoint.is_held_in_one_way(on_card, journal.checkpoint_bytes, log.recent.point)
   }
 }
