@@ -81,7 +81,7 @@ pub unique type Journal {
   pub readonly entry_count: Count,
   pub readonly released_count: Count,
   root: Root,
-  end: Offset,  // This is the place in the ring of the blank after the last record.
+  end_place: Offset,  // This is where the ring has the blank after the last record.
   model: Model,
   // These two are a copy of what recovery would read: the checkpoint, and the records after it.
   checkpoint_bytes: [u8; checkpoint.size],
@@ -91,26 +91,29 @@ pub unique type Journal {
 }
   // The model is saved often enough that what's left to replay is always within the limit.
   claim @replay.card_bytes <= @replay_limit and @replay.text_bytes <= @replay_limit
-  claim @tail.size <= @end < @root.ring.size()
+  claim @tail.size <= @end_place < @root.ring.size()
   claim @tail.size == @replay.card_bytes
   claim @released_count == @root.released_count <= @recent.point.entry_count
   // All that it knows follows from its checkpoint and the entries since, however it was made.
   claim checkpoint.holds(@checkpoint_bytes, @recent.point) and @tail == @recent.records()
   claim @replay_limit == @recent.point.replay_limit and @replay.text_bytes == @recent.text_size()
-  claim @recent.point.end == @root.ring.address_of(@end - @tail.size)
+  claim @recent.point.end_address == @root.ring.address_of(@end_place - @tail.size)
   claim @model == @recent.model() and @entry_count == @recent.entry_count()
 
 // Whether this is the journal of just these entries, with all that they taught the model.
 internal spec fn Journal.is_for(self, history: History) -> Bool {
-  @recent == history.log().recent and @root == history.root and @end == history.log().end()
+  @recent == history.log().recent
+    and @root == history.root
+    and @end_place == history.log().end_place()
 }
 
-// The journal of a log that ends at this checkpoint, which is at the place `end` in the ring.
-fn Journal.from(saved: Checkpoint, root: Root, end: Offset) -> Journal {
-  proved require end < root.ring.size() and saved.end == root.ring.address_of(end)
+// The journal of a log that ends at this checkpoint, which is at this place in the ring.
+fn Journal.from(saved: Checkpoint, root: Root, end_place: Offset) -> Journal {
+  proved require end_place < root.ring.size()
+    and saved.end_address == root.ring.address_of(end_place)
   proved require root.released_count <= saved.entry_count
   claim result.recent == Recent { point: saved.point() }
-  claim result.root == root and result.end == end
+  claim result.root == root and result.end_place == end_place
 
   Checkpoint { replay_limit, entry_count, model, .. } = saved
   Journal {
@@ -118,18 +121,18 @@ fn Journal.from(saved: Checkpoint, root: Root, end: Offset) -> Journal {
     entry_count,
     released_count: root.released_count,
     root,
-    end,
+    end_place,
     model,
     checkpoint_bytes: checkpoint.encode(saved),
     recent: proof_only(Recent { point: saved.point() }),
   }
 }
 
-fn Journal.end_address(self) -> Offset { @root.ring.address(@end) }
+fn Journal.end_address(self) -> Offset { @root.ring.address(@end_place) }
 
 // How many bytes of the card are left. An entry typically takes fewer than its own size, but
 // unfamiliar text can take 2.5 times as many, rounded up, and 5 more.
-pub fn Journal.free_bytes(self) -> Offset { @root.ring.size() - @end - 1 }
+pub fn Journal.free_bytes(self) -> Offset { @root.ring.size() - @end_place - 1 }
 
 // Takes in an entry whose record is on the card, as appending and recovery both do.
 fn Journal.add(edit self, bytes: [u8], entry: [u8]) {
@@ -145,7 +148,7 @@ fn Journal.add(edit self, bytes: [u8], entry: [u8]) {
   @replay.card_bytes += bytes.size
   @replay.text_bytes += entry.size
   @entry_count += 1
-  @end += bytes.size
+  @end_place += bytes.size
 }
 
 // Fills a slot, writes a root that names it, and only then makes that root the current one.

@@ -4,7 +4,8 @@
 // package's users can't import it.
 import ./card { Card, Fault, Offset, blank }
 import ./coding/card_lemmas {
-  has_checkpoint, has_hidden_record, has_released, has_saved, has_switched, keeps_log,
+  has_recovery_checkpoint, has_hidden_record, has_base_checkpoint, has_recovery_checkpoint_after,
+  has_switched, keeps_log,
 }
 import ./coding/code_size
 import ./coding/history { History }
@@ -108,7 +109,10 @@ pub fn append(
       prove keeps_log(log, old card.bytes, card.bytes)
       prove card.bytes[log.end_address()] == blank or log.is_followed_on(card.bytes, entry)
       prove if has_switched(log, card.bytes) { has_hidden_record(log, card.bytes, entry) }
-      prove if has_switched(log, card.bytes) { has_saved(log, card.bytes, entry) }
+      prove if has_switched(log, card.bytes) {
+        has_recovery_checkpoint_after(log, card.bytes, entry)
+      }
+
       card_lemmas.append_decides(history, old card.bytes, card.bytes, entry)
     }
   }
@@ -159,7 +163,7 @@ pub fn release(
     spec log = history.log()
     prove keeps_log(log, old card.bytes, card.bytes) and card.bytes[log.end_address()] == blank
     prove if has_switched(log, card.bytes) {
-      has_released(history.release(through).log(), card.bytes)
+      has_base_checkpoint(history.release(through).log(), card.bytes)
     }
 
     card_lemmas.release_decides(history, old card.bytes, card.bytes, through)
@@ -197,7 +201,8 @@ pub fn release(
 
   proof cutlog.matches_just_when_current(journal, history, card.bytes, pending)
   proof unfold history.has_records_on(card.bytes)
-  prove history.root.ring.part_on(card.bytes, 0, history.log().end()) == history.log().records()
+  prove history.root.ring.part_on(card.bytes, 0, history.log().end_place())
+    == history.log().records()
   prove if card.has_power { is_current_on(card, journal) == journal.matches(card.bytes) }
   prove if card.has_power and is_due {
     reader_on(card, journal) is some(reader) and reader.has_read(history, 0)
@@ -224,7 +229,7 @@ pub fn set_replay_limit(
   claim if is_due { history.is_on(card.bytes) or changed.is_on(card.bytes) } by {
     spec log = history.log()
     prove keeps_log(log, old card.bytes, card.bytes) and card.bytes[log.end_address()] == blank
-    prove if has_switched(log, card.bytes) { has_checkpoint(changed.log(), card.bytes) }
+    prove if has_switched(log, card.bytes) { has_recovery_checkpoint(changed.log(), card.bytes) }
     card_lemmas.limit_decides(history, old card.bytes, card.bytes, replay_limit)
   }
 
@@ -268,7 +273,8 @@ pub fn entries(
   proof unfold history.has_records_on(card.bytes)
   proof stream.learning_carries_on(history.stream, history.released_count(), history.entries().size)
   prove if card.has_power { root_on(card) == history.root }
-  prove history.root.ring.part_on(card.bytes, 0, history.log().end()) == history.log().records()
+  prove history.root.ring.part_on(card.bytes, 0, history.log().end_place())
+    == history.log().records()
   prove if card.has_power {
     reader_on(card, journal) is some(reader) and reader.has_read(history, 0)
   }
@@ -301,7 +307,8 @@ pub fn entries_from(
   proof card_lemmas.recovery_reads_enough(history, card.bytes, pending)
   proof stream.learning_carries_on(history.stream, history.released_count(), all.size)
   prove if card.has_power { root_on(card) == history.root }
-  prove history.root.ring.part_on(card.bytes, 0, history.log().end()) == history.log().records()
+  prove history.root.ring.part_on(card.bytes, 0, history.log().end_place())
+    == history.log().records()
   prove if card.has_power {
     reader_on(card, journal) is some(reader) and reader.has_read(history, 0)
   }
@@ -332,7 +339,8 @@ pub fn entries_after(
 
   proof cutlog.matches_just_when_current(journal, history, card.bytes, pending)
   proof unfold history.has_records_on(card.bytes)
-  prove history.root.ring.part_on(card.bytes, 0, history.log().end()) == history.log().records()
+  prove history.root.ring.part_on(card.bytes, 0, history.log().end_place())
+    == history.log().records()
   prove if card.has_power { is_current_on(card, journal) == journal.matches(card.bytes) }
   prove if card.has_power and is_ready {
     reader_on(card, journal) is some(reader) and reader.has_read(history, 0)
@@ -388,10 +396,11 @@ pub fn read_behind_limit(
   proof card_lemmas.recovery_reads_enough(changed, card.bytes, pending)
   proof stream.learning_carries_on(history.stream, history.released_count(), history.entries().size)
   prove if card.has_power { root_on(card) == changed.root }
-  prove history.root.ring.part_on(card.bytes, 0, history.log().end()) == history.log().records()
+  prove history.root.ring.part_on(card.bytes, 0, history.log().end_place())
+    == history.log().records()
   prove history.root.ring.part_on(
     card.bytes,
-    history.log().older.size,
+    history.log().saved_records.size,
     history.log().recent.records().size,
   ) == history.log().recent.records()
   prove if card.has_power {
@@ -435,7 +444,7 @@ pub proof fn append_takes_its_record(history: History, entry: [u8], from: Int, t
   spec longer = history.plus(entry)
   spec count = history.entries().size
   spec taken = longer.size_of(count, count + 1)
-  claim longer.log().end() == history.log().end() + taken
+  claim longer.log().end_place() == history.log().end_place() + taken
   claim 0 <= taken - record_of(model_after(Model {}, history.entries()), entry).size <= 1
   claim longer.size_of(from, to) == history.size_of(from, to)
 
@@ -446,7 +455,8 @@ pub proof fn append_takes_its_record(history: History, entry: [u8], from: Int, t
 // rounded up, and 5 more.
 pub proof fn append_takes_at_most(history: History, entry: [u8]) {
   require entry.size <= Size.max_items()
-  claim history.plus(entry).log().end() - history.log().end() <= (5 * entry.size + 1) / 2 + 5
+  claim history.plus(entry).log().end_place() - history.log().end_place()
+    <= (5 * entry.size + 1) / 2 + 5
 
   code_size.code_is_bounded(history.log().recent.model(), entry)
 }
@@ -457,8 +467,8 @@ pub proof fn release_frees_its_records(history: History, through: Int) {
 
   spec after = history.release(through)
   claim after.released_count() == through and after.entries() == history.entries()
-  claim after.log().end()
-    == history.log().end() - history.size_of(history.released_count(), through)
+  claim after.log().end_place()
+    == history.log().end_place() - history.size_of(history.released_count(), through)
   claim after.root.ring.size() == history.root.ring.size()
 }
 

@@ -15,7 +15,7 @@ pub proof fn recovery_reads_enough(history: History, card: [u8], pending: [u8]) 
   spec log = history.log()
   spec bytes = history.recovery_bytes(card)
   claim log.has_header_on(card)
-  claim log.root.ring.place_of(log.recent.point.end) == log.older.size
+  claim log.root.ring.place_of(log.recent.point.end_address) == log.saved_records.size
   claim log.root.is_of_older_card()
     or root.decode(card[log.root.side.at..log.root.side.at + root_size], log.root.side, card.size)
       == log.root
@@ -25,9 +25,9 @@ pub proof fn recovery_reads_enough(history: History, card: [u8], pending: [u8]) 
 
   unfold history.is_left_on(card, pending)
   spec all = log.root.ring.on(card)
-  prove all[log.older.size..log.end()] == log.recent.records()
+  prove all[log.saved_records.size..log.end_place()] == log.recent.records()
   prove bytes[..log.recent.records().size] == log.recent.records()
-  prove all[log.end()] == card[log.end_address()]
+  prove all[log.end_place()] == card[log.end_address()]
   if card[log.end_address()] != blank {
     spec code = code_of(log.recent.model(), pending)
     prove bytes[log.recent.records().size + 1..log.recent.records().size + 1 + code.size] == code
@@ -86,8 +86,8 @@ pub spec fn keeps_log(log: Log, before: [u8], after: [u8]) -> Bool {
 
 spec fn is_used(log: Log, at: Int) -> Bool {
   ring = log.root.ring
-  if at >= ring.oldest { return at - ring.oldest < log.end() }
-  if at >= ring.start { return at + ring.size() - ring.oldest < log.end() }
+  if at >= ring.oldest { return at - ring.oldest < log.end_place() }
+  if at >= ring.start { return at + ring.size() - ring.oldest < log.end_place() }
   at < selector_at
     or log.root.side.at <= at < log.root.side.at + root_size
     or log.root.recovery_slot.at <= at < log.root.recovery_slot.at + checkpoint.size
@@ -101,7 +101,7 @@ proof fn parts_stay(history: History, before: [u8], after: [u8]) {
 
   claim after[formatted_at] != blank
     and after[signature_at..selector_at] == before[signature_at..selector_at]
-  claim log.root.ring.on(after)[..log.end()] == log.records()
+  claim log.root.ring.on(after)[..log.end_place()] == log.records()
   claim log.root.released_count == 0
     or checkpoint.holds(log.root.base_slot.on(after), log.base_point())
   claim checkpoint.holds(log.root.recovery_slot.on(after), log.recent.point)
@@ -118,23 +118,30 @@ pub spec fn has_root(card: [u8], next: Root) -> Bool {
     and root.holds(card[next.side.at..next.side.at + root_size], next)
 }
 
+// The next root is in its place, and so is the checkpoint that its recovery starts from. A change
+// of limit saves that one.
+pub spec fn has_recovery_checkpoint(next: Log, card: [u8]) -> Bool {
+  has_root(card, next.root)
+    and checkpoint.holds(next.root.recovery_slot.on(card), next.recent.point)
+}
+
+// The same for the log that has one more entry, which has to fit. An append saves that one.
+pub spec fn has_recovery_checkpoint_after(log: Log, card: [u8], entry: [u8]) -> Bool {
+  next = log.plus(entry)
+  next.fits() and has_recovery_checkpoint(next, card)
+}
+
+// The next root is in its place, and so is the checkpoint that its reading starts from. A release
+// saves that one.
+pub spec fn has_base_checkpoint(next: Log, card: [u8]) -> Bool {
+  has_root(card, next.root) and checkpoint.holds(next.root.base_slot.on(card), next.base_point())
+}
+
 // The entry would pass the limit, and its record is behind the log's blank.
 pub spec fn has_hidden_record(log: Log, card: [u8], entry: [u8]) -> Bool {
   not log.recent.plus(entry).is_within_limit()
     and log.has_next_on(card, record_of(log.recent.model(), entry) + [blank])
     and card[log.end_address()] == blank
-}
-
-// The next root is in its place, and names a checkpoint from after the entry.
-pub spec fn has_saved(log: Log, card: [u8], entry: [u8]) -> Bool {
-  next = log.plus(entry)
-  next.fits() and has_checkpoint(next, card)
-}
-
-// The next root is in its place, and so is the checkpoint that its recovery starts from.
-pub spec fn has_checkpoint(next: Log, card: [u8]) -> Bool {
-  has_root(card, next.root)
-    and checkpoint.holds(next.root.recovery_slot.on(card), next.recent.point)
 }
 
 // However far an append gets, it leaves the earlier entries, and all of the new one or none of it.
@@ -145,7 +152,7 @@ pub proof fn append_decides(history: History, before: [u8], after: [u8], entry: 
   require keeps_log(log, before, after)
   require after[log.end_address()] == blank or log.is_followed_on(after, entry)
   require if has_switched(log, after) {
-    has_hidden_record(log, after, entry) and has_saved(log, after, entry)
+    has_hidden_record(log, after, entry) and has_recovery_checkpoint_after(log, after, entry)
   }
 
   claim if has_switched(log, after) or after[log.end_address()] == mark(entry) {
@@ -162,18 +169,13 @@ pub proof fn append_decides(history: History, before: [u8], after: [u8], entry: 
   }
 }
 
-// The next root is in its place, and names a checkpoint from after the released entries.
-pub spec fn has_released(next: Log, card: [u8]) -> Bool {
-  has_root(card, next.root) and checkpoint.holds(next.root.base_slot.on(card), next.base_point())
-}
-
 // However far a release gets, it leaves all of its entries released or none.
 pub proof fn release_decides(history: History, before: [u8], after: [u8], through: Int) {
   spec log = history.log()
 
   require history.is_on(before), history.can_release(through)
   require keeps_log(log, before, after), after[log.end_address()] == blank
-  require if has_switched(log, after) { has_released(history.release(through).log(), after) }
+  require if has_switched(log, after) { has_base_checkpoint(history.release(through).log(), after) }
 
   claim if has_switched(log, after) {
     history.release(through).is_on(after)
@@ -198,7 +200,7 @@ pub proof fn limit_decides(history: History, before: [u8], after: [u8], replay_l
 
   require history.is_on(before)
   require keeps_log(log, before, after), after[log.end_address()] == blank
-  require if has_switched(log, after) { has_checkpoint(changed.log(), after) }
+  require if has_switched(log, after) { has_recovery_checkpoint(changed.log(), after) }
 
   claim if has_switched(log, after) { changed.is_on(after) } else { history.is_on(after) }
 
@@ -222,7 +224,8 @@ proof fn records_stay(history: History, before: [u8], after: [u8]) {
 proof fn saving_commits(history: History, before: [u8], after: [u8], entry: [u8]) {
   require entry.size <= Size.max_items()
   require history.has_records_on(before), keeps_log(history.log(), before, after)
-  require has_switched(history.log(), after), has_saved(history.log(), after, entry)
+  require has_switched(history.log(), after),
+    has_recovery_checkpoint_after(history.log(), after, entry)
   require has_hidden_record(history.log(), after, entry)
   claim history.plus(entry).is_on(after)
 
@@ -231,11 +234,12 @@ proof fn saving_commits(history: History, before: [u8], after: [u8], entry: [u8]
   spec all = log.root.ring.on(after)
   unfold history.has_records_on(before)
   parts_stay(history, before, after)
-  prove all[log.end()] == blank
-  prove all[log.end() + 1..next.end() + 1] == record_of(log.recent.model(), entry) + [blank]
-  prove all[next.end()] == blank and after[next.end_address()] == blank
-  prove all[log.end() + 1..next.end()] == record_of(log.recent.model(), entry)
-  prove all[..next.end()] == next.records()
+  prove all[log.end_place()] == blank
+  prove all[log.end_place() + 1..next.end_place() + 1]
+    == record_of(log.recent.model(), entry) + [blank]
+  prove all[next.end_place()] == blank and after[next.end_address()] == blank
+  prove all[log.end_place() + 1..next.end_place()] == record_of(log.recent.model(), entry)
+  prove all[..next.end_place()] == next.records()
   prove next.has_header_on(after)
   unfold history.plus(entry).has_records_on(after)
 }

@@ -9,20 +9,25 @@ pub const max_count = (1 << 32) - 1
 // A number of entries, or the number of one.
 pub type Count = Int where 0 <= it <= max_count
 
-pub data Checkpoint { replay_limit: Offset, end: Offset, entry_count: Count, model: Model }
+pub data Checkpoint { replay_limit: Offset, end_address: Offset, entry_count: Count, model: Model }
 
 const replay_limit_at = 0
-const end_at = 4
+const end_address_at = 4
 const entry_count_at = 8
 const counts_at = 12
 const checksum_at = counts_at + symbol_count
 pub const size = checksum_at + 4
 
 // A checkpoint for proofs, whose numbers may be of any size.
-pub spec data Point { replay_limit: Int, end: Int, entry_count: Int, model: Model }
+pub spec data Point { replay_limit: Int, end_address: Int, entry_count: Int, model: Model }
 
 pub spec fn Checkpoint.point(self) -> Point {
-  Point { replay_limit: @replay_limit, end: @end, entry_count: @entry_count, model: @model }
+  Point {
+    replay_limit: @replay_limit,
+    end_address: @end_address,
+    entry_count: @entry_count,
+    model: @model,
+  }
 }
 
 // Whether these bytes are the checkpoint, as it's kept on the card.
@@ -33,7 +38,7 @@ pub spec fn holds(bytes: [u8], point: Point) -> Bool {
 
   is_intact(bytes)
     and bytes.load_le32(replay_limit_at) == point.replay_limit
-    and bytes.load_le32(end_at) == point.end
+    and bytes.load_le32(end_address_at) == point.end_address
     and bytes.load_le32(entry_count_at) == point.entry_count
     and bytes[counts_at..checksum_at] == point.model.counts
 }
@@ -63,7 +68,7 @@ pub fn encode(saved: Checkpoint) -> [u8; size] {
 
   var bytes = [u8(0); size]
   bytes.store_le32(replay_limit_at, u32(saved.replay_limit))
-  bytes.store_le32(end_at, u32(saved.end))
+  bytes.store_le32(end_address_at, u32(saved.end_address))
   bytes.store_le32(entry_count_at, u32(saved.entry_count))
   bytes[counts_at..checksum_at].copy_from(saved.model.counts)
   bytes.store_le32(checksum_at, crc.crc32c(0, bytes[..checksum_at]))
@@ -80,7 +85,7 @@ pub fn decode(bytes: [u8]) -> Checkpoint? {
   model.counts[..].copy_from(bytes[counts_at..checksum_at])
   Checkpoint {
     replay_limit: bytes.load_le32(replay_limit_at),
-    end: bytes.load_le32(end_at),
+    end_address: bytes.load_le32(end_address_at),
     entry_count: bytes.load_le32(entry_count_at),
     model,
   }

@@ -93,7 +93,7 @@ pub spec fn History.release(self, through: Int) -> History {
   spec size = @size_of(@released_count(), through)
   claim result.replay_limit == @replay_limit and result.stream == @stream
   claim result.saved_count == max(@saved_count, through) and result.base_limit == @replay_limit
-  claim size <= @log().end() and result.log().records() == @log().records()[size..]
+  claim size <= @log().end_place() and result.log().records() == @log().records()[size..]
   claim result.root
     == @root.after_release(through, @root.ring.address_of(size), through < @saved_count)
 
@@ -114,14 +114,14 @@ pub proof fn release_shortens_replay(history: History, through: Int) {
   spec log = history.log()
   spec next = history.release(through).log()
   spec size = history.size_of(history.released_count(), through)
-  claim next.recent.is_within_limit() and next.end() == log.end() - size
+  claim next.recent.is_within_limit() and next.end_place() == log.end_place() - size
   claim if through < history.saved_count {
-    size < log.older.size and next.recent == log.recent
+    size < log.saved_records.size and next.recent == log.recent
   } else {
-    size >= log.older.size
-      and next.older.is_empty()
+    size >= log.saved_records.size
+      and next.saved_records.is_empty()
       and next.recent.point == next.base_point()
-      and next.recent.records() == log.recent.records()[size - log.older.size..]
+      and next.recent.records() == log.recent.records()[size - log.saved_records.size..]
   }
 
   if through >= history.saved_count {
@@ -160,7 +160,7 @@ pub spec fn History.log(self) -> Log {
 
   claim result.root == @root and result.base == @stream.model_at(@released_count())
   claim result.recent.point.replay_limit == @replay_limit and result.base_limit == @base_limit
-  claim result.recent.point.end == @root.ring.address_of(result.older.size)
+  claim result.recent.point.end_address == @root.ring.address_of(result.saved_records.size)
   claim result.recent.point.entry_count == @saved_count
   claim result.recent.entry_count() == @entries().size
   claim result.recent.model() == model_after(Model {}, @entries())
@@ -172,10 +172,10 @@ pub spec fn History.log(self) -> Log {
     stream.learning_carries_on(@stream, @saved_count, @entries().size)
   }
 
-  older = @stream.records(@released_count(), @saved_count)
+  saved_records = @stream.records(@released_count(), @saved_count)
   point = Point {
     replay_limit: @replay_limit,
-    end: @root.ring.address_of(older.size),
+    end_address: @root.ring.address_of(saved_records.size),
     entry_count: @saved_count,
     model: @stream.model_at(@saved_count),
   }
@@ -184,31 +184,37 @@ pub spec fn History.log(self) -> Log {
     root: @root,
     base: @stream.model_at(@released_count()),
     base_limit: @base_limit,
-    older,
+    saved_records,
     recent: Recent { point, entries: @entries()[@saved_count..] },
   }
 }
 
 // The model that has learned the released entries, the kept records before the current checkpoint,
 // and the entries after it.
-pub spec data Log { root: Root, base: Model, base_limit: Int, older: List<u8>, recent: Recent }
+pub spec data Log {
+  root: Root,
+  base: Model,
+  base_limit: Int,
+  saved_records: List<u8>,
+  recent: Recent,
+}
 
-pub spec fn Log.records(self) -> List<u8> { @older + @recent.records() }
-pub spec fn Log.end(self) -> Int { @older.size + @recent.records().size }
-pub spec fn Log.end_address(self) -> Int { @root.ring.address_of(@end()) }
+pub spec fn Log.records(self) -> List<u8> { @saved_records + @recent.records() }
+pub spec fn Log.end_place(self) -> Int { @saved_records.size + @recent.records().size }
+pub spec fn Log.end_address(self) -> Int { @root.ring.address_of(@end_place()) }
 
 // Whether the ring has room for the records and a blank, and each entry has a number.
 pub spec fn Log.fits(self) -> Bool {
-  @end() < @root.ring.size() and @recent.entry_count() <= max_count
+  @end_place() < @root.ring.size() and @recent.entry_count() <= max_count
 }
 
 // An entry that would pass the limit goes behind a blank, and the model is saved after it.
 pub spec fn Log.plus(self, entry: [u8]) -> Log {
   more = @recent.plus(entry)
   if more.is_within_limit() { return Log { ..self, recent: more } }
-  older = @records() + [blank] + record_of(@recent.model(), entry)
-  point = @recent.point_after(entry, @root.ring.address_of(older.size))
-  Log { ..self, root: @root.after_save(), older, recent: Recent { point } }
+  saved_records = @records() + [blank] + record_of(@recent.model(), entry)
+  point = @recent.point_after(entry, @root.ring.address_of(saved_records.size))
+  Log { ..self, root: @root.after_save(), saved_records, recent: Recent { point } }
 }
 
 // If the entries since the checkpoint pass the new limit, the model is saved after them.
@@ -220,12 +226,12 @@ pub spec fn Log.with_limit(self, replay_limit: Int) -> Log {
 
   point = Point {
     replay_limit,
-    end: @end_address(),
+    end_address: @end_address(),
     entry_count: @recent.entry_count(),
     model: @recent.model(),
   }
 
-  Log { ..self, root: @root.after_save(), older: @records(), recent: Recent { point } }
+  Log { ..self, root: @root.after_save(), saved_records: @records(), recent: Recent { point } }
 }
 
 // The card holds just these entries, and is ready for the next.
@@ -251,7 +257,7 @@ pub spec fn History.has_records_on(self, card: [u8]) -> Bool {
   log.fits()
     and log.recent.is_within_limit()
     and log.has_header_on(card)
-    and @root.ring.on(card)[..log.end()] == log.records()
+    and @root.ring.on(card)[..log.end_place()] == log.records()
 }
 
 pub spec fn Log.has_header_on(self, card: [u8]) -> Bool {
@@ -264,7 +270,7 @@ pub spec fn Log.has_header_on(self, card: [u8]) -> Bool {
 pub spec fn Log.base_point(self) -> Point {
   Point {
     replay_limit: @base_limit,
-    end: @root.ring.oldest,
+    end_address: @root.ring.oldest,
     entry_count: @root.released_count,
     model: @base,
   }
@@ -282,8 +288,8 @@ pub spec fn Log.is_followed_on(self, card: [u8], entry: [u8]) -> Bool {
 // Whether these bytes come just after the place of the log's blank.
 pub spec fn Log.has_next_on(self, card: [u8], bytes: [u8]) -> Bool {
   card.size == @root.ring.card_size
-    and 0 < bytes.size < @root.ring.size() - @end()
-    and @root.ring.part_on(card, @end() + 1, bytes.size) == bytes
+    and 0 < bytes.size < @root.ring.size() - @end_place()
+    and @root.ring.part_on(card, @end_place() + 1, bytes.size) == bytes
 }
 
 spec fn Log.is_torn_on(self, card: [u8], entry: [u8]) -> Bool {
@@ -294,6 +300,6 @@ spec fn Log.is_torn_on(self, card: [u8], entry: [u8]) -> Bool {
 pub spec fn History.recovery_bytes(self, card: [u8]) -> [u8] {
   require @has_records_on(card)
 
-  start = @log().older.size
+  start = @log().saved_records.size
   @root.ring.part_on(card, start, min(@replay_limit + 1, @root.ring.size() - start))
 }

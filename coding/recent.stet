@@ -38,10 +38,10 @@ pub spec fn Recent.plus(self, entry: [u8]) -> Recent {
   Recent { point: @point, entries: @entries + [entry] }
 }
 
-// The checkpoint that commits one more entry, whose record ends at the address `end`.
-pub spec fn Recent.point_after(self, entry: [u8], end: Int) -> Point {
+// The checkpoint that commits one more entry, whose record ends at this address.
+pub spec fn Recent.point_after(self, entry: [u8], end_address: Int) -> Point {
   more = @plus(entry)
-  Point { ..@point, end, entry_count: more.entry_count(), model: more.model() }
+  Point { ..@point, end_address, entry_count: more.entry_count(), model: more.model() }
 }
 
 pub spec fn Recent.with_limit(self, replay_limit: Int) -> Recent {

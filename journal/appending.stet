@@ -8,13 +8,14 @@ pub fn Journal.append(edit self, entry: [u8]) fails Problem | Fault uses Card {
 
   // It never writes over a kept entry, the current root, its checkpoints or the format's header.
   claim before Card.write(at, bytes) {
-    (old @root.ring).is_past(old @end, at, bytes.size) or (old @root).can_spare(at, bytes.size)
+    (old @root.ring).is_past(old @end_place, at, bytes.size)
+      or (old @root).can_spare(at, bytes.size)
   }
 
   // The write that commits an entry is of one byte, and comes after all that it depends on.
   claim before Card.write(at, bytes) {
     if at == mark_at or at == selector_at {
-      bytes.size == 1 and any Ring.write(_, place, _) returned _ { place == old @end + 1 }
+      bytes.size == 1 and any Ring.write(_, place, _) returned _ { place == old @end_place + 1 }
     }
   }
 
@@ -35,14 +36,14 @@ pub fn Journal.append(edit self, entry: [u8]) fails Problem | Fault uses Card {
       @replay == Replay {} and last Card.write(at, _) returned _ and at == selector_at
     } else {
       @replay.text_bytes == old @replay.text_bytes + entry.size
-        and @replay.card_bytes == old @replay.card_bytes + @end - old @end
+        and @replay.card_bytes == old @replay.card_bytes + @end_place - old @end_place
     }
   }
 
   // An entry that's refused leaves the card as it was, and no failure changes what's been learned.
   claim if fails Problem { Card.write never called }
   claim if fails {
-    @model == old @model and @end == old @end and @entry_count == old @entry_count
+    @model == old @model and @end_place == old @end_place and @entry_count == old @entry_count
   }
 
   @check_writable()
@@ -65,7 +66,7 @@ fn Journal.append_by_mark(edit self, entry: [u8]) {
 
   if @buffer.size - 1 > @free_bytes() { fail Problem.full }
 
-  @root.ring.write(@end + 1, @buffer[1..])
+  @root.ring.write(@end_place + 1, @buffer[1..])
   write_and_check(@end_address(), @buffer[..1])
 
   // Passing our own field to `add` would copy it.
@@ -82,21 +83,22 @@ fn Journal.append_by_saving(edit self, entry: [u8]) {
   if @buffer.size > @free_bytes() { fail Problem.full }
 
   saved = @saved_after(entry)
-  @root.ring.write(@end + 1, @buffer)
+  @root.ring.write(@end_place + 1, @buffer)
   next = @root.after_save()
   save(saved, next.recovery_slot, next)
-  self = Journal.from(saved, next, @end + @buffer.size)
+  self = Journal.from(saved, next, @end_place + @buffer.size)
 }
 
 // The checkpoint that commits the entry whose record is in the buffer.
 fn Journal.saved_after(self, entry: [u8]) -> Checkpoint {
   proved require @buffer == record_of(@model, entry) + [blank]
   proved require @buffer.size <= @free_bytes() and @entry_count < max_count
-  claim result.point() == @recent.point_after(entry, @root.ring.address_of(@end + @buffer.size))
+  claim result.point()
+    == @recent.point_after(entry, @root.ring.address_of(@end_place + @buffer.size))
 
   var saved = Checkpoint {
     replay_limit: @replay_limit,
-    end: @root.ring.address(@end + @buffer.size),
+    end_address: @root.ring.address(@end_place + @buffer.size),
     entry_count: @entry_count + 1,
     model: @model,
   }

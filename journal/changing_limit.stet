@@ -35,7 +35,7 @@ pub fn Journal.set_replay_limit(edit self, replay_limit: Offset) fails Problem |
     @checkpoint_bytes = checkpoint.encode(saved)
     @recent = proof_only(@recent.with_limit(replay_limit))
   } else {
-    self = Journal.from(saved, next, @end)
+    self = Journal.from(saved, next, @end_place)
   }
 }
 
@@ -57,5 +57,5 @@ fn Journal.saved_with_limit(self, replay_limit: Offset) -> Checkpoint {
 
   // Otherwise it starts from the log's end. There's no record to hide until the selector is
   // written, so this save takes no blank as an append's does.
-  Checkpoint { replay_limit, end: @end_address(), entry_count: @entry_count, model: @model }
+  Checkpoint { replay_limit, end_address: @end_address(), entry_count: @entry_count, model: @model }
 }

@@ -43,7 +43,7 @@ pub fn Journal.entries_after(self, bookmark: Bookmark) -> List<Bookmarked> fails
 
 fn Journal.read_after(self, take reader: Reader, bookmark: Bookmark) -> List<Bookmarked>
     fails Problem {
-  proved require reader.size() == @end and reader.has_learned([])
+  proved require reader.size() == @end_place and reader.has_learned([])
   proved require @released_count <= bookmark.number <= @entry_count
   claim every history: History {
     if @is_for(history) and reader.has_read(history, 0) {

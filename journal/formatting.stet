@@ -32,7 +32,7 @@ pub fn format(replay_limit: Offset) -> Journal fails Problem | Fault uses Card {
   card_size = Card.size()
   if card_size < min_card_size { fail Problem.card_too_small }
 
-  saved = Checkpoint { replay_limit, end: log_start, entry_count: 0, model: Model {} }
+  saved = Checkpoint { replay_limit, end_address: log_start, entry_count: 0, model: Model {} }
   first = Root.new(card_size)
 
   // A cut could tear a blank that's written again, and `open` would then trust what's behind it.

@@ -69,7 +69,9 @@ fn Journal.check_readable(self, first: Int) {
   if first <= @released_count { fail Problem.released }
 }
 
-internal fn Journal.reader(self) -> Reader { Reader.new(@base_model(), @root.ring.read(0, @end)) }
+internal fn Journal.reader(self) -> Reader {
+  Reader.new(@base_model(), @root.ring.read(0, @end_place))
+}
 
 // The model that has learned just the released entries.
 fn Journal.base_model(self) -> Model {
@@ -88,7 +90,7 @@ spec fn Journal.has_learned(self, base: Model, entries: [List<u8>]) -> Bool {
 }
 
 fn Journal.read_all(self, take reader: Reader) -> List<List<u8>> fails Problem {
-  proved require reader.size() == @end and reader.has_learned([])
+  proved require reader.size() == @end_place and reader.has_learned([])
   claim if succeeds { @has_learned(reader.base, result) }
   claim every history: History {
     if reader.has_read(history, 0) and @has_learned(reader.base, history.kept()) {
@@ -99,7 +101,9 @@ fn Journal.read_all(self, take reader: Reader) -> List<List<u8>> fails Problem {
   spec start = reader
   var entries = List<List<u8>>()
   while @read_next(edit reader) {
-    invariant reader.size() == @end and reader.base == start.base and reader.has_learned(entries)
+    invariant reader.size() == @end_place
+      and reader.base == start.base
+      and reader.has_learned(entries)
     invariant every history: History {
       if start.has_read(history, 0) {
         entries.is_prefix_of(history.kept()) and reader.has_read(history, entries.size)
@@ -116,7 +120,7 @@ fn Journal.read_all(self, take reader: Reader) -> List<List<u8>> fails Problem {
 
 // Returns false at the log's end.
 fn Journal.read_next(self, edit reader: Reader) -> Bool {
-  proved require reader.size() == @end
+  proved require reader.size() == @end_place
 
   match reader.next() {
     :entry => true

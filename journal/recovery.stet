@@ -46,9 +46,9 @@ fn find_log(current: Root) -> FoundLog {
 fn journal_at_checkpoint(current: Root) -> Journal {
   at = current.recovery_slot.at
   saved = checkpoint.decode(Card.read(at, checkpoint.size)) else fail Problem.damaged(at)
-  end = current.ring.place_of(saved.end) else fail Problem.damaged(at)
+  end_place = current.ring.place_of(saved.end_address) else fail Problem.damaged(at)
   if saved.entry_count < current.released_count { fail Problem.damaged(at) }
-  Journal.from(saved, current, end)
+  Journal.from(saved, current, end_place)
 }
 
 internal fn current_root() -> Root {
@@ -94,17 +94,19 @@ fn is_zeroed(header: [u8]) -> Bool {
 fn Journal.recover(edit self) -> Bool {
   require @replay == Replay {}
   claim Ring.read.calls.size <= 1
-  claim before Ring.read(_, place, size) { place == old @end and size <= old @replay_limit + 1 }
+  claim before Ring.read(_, place, size) {
+    place == old @end_place and size <= old @replay_limit + 1
+  }
 
-  @add_records(@root.ring.read(@end, min(@replay_limit + 1, @root.ring.size() - @end)))
+  @add_records(@root.ring.read(@end_place, min(@replay_limit + 1, @root.ring.size() - @end_place)))
 }
 
 // Adds the records that start these bytes. Returns whether they end at a torn mark, and not a
 // blank.
 fn Journal.add_records(edit self, bytes: [u8]) -> Bool fails Problem {
   proved require @tail.is_empty()
-    and 1 <= bytes.size <= min(@replay_limit + 1, @root.ring.size() - @end)
-  claim @root == old @root and @end == old @end + @tail.size
+    and 1 <= bytes.size <= min(@replay_limit + 1, @root.ring.size() - @end_place)
+  claim @root == old @root and @end_place == old @end_place + @tail.size
   claim if succeeds {
     @tail.size < bytes.size and result == (bytes[@tail.size] != blank)
   }
@@ -145,7 +147,7 @@ fn Journal.add_records(edit self, bytes: [u8]) -> Bool fails Problem {
   while bytes[@tail.size] != blank {
     invariant @recent.point == old @recent.point
       and @root == old @root
-      and @end == old @end + @tail.size
+      and @end_place == old @end_place + @tail.size
     invariant @tail.size < bytes.size and @tail == bytes[..@tail.size]
     decreases bytes.size - @tail.size
 

@@ -36,7 +36,7 @@ unique type Release { base: Checkpoint, next: Journal }
 
 // Works out a release, and writes nothing.
 fn Journal.after_release(self, take reader: Reader, through: Count) -> Release fails Problem {
-  proved require reader.size() == @end and reader.entry_count == 0
+  proved require reader.size() == @end_place and reader.entry_count == 0
   proved require @released_count < through <= @entry_count
   claim if succeeds {
     result.next.root.side == @root.side.other() and result.next.root.base_slot == @root.spare()
@@ -54,7 +54,7 @@ fn Journal.after_release(self, take reader: Reader, through: Count) -> Release f
 
   spec first = reader
   while @released_count + reader.entry_count < through {
-    invariant reader.size() == @end and @released_count + reader.entry_count <= through
+    invariant reader.size() == @end_place and @released_count + reader.entry_count <= through
     invariant every history: History {
       if first.has_read(history, 0) { reader.has_read(history, reader.entry_count) }
     }
@@ -66,24 +66,26 @@ fn Journal.after_release(self, take reader: Reader, through: Count) -> Release f
 
   base = Checkpoint {
     replay_limit: @replay_limit,
-    end: @root.ring.address(reader.at),
+    end_address: @root.ring.address(reader.at),
     entry_count: through,
     model: reader.model,
   }
 
   // Recovery can't start among the released records, since their room will be used again.
   saved = checkpoint.decode(@checkpoint_bytes) else never
-  tail_place = @end - @tail.size
+  tail_place = @end_place - @tail.size
   keeps_checkpoint = through < saved.entry_count
   if keeps_checkpoint != (reader.at < tail_place) { fail Problem.damaged(@root.ring.oldest) }
 
-  next_root = @root.after_release(through, base.end, keeps_checkpoint)
+  next_root = @root.after_release(through, base.end_address, keeps_checkpoint)
   start = max(tail_place, reader.at)
   var next = Journal.from(if keeps_checkpoint { saved } else { base }, next_root, start - reader.at)
 
   // A damaged record can pass for a good one, and recovery mustn't start from what that taught.
   _ = next.add_records(@tail[start - tail_place..] + [blank])
-  if next.model != @model or next.entry_count != @entry_count or next.end != @end - reader.at {
+  if next.model != @model
+      or next.entry_count != @entry_count
+      or next.end_place != @end_place - reader.at {
     fail Problem.damaged(@root.ring.oldest)
   }
 

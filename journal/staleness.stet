@@ -27,7 +27,7 @@ internal fn Journal.is_current(self) -> Bool {
     return false
   }
 
-  found = @root.ring.read(@end - @tail.size, @tail.size + 1)
+  found = @root.ring.read(@end_place - @tail.size, @tail.size + 1)
   found[..@tail.size] == @tail and found[@tail.size] == blank
 }
 
@@ -46,18 +46,18 @@ fn Journal.fate_of_entries(self) -> Fate {
   found = find_log(current) catch Problem(_) { return :in_damaged_log }
 
   // A format leaves the old records past the new log's end.
-  if found.journal.end < @end { return :dropped }
+  if found.journal.end_place < @end_place { return :dropped }
 
   // The card's log is either this one with more entries, or another. Only its records can say, so
   // it counts as another if the model that they start from can't be read.
-  if @root.ring.read(@end - @tail.size, @tail.size) != @tail { return :dropped }
+  if @root.ring.read(@end_place - @tail.size, @tail.size) != @tail { return :dropped }
   reader = @reader() catch Problem(_) { return :dropped }
   if @reads_to_end(reader) { :kept } else { :dropped }
 }
 
 // Whether the reader's records are as many as this journal knows of, and teach the same model.
 fn Journal.reads_to_end(self, take reader: Reader) -> Bool {
-  proved require reader.size() == @end
+  proved require reader.size() == @end_place
   claim every history: History {
     if reader.has_read(history, 0) and @has_learned(reader.base, history.kept()) { result }
   }

@@ -65,8 +65,9 @@ proof fn release_finds_the_rest(journal: Journal, history: History, through: Int
 
   spec next = history.release(through).log()
   spec size = history.size_of(history.released_count(), through)
-  spec tail_place = journal.end - journal.tail.size
-  claim (through < history.saved_count) == (size < tail_place) and next.end() == journal.end - size
+  spec tail_place = journal.end_place - journal.tail.size
+  claim (through < history.saved_count) == (size < tail_place)
+    and next.end_place() == journal.end_place - size
   claim next.recent.point
     == if through < history.saved_count { journal.recent.point } else { next.base_point() }
   claim next.recent.is_in(journal.tail[max(size - tail_place, 0)..] + [blank], [])

@@ -4,7 +4,7 @@ part of cutlog
 internal spec fn Journal.matches(self, card: [u8]) -> Bool {
   @root.is_on(card)
     and @root.recovery_slot.on(card) == @checkpoint_bytes
-    and @root.ring.part_on(card, @end - @tail.size, @tail.size + 1) == @tail + [blank]
+    and @root.ring.part_on(card, @end_place - @tail.size, @tail.size + 1) == @tail + [blank]
 }
 
 internal proof fn matches_just_when_current(
@@ -20,11 +20,11 @@ internal proof fn matches_just_when_current(
   spec on_card = log.root.recovery_slot.on(card)
   card_lemmas.recovery_reads_enough(history, card, pending)
   unfold history.has_records_on(card)
-  prove log.root.ring.on(card)[log.older.size..log.end()] == log.recent.records()
+  prove log.root.ring.on(card)[log.saved_records.size..log.end_place()] == log.recent.records()
   if journal.matches(card) {
     prove journal.root == log.root
     prove journal.recent.point == log.recent.point
-    prove journal.end - journal.tail.size == log.older.size
+    prove journal.end_place - journal.tail.size == log.saved_records.size
     stops_at_blank(journal.recent, log.recent, history.recovery_bytes(card), pending)
   }
 

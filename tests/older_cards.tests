@@ -10,7 +10,7 @@ import ../demo/clinic
 // Lays the entries out as that version did.
 pub fn older_card(size: Offset, replay_limit: Offset, entries: [List<u8>]) -> SimulatedCard {
   var bytes = List.filled(size, blank), buffer = List<u8>(), card_bytes = 0, text_bytes = 0
-  var log = Checkpoint { replay_limit, end: 552, entry_count: 0, model: Model {} }
+  var log = Checkpoint { replay_limit, end_address: 552, entry_count: 0, model: Model {} }
   bytes[..6].copy_from([0, 'C', 'U', 'T', '1', 0])
   bytes[6..279].copy_from(checkpoint.encode(log))
   for entry in entries {
@@ -18,9 +18,9 @@ pub fn older_card(size: Offset, replay_limit: Offset, entries: [List<u8>]) -> Si
     card_bytes += buffer.size - 1
     text_bytes += entry.size
     is_saved = max(card_bytes, text_bytes) > replay_limit
-    if is_saved { log.end += 1 }
-    bytes[log.end..log.end + buffer.size].copy_from(buffer)
-    log.end += buffer.size - 1
+    if is_saved { log.end_address += 1 }
+    bytes[log.end_address..log.end_address + buffer.size].copy_from(buffer)
+    log.end_address += buffer.size - 1
     log.entry_count += 1
     log.model.learn(entry)
     if is_saved {
