@@ -14,26 +14,26 @@ pub module
 part journal/formatting, journal/recovery, journal/staleness
 part journal/appending, journal/releasing, journal/changing_limit
 part journal/reading, journal/collecting, journal/salvaging
-part proofs/replaying, proofs/staleness
+part proofs/lemmas/replaying, proofs/lemmas/staleness
 
 // Every index and sum has to be proved, here and in the modules that this imports.
 must only panic explicitly
 
 import crc
 import ./card { Card, Fault, Offset, blank, write_and_check }
-import ./coding/card_lemmas
 import ./coding/checkpoint { Checkpoint, max_count }
-import ./coding/history { History, release_shortens_replay }
 import ./coding/layout { Side, Slot, formatted_at, log_start, selector_at, signature, signature_at }
 import ./coding/model { Model }
 import ./coding/range_coder { has_no_code }
 import ./coding/reader { Reader }
-import ./coding/recent { Recent, model_after }
 import ./coding/record { mark, record_of }
 import ./coding/ring { Ring }
 import ./coding/root { Root }
-import ./coding/stream
-import ./coding/unique_codes { starts_with_code }
+import ./proofs/lemmas/card_lemmas
+import ./proofs/lemmas/unique_codes { starts_with_code }
+import ./proofs/terms/history { History, release_shortens_replay }
+import ./proofs/terms/recent { Recent, model_after }
+import ./proofs/terms/stream
 
 pub type Count = checkpoint.Count
 

@@ -3,21 +3,21 @@
 // requires, so they cover any run of calls and cuts. This file has no "pub module" line, so the
 // package's users can't import it.
 import ./card { Card, Fault, Offset, blank }
-import ./coding/card_lemmas {
-  has_recovery_checkpoint, has_hidden_record, has_base_checkpoint, has_recovery_checkpoint_after,
-  has_switched, keeps_log,
-}
-import ./coding/code_size
-import ./coding/history { History }
 import ./coding/layout { formatted_at }
 import ./coding/model { Model }
 import ./coding/reader { Reader }
-import ./coding/recent { model_after }
 import ./coding/record { record_of }
 import ./coding/root { Root }
-import ./coding/stream
 import ./cutlog { Bookmark, Bookmarked, Journal, Numbered, Problem, min_card_size }
-import ./fragile_card { FragileCard }
+import ./proofs/lemmas/card_lemmas {
+  has_base_checkpoint, has_hidden_record, has_recovery_checkpoint, has_recovery_checkpoint_after,
+  has_switched, keeps_log,
+}
+import ./proofs/lemmas/code_size
+import ./proofs/terms/fragile_card { FragileCard }
+import ./proofs/terms/history { History }
+import ./proofs/terms/recent { model_after }
+import ./proofs/terms/stream
 
 // The card may hold anything.
 pub fn format(edit card: FragileCard, replay_limit: Offset) -> Journal fails Problem | Fault {

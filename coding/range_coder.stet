@@ -4,14 +4,16 @@
 //
 // A code means the same whatever bytes follow it, and the decoder can tell where it ends. So codes
 // can be written end to end with no lengths, and appending one never changes an earlier one.
-part proofs/encoding, proofs/decoding
-
-import ./model { Model, Shares, Symbol, end_of_entry, symbol_count }
-import ./plain_coder { Span, block, code_of, part_fits, share_fits, span_after, span_of }
-import ./unique_codes { is_in, is_reached, number, offset_in, picks, starts_with_code, word }
+import ../proofs/lemmas/decoding { ending_is_read, past_all_symbols, symbol_is_read }
+import ../proofs/lemmas/encoding {
+  carry_stops_inside, ending_completes, ending_of_span, is_ending_of, plus_one, word_extends,
+}
+import ../proofs/lemmas/unique_codes { is_in, offset_in, starts_with_code, word }
+import ../proofs/terms/plain_coder { Span, code_of, part_fits, share_fits, span_after }
+import ./model { Model, Shares, Symbol, end_of_entry }
 
 // The window moves on when the interval is narrower than this.
-const min_range: u64 = 1 << 32
+pub const min_range: u64 = 1 << 32
 
 // Appends the entry's code to the output.
 pub fn encode(shares: Shares, entry: [u8], edit output: List<u8>) {
@@ -120,7 +122,7 @@ fn carry(edit output: List<u8>, start: ProofOnly<Int>) {
 }
 
 // An ending is the first `size` bytes of low + gap.
-data Ending { size: Int, gap: u64 } where 1 <= size <= 5
+pub data Ending { size: Int, gap: u64 } where 1 <= size <= 5
 
 // An ending leaves the rest of the window to whatever is written next, so it stands for a whole
 // aligned block of numbers. This finds the largest block that lies inside the interval.

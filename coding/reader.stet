@@ -1,11 +1,11 @@
 // Goes through a log's records from the oldest that's kept, learning from each entry as the writer
 // did.
 import ../card { Offset, blank }
-import ./history { History }
+import ../proofs/terms/history { History }
+import ../proofs/terms/recent { model_after }
+import ../proofs/terms/stream
 import ./model { Model }
-import ./recent { model_after }
 import ./record
-import ./stream
 
 pub type Reader {
   records: List<u8>,

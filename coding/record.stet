@@ -2,10 +2,10 @@
 // The mark is a checksum of the entry, and is never blank. A blank in its place ends the log.
 import crc
 import ../card { blank }
+import ../proofs/lemmas/unique_codes { starts_with_code }
+import ../proofs/terms/plain_coder { code_of }
 import ./model { Model }
-import ./plain_coder { code_of }
 import ./range_coder { has_no_code }
-import ./unique_codes { starts_with_code }
 
 pub spec fn mark(entry: [u8]) -> u8 {
   opaque

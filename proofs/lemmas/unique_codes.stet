@@ -1,7 +1,9 @@
 // Which entry's code some input starts with. Each symbol's part of a span is apart from the others,
 // so the input's number picks one symbol at a time, and no input starts with two entries' codes.
-import ./model { Model, Symbol, end_of_entry, shares_are_in_order, symbol_count }
-import ./plain_coder { Span, block, code_is_its_block, code_of, share_fits, span_after, span_of }
+import ../../coding/model { Model, Symbol, end_of_entry, shares_are_in_order, symbol_count }
+import ../terms/plain_coder {
+  Span, block, code_is_its_block, code_of, share_fits, span_after, span_of,
+}
 
 pub spec fn starts_with_code(input: [u8], model: Model, entry: [u8]) -> Bool {
   opaque

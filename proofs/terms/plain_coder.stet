@@ -1,6 +1,6 @@
 // What an entry's code is, in whole numbers of any size, with no window and no carries. Only proofs
 // use this. range_coder.stet is proved to write and read these codes.
-import ./model { Model, Symbol, end_of_entry, shares_are_in_order, symbol_count }
+import ../../coding/model { Model, Symbol, end_of_entry, shares_are_in_order, symbol_count }
 
 // The numbers from low up to low + range, each of which has 8 + moved bytes.
 pub spec data Span { low: Int, range: Int, moved: Int }

@@ -1,12 +1,12 @@
 // Lemmas about a card that holds a log: what's read from it, and what each write does to it.
-import ../card { Offset, blank }
-import ./checkpoint
-import ./history { History, Log, release_shortens_replay }
-import ./layout { Side, formatted_at, root_size, selector_at, signature_at }
-import ./plain_coder { code_of }
-import ./recent
-import ./record { mark, record_of }
-import ./root { Root }
+import ../../card { Offset, blank }
+import ../../coding/checkpoint
+import ../../coding/layout { Side, formatted_at, root_size, selector_at, signature_at }
+import ../../coding/record { mark, record_of }
+import ../../coding/root { Root }
+import ../terms/history { History, Log, release_shortens_replay }
+import ../terms/plain_coder { code_of }
+import ../terms/recent
 
 // What `open` reads of such a card is enough to find its entries.
 pub proof fn recovery_reads_enough(history: History, card: [u8], pending: [u8]) {

@@ -1,11 +1,11 @@
 // Every entry since the format, and the records that an endless card would hold for them. A real
 // card holds the records of those that are kept. Only proofs use this.
-import ../card { blank }
-import ./model { Model }
-import ./range_coder { has_no_code }
+import ../../card { blank }
+import ../../coding/model { Model }
+import ../../coding/range_coder { has_no_code }
+import ../../coding/record { mark, record_of }
+import ../lemmas/unique_codes { codes_are_unique, starts_with_code }
 import ./recent { model_after, records_of }
-import ./record { mark, record_of }
-import ./unique_codes { codes_are_unique, starts_with_code }
 
 // `saves` says of each entry whether it was committed by saving the model.
 pub spec data Stream { entries: List<List<u8>> = [], saves: List<Bool> = [] }

@@ -1,5 +1,9 @@
 // Lemmas for the decoder: one for each step, which says what's known of the input after it.
-part of range_coder
+import ../../coding/model { Model, Symbol, end_of_entry, symbol_count }
+import ../../coding/range_coder { Ending, has_no_code, min_range }
+import ../terms/plain_coder { block, code_of, share_fits, span_after, span_of }
+import ./encoding { ending_of_span, is_ending_of }
+import ./unique_codes { is_in, is_reached, number, offset_in, starts_with_code, word }
 
 proof fn window_of_number(input: [u8], at: Int) {
   require at >= 0
@@ -7,7 +11,7 @@ proof fn window_of_number(input: [u8], at: Int) {
     == (number(input, at) << 64) + (word(input, at) << 32) + word(input, at + 4)
 }
 
-proof fn past_all_symbols(input: [u8], model: Model, done: [u8], max_size: Int) {
+pub proof fn past_all_symbols(input: [u8], model: Model, done: [u8], max_size: Int) {
   spec span = span_after(model, done)
 
   require done.is_empty() or is_in(input, span)
@@ -25,7 +29,7 @@ proof fn past_all_symbols(input: [u8], model: Model, done: [u8], max_size: Int) 
   }
 }
 
-proof fn symbol_is_read(input: [u8], model: Model, done: [u8], symbol: Symbol, max_size: Int) {
+pub proof fn symbol_is_read(input: [u8], model: Model, done: [u8], symbol: Symbol, max_size: Int) {
   spec span = span_after(model, done)
   spec part = span.part(model, symbol)
   spec unit = model.unit(span.range)
@@ -67,7 +71,7 @@ proof fn symbol_is_read(input: [u8], model: Model, done: [u8], symbol: Symbol, m
   }
 }
 
-proof fn ending_is_read(
+pub proof fn ending_is_read(
   input: [u8],
   model: Model,
   entry: [u8],

@@ -1,5 +1,5 @@
 // The card that the rules in proved.stet are proved on. It's as bad as the port allows.
-import ./card { Card, Fault, Offset }
+import ../../card { Card, Fault, Offset }
 
 // The power lasts for `writes_left` more writes. It then goes during the next, which leaves `junk`
 // in its place, and that may be any bytes. A card that `has_power` can be read. One that `is_worn`

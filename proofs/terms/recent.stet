@@ -1,10 +1,10 @@
 // What recovery has to find: a checkpoint, and the entries after it. Only proofs use this.
-import ../card { blank }
-import ./checkpoint { Point, max_count }
-import ./model { Model }
+import ../../card { blank }
+import ../../coding/checkpoint { Point, max_count }
+import ../../coding/model { Model }
+import ../../coding/record { mark, record_of }
+import ../lemmas/unique_codes { codes_are_unique, starts_with_code }
 import ./plain_coder { code_of }
-import ./record { mark, record_of }
-import ./unique_codes { codes_are_unique, starts_with_code }
 
 pub spec fn model_after(model: Model, entries: [List<u8>]) -> Model {
   last = entries.last() else return model

@@ -1,7 +1,7 @@
 // The most bytes that an entry's code can take, whatever the model has learned. Only proofs use
 // this. No symbol has less than one part in 2^20 of a span, so none costs more than 20 bits.
-import ./model { Model, Symbol, end_of_entry, symbol_count }
-import ./plain_coder { Span, code_of, span_after, span_of }
+import ../../coding/model { Model, Symbol, end_of_entry, symbol_count }
+import ../terms/plain_coder { Span, code_of, span_after, span_of }
 
 pub proof fn code_is_bounded(model: Model, entry: [u8]) {
   claim code_of(model, entry).size <= 5 * (entry.size + 1) / 2 + 1

@@ -1,8 +1,9 @@
 // Lemmas for the encoder: its carries, its window and its ending add up to the plain version's
 // code.
-part of range_coder
+import ../../coding/range_coder { Ending, min_range }
+import ../terms/plain_coder { Span, block }
 
-spec fn plus_one(bytes: [u8]) -> [u8] {
+pub spec fn plus_one(bytes: [u8]) -> [u8] {
   claim result.size == bytes.size
 
   last = bytes.last() else return []
@@ -10,7 +11,7 @@ spec fn plus_one(bytes: [u8]) -> [u8] {
   if last == 255 { plus_one(rest) + [0] } else { rest + [u8(last + 1)] }
 }
 
-proof fn carry_stops_inside(bytes: [u8], start: Int) {
+pub proof fn carry_stops_inside(bytes: [u8], start: Int) {
   require 0 <= start <= bytes.size, big_endian(bytes[start..]) + 1 < pow256(bytes.size - start)
   decreases bytes.size
   claim plus_one(bytes)[..start] == bytes[..start]
@@ -22,7 +23,7 @@ proof fn carry_stops_inside(bytes: [u8], start: Int) {
   }
 }
 
-proof fn word_extends(output: [u8], start: Int, word: u32) {
+pub proof fn word_extends(output: [u8], start: Int, word: u32) {
   require 0 <= start <= output.size
   claim big_endian((output + big_endian_bytes(word, 4))[start..])
     == (big_endian(output[start..]) << 32) + word
@@ -31,7 +32,7 @@ proof fn word_extends(output: [u8], start: Int, word: u32) {
 }
 
 // Whether this is the plain version's ending, for a span that's no more than a window.
-spec fn is_ending_of(low: u64, range: u64, ending: Ending) -> Bool {
+pub spec fn is_ending_of(low: u64, range: u64, ending: Ending) -> Bool {
   require range >= min_range
 
   span = Span { low, range, moved: 0 }
@@ -40,7 +41,7 @@ spec fn is_ending_of(low: u64, range: u64, ending: Ending) -> Bool {
 }
 
 // The bytes that have left the window make no difference to the ending.
-proof fn ending_of_span(span: Span, low: u64, ending: Ending) {
+pub proof fn ending_of_span(span: Span, low: u64, ending: Ending) {
   require low == span.low % (1 << 64), is_ending_of(low, u64(span.range), ending)
   claim ending.size == span.ending_size()
   claim span.low + ending.gap == span.first_block(ending.size) * block(ending.size)
@@ -55,7 +56,7 @@ proof fn ending_of_span(span: Span, low: u64, ending: Ending) {
   prove span.first_block(5) == window.first_block(5) + (high << 40)
 }
 
-proof fn ending_completes(span: Span, code: [u8], window: u64, size: Int) {
+pub proof fn ending_completes(span: Span, code: [u8], window: u64, size: Int) {
   require code.size == span.moved, size == span.ending_size()
   require (big_endian(code) << 64) + window == span.first_block(size) * block(size)
   claim code + window.be_bytes()[..size] == span.code()

@@ -1,13 +1,13 @@
 // What it means for a card to hold a list of entries. Only proofs use this, and the rules in
 // proved.stet are stated in its words.
-import ../card { Offset, blank }
-import ./checkpoint { Point, max_count }
-import ./layout { log_start }
-import ./model { Model }
+import ../../card { Offset, blank }
+import ../../coding/checkpoint { Point, max_count }
+import ../../coding/layout { log_start }
+import ../../coding/model { Model }
+import ../../coding/record { mark, record_of }
+import ../../coding/root { Root }
 import ./plain_coder { code_of }
 import ./recent { Recent, model_after }
-import ./record { mark, record_of }
-import ./root { Root }
 import ./stream { Stream }
 
 // A log's limit, and all the entries that have been added since its format. The root says how many
