@@ -13,15 +13,15 @@ part proofs/rules/formatting, proofs/rules/changing, proofs/rules/reading
 part proofs/rules/consequences, proofs/rules/any_card
 
 import ./card { Card, Fault, Offset, blank }
-import ./coding/layout { formatted_at }
+import ./coding/layout { formatted_at, root_size }
 import ./coding/model { Model }
 import ./coding/reader { Reader }
 import ./coding/record { record_of }
 import ./coding/root { Root }
-import ./cutlog { Bookmark, Bookmarked, Journal, Numbered, Problem, min_card_size }
+import ./cutlog { Bookmark, Bookmarked, Fate, Journal, Numbered, Problem, min_card_size }
 import ./proofs/lemmas/card_lemmas {
   has_base_checkpoint, has_hidden_record, has_recovery_checkpoint, has_recovery_checkpoint_after,
-  has_switched, keeps_log,
+  has_root, has_switched, keeps_log,
 }
 import ./proofs/lemmas/code_size
 import ./proofs/terms/fragile_card { FragileCard }
@@ -29,7 +29,31 @@ import ./proofs/terms/history { History }
 import ./proofs/terms/recent { model_after }
 import ./proofs/terms/stream
 
+// The most writes that a call makes. A save writes a slot, a root and the selector, and a release
+// or a change of limit is just a save.
+const writes_to_save = 3
+
+// An append that saves first writes its record, which takes two writes if it goes round the ring.
+const writes_to_append = 2 + writes_to_save
+
+// A format also writes the signature and the log's blank, and the card's first byte twice.
+const writes_to_format = 4 + writes_to_save
+
+// The journal is that of the card's log, and no cut has left anything for `open` to clear. Any
+// other journal is stale.
+spec fn is_up_to_date(journal: Journal, history: History, card: [u8]) -> Bool {
+  journal.is_for(history) and history.is_on(card)
+}
+
+// Whether the call fails with just this problem.
+fn is_refused(problem: Problem, call: fn() fails Problem | Fault) -> Bool fails Fault {
+  call() catch Problem(found) { return found == problem }
+  false
+}
+
 // The library's calls begin with these reads. A step that says what they find splits a long proof.
+// The rules repeat those steps on purpose. With a lemma in their place, the proofs of `release` and
+// `entries_from` only pass by the longer search.
 fn root_on(card: FragileCard) -> Root? {
   with Card = copy card { cutlog.current_root() } catch _ { none }
 }
@@ -40,4 +64,8 @@ fn is_current_on(card: FragileCard, journal: Journal) -> Bool {
 
 fn reader_on(card: FragileCard, journal: Journal) -> Reader? {
   with Card = copy card { journal.reader() } catch _ { none }
+}
+
+fn fate_on(card: FragileCard, journal: Journal) -> Fate? {
+  with Card = copy card { journal.fate_of_entries() } catch _ { none }
 }

@@ -33,9 +33,9 @@ internal fn Journal.is_current(self) -> Bool {
 
 // What has become of the entries that a journal knows of. They're :dropped if a format or another
 // journal's release took any of them, or if the card can't show that its log is still theirs.
-type Fate = kept | dropped | in_damaged_log
+internal type Fate = kept | dropped | in_damaged_log
 
-fn Journal.fate_of_entries(self) -> Fate {
+internal fn Journal.fate_of_entries(self) -> Fate {
   if @is_current() { return :kept }
 
   // A card whose format was cut has no root, and without one nothing says whose the records are.

@@ -34,6 +34,14 @@ pub proof fn recovery_reads_enough(history: History, card: [u8], pending: [u8]) 
   }
 }
 
+// What a reader is given from such a card is just the kept records.
+pub proof fn reading_gets_the_records(history: History, card: [u8]) {
+  require history.has_records_on(card)
+  claim history.root.ring.part_on(card, 0, history.log().end_place()) == history.log().records()
+
+  unfold history.has_records_on(card)
+}
+
 // Whatever a write leaves in the place of a mark, the entry after it is whole or isn't there.
 proof fn mark_decides(history: History, before: [u8], after: [u8], entry: [u8]) {
   spec log = history.log()

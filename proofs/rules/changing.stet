@@ -1,4 +1,5 @@
-// What opening a log and each change to it leave on the card, wherever they're cut.
+// What opening a log and each change to it leave on the card, wherever they're cut. Some steps
+// are repeated for the prover's sake, as proved.stet explains.
 part of proved
 
 // The card holds the history's entries, and a cut may have fallen in appending `pending`.
@@ -37,7 +38,7 @@ pub fn append(
 ) fails Problem | Fault {
   spec is_older = history.root.is_of_older_card()
   spec longer = history.plus(entry)
-  spec is_ready = (old journal).is_for(history) and history.is_on(old card.bytes)
+  spec is_ready = is_up_to_date(old journal, history, old card.bytes)
   proved require history.is_left_on(card.bytes, pending)
 
   // A cut leaves the earlier entries, and either the whole of this one or none of it.
@@ -48,6 +49,18 @@ pub fn append(
       spec log = history.log()
       prove keeps_log(log, old card.bytes, card.bytes)
       prove card.bytes[log.end_address()] == blank or log.is_followed_on(card.bytes, entry)
+
+      // The next three steps only split a long search.
+      spec next = log.root.after_save()
+      prove if has_switched(log, card.bytes) {
+        not log.recent.plus(entry).is_within_limit() and log.plus(entry).fits()
+      }
+
+      prove if has_switched(log, card.bytes) {
+        card.bytes[next.side.at..next.side.at + root_size] == root.encode(next)
+      }
+
+      prove if has_switched(log, card.bytes) { has_root(card.bytes, next) }
       prove if has_switched(log, card.bytes) { has_hidden_record(log, card.bytes, entry) }
       prove if has_switched(log, card.bytes) {
         has_recovery_checkpoint_after(log, card.bytes, entry)
@@ -74,7 +87,7 @@ pub fn append(
       and not is_older
       and longer.log().fits()
       and old card.has_power
-      and old card.writes_left >= 5 {
+      and old card.writes_left >= writes_to_append {
     succeeds
   }
 
@@ -92,7 +105,7 @@ pub fn release(
   pending: List<u8>,
 ) fails Problem | Fault {
   spec is_older = history.root.is_of_older_card()
-  spec is_ready = (old journal).is_for(history) and history.is_on(old card.bytes)
+  spec is_ready = is_up_to_date(old journal, history, old card.bytes)
   spec is_due = is_ready and not is_older and history.can_release(through)
   proved require history.is_left_on(card.bytes, pending)
 
@@ -118,7 +131,7 @@ pub fn release(
   }
 
   // It goes through if the power lasts, however full the card is.
-  claim if is_due and old card.has_power and old card.writes_left >= 3 { succeeds }
+  claim if is_due and old card.has_power and old card.writes_left >= writes_to_save { succeeds }
 
   // Any other call changes nothing, and succeeds just if there's nothing left to release.
   claim if not is_due {
@@ -141,8 +154,7 @@ pub fn release(
 
   proof cutlog.matches_just_when_current(journal, history, card.bytes, pending)
   proof unfold history.has_records_on(card.bytes)
-  prove history.root.ring.part_on(card.bytes, 0, history.log().end_place())
-    == history.log().records()
+  proof card_lemmas.reading_gets_the_records(history, card.bytes)
   prove if card.has_power { is_current_on(card, journal) == journal.matches(card.bytes) }
   prove if card.has_power and is_due {
     reader_on(card, journal) is some(reader) and reader.has_read(history, 0)
@@ -161,7 +173,7 @@ pub fn set_replay_limit(
 ) fails Problem | Fault {
   spec is_older = history.root.is_of_older_card()
   spec changed = history.with_limit(replay_limit)
-  spec is_ready = (old journal).is_for(history) and history.is_on(old card.bytes)
+  spec is_ready = is_up_to_date(old journal, history, old card.bytes)
   spec is_due = is_ready and not is_older and replay_limit != history.replay_limit
   proved require history.is_left_on(card.bytes, pending)
 
@@ -180,7 +192,7 @@ pub fn set_replay_limit(
   }
 
   // It goes through if the power lasts, however full the card is.
-  claim if is_due and old card.has_power and old card.writes_left >= 3 { succeeds }
+  claim if is_due and old card.has_power and old card.writes_left >= writes_to_save { succeeds }
 
   // Any other call changes nothing, and succeeds just if the log already has that limit.
   claim if not is_due {

@@ -6,7 +6,9 @@ pub fn format(edit card: FragileCard, replay_limit: Offset) -> Journal fails Pro
   spec empty = History.new(replay_limit, max(old card.bytes.size, min_card_size))
   claim never panics
   claim if succeeds { empty.is_on(card.bytes) and result.is_for(empty) }
-  claim if old card.bytes.size >= min_card_size and card.has_power and old card.writes_left >= 7 {
+  claim if old card.bytes.size >= min_card_size
+      and card.has_power
+      and old card.writes_left >= writes_to_format {
     succeeds
   }
 
@@ -51,32 +53,12 @@ pub fn use_unformatted(
 
   // Saying what the first reads find keeps this proof short.
   prove root_on(card) is none and not is_current_on(card, journal)
-  var refusals = 0
   with Card = edit card {
-    _ = cutlog.open() catch Problem(problem) {
-      if problem is :not_formatted { refusals += 1 }
-    }
-
-    _ = journal.entries() catch Problem(problem) {
-      if problem is :stale { refusals += 1 }
-    }
-
-    _ = journal.entries_from(number) catch Problem(problem) {
-      if problem is :stale { refusals += 1 }
-    }
-
-    journal.append(entry) catch Problem(problem) {
-      if problem is :stale { refusals += 1 }
-    }
-
-    journal.release(number) catch Problem(problem) {
-      if problem is :stale { refusals += 1 }
-    }
-
-    journal.set_replay_limit(replay_limit) catch Problem(problem) {
-      if problem is :stale { refusals += 1 }
-    }
+    is_refused(:not_formatted, () => _ = cutlog.open())
+      and is_refused(:stale, () => _ = journal.entries())
+      and is_refused(:stale, () => _ = journal.entries_from(number))
+      and is_refused(:stale, () => journal.append(entry))
+      and is_refused(:stale, () => journal.release(number))
+      and is_refused(:stale, () => journal.set_replay_limit(replay_limit))
   }
-
-  refusals == 6
 }

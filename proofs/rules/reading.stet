@@ -1,4 +1,5 @@
-// What each way of reading gives, and when it's refused.
+// What each way of reading gives, and when it's refused. Some steps are repeated for the prover's
+// sake, as proved.stet explains.
 part of proved
 
 // Reading gives every kept entry exactly, in order, and nothing else.
@@ -16,12 +17,12 @@ pub fn entries(
   proof unfold history.has_records_on(card.bytes)
   proof stream.learning_carries_on(history.stream, history.released_count(), history.entries().size)
   prove if card.has_power { root_on(card) == history.root }
-  prove history.root.ring.part_on(card.bytes, 0, history.log().end_place())
-    == history.log().records()
+  proof card_lemmas.reading_gets_the_records(history, card.bytes)
   prove if card.has_power {
     reader_on(card, journal) is some(reader) and reader.has_read(history, 0)
   }
 
+  prove if card.has_power { fate_on(card, journal) == :kept }
   with Card = copy card { journal.entries() }
 }
 
@@ -50,8 +51,7 @@ pub fn entries_from(
   proof card_lemmas.recovery_reads_enough(history, card.bytes, pending)
   proof stream.learning_carries_on(history.stream, history.released_count(), all.size)
   prove if card.has_power { root_on(card) == history.root }
-  prove history.root.ring.part_on(card.bytes, 0, history.log().end_place())
-    == history.log().records()
+  proof card_lemmas.reading_gets_the_records(history, card.bytes)
   prove if card.has_power {
     reader_on(card, journal) is some(reader) and reader.has_read(history, 0)
   }
@@ -68,7 +68,7 @@ pub fn entries_after(
   history: ProofOnly<History>,
   pending: List<u8>,
 ) -> List<Bookmarked> fails Problem | Fault {
-  spec is_ready = journal.is_for(history) and history.is_on(card.bytes)
+  spec is_ready = is_up_to_date(journal, history, card.bytes)
   spec is_behind = bookmark.number < history.released_count()
   proved require history.is_left_on(card.bytes, pending)
   claim if card.has_power {
@@ -82,8 +82,7 @@ pub fn entries_after(
 
   proof cutlog.matches_just_when_current(journal, history, card.bytes, pending)
   proof unfold history.has_records_on(card.bytes)
-  prove history.root.ring.part_on(card.bytes, 0, history.log().end_place())
-    == history.log().records()
+  proof card_lemmas.reading_gets_the_records(history, card.bytes)
   prove if card.has_power { is_current_on(card, journal) == journal.matches(card.bytes) }
   prove if card.has_power and is_ready {
     reader_on(card, journal) is some(reader) and reader.has_read(history, 0)
@@ -95,7 +94,7 @@ pub fn entries_after(
 // A collector that starts again gets the log's own bookmark, from before all that it keeps.
 pub fn oldest_bookmark(card: FragileCard, journal: Journal, history: ProofOnly<History>) -> Bookmark
     fails Problem | Fault {
-  proved require history.is_on(card.bytes) and journal.is_for(history)
+  proved require is_up_to_date(journal, history, card.bytes)
   claim if card.has_power {
     succeeds and result.number == history.released_count() and result.is_in(history)
   }
@@ -121,8 +120,7 @@ pub fn read_behind_limit(
   proof card_lemmas.recovery_reads_enough(changed, card.bytes, pending)
   proof stream.learning_carries_on(history.stream, history.released_count(), history.entries().size)
   prove if card.has_power { root_on(card) == changed.root }
-  prove history.root.ring.part_on(card.bytes, 0, history.log().end_place())
-    == history.log().records()
+  proof card_lemmas.reading_gets_the_records(changed, card.bytes)
   prove history.root.ring.part_on(
     card.bytes,
     history.log().saved_records.size,
@@ -132,6 +130,7 @@ pub fn read_behind_limit(
     reader_on(card, journal) is some(reader) and reader.has_read(history, 0)
   }
 
+  prove if card.has_power { fate_on(card, journal) == :kept }
   with Card = copy card { journal.entries() }
 }
 
@@ -147,16 +146,8 @@ pub fn read_behind_release(
   proved require journal.released_count < history.released_count()
   claim if card.has_power { succeeds and result }
 
-  var refusals = 0
   with Card = copy card {
-    _ = journal.entries() catch Problem(problem) {
-      if problem is :stale { refusals += 1 }
-    }
-
-    _ = journal.entries_from(first) catch Problem(problem) {
-      if problem is :stale { refusals += 1 }
-    }
+    is_refused(:stale, () => _ = journal.entries())
+      and is_refused(:stale, () => _ = journal.entries_from(first))
   }
-
-  refusals == 2
 }
