@@ -1,6 +1,7 @@
 import codec
 import ./card { SimulatedCard }
 import ./demo/clinic
+import ./tests/helpers/reading { Stop }
 
 with Card = SimulatedCard.new(4096)
 
@@ -148,8 +149,6 @@ test "an entry that saves the model needs one more byte" {
     expect open().free_bytes() == 0 and open().entries() == [[]]
   }
 }
-
-data Stop {}
 
 test "each stops at its closure's first failure" {
   var journal = format(256), seen = 0

@@ -1,11 +1,11 @@
 // Changes the replay limit of a log in use, and checks what stays, what's saved and what's refused.
 import cutlog { Journal, Problem, Replay }
 import cutlog/card { Card, Fault, SimulatedCard }
-import ./releasing { five, numbered, read_from, the_five }
+import ./helpers/logs { five, six, the_five }
+import ./helpers/reading { numbered, read_from }
 
 with Card = SimulatedCard.new(4096)
 
-const six: List<List<u8>> = five + [copy "six".bytes]
 const replay_of_five = Replay { card_bytes: 27, text_bytes: 19 }
 
 // A test that uses this runs twice: with the journal that made the change, and with a new one.

@@ -3,10 +3,9 @@ import cutlog { Bookmark, Problem }
 import random
 import cutlog/card { Card, Fault, SimulatedCard }
 import ../demo/collector { Collector }
-import ./older_cards { older_card }
-import ./releasing { check_entry, five, the_five }
-import ./spoiler { Spoiler }
-import ./worn_bytes { Worn }
+import ./helpers/faulty_cards { Spoiler, Worn }
+import ./helpers/logs { check_entry, five, fuel, six, the_five }
+import ./helpers/older_card { older_card }
 
 with Card = SimulatedCard.new(4096)
 
@@ -69,7 +68,6 @@ test "a collector is refused once damage has dropped its entries, and others hav
 }
 
 test "an older card is collected once, though it can't release, and is another log once formatted" {
-  fuel = ["fuel 40%", "fuel 35%", "fuel 30%"].map(text => copy text.bytes)
   with Card = older_card(4096, 512, fuel) {
     var collector = Collector {}
     expect collect(edit collector) fails Problem.older_card
@@ -105,7 +103,7 @@ test "a card whose selector is worn out is still collected, though nothing is re
     var journal = cutlog.open()
     journal.append("six")
     expect collector.collect(edit journal) fails Fault.not_kept(5)
-    expect collector.entries == five + [copy "six".bytes] and cutlog.open().released_count == 0
+    expect collector.entries == six and cutlog.open().released_count == 0
   }
 }
 

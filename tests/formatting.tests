@@ -2,11 +2,11 @@
 import cutlog { Journal, Problem }
 import cutlog/card { Card, Fault, Offset, SimulatedCard, blank }
 import ../demo/clinic
-import ./older_cards { older_card }
-import ./spoiler { Spoiler }
+import ./helpers/faulty_cards { Spoiler }
+import ./helpers/logs { fuel }
+import ./helpers/older_card { older_card }
 
 const card_size = 4096
-const fuel: List<List<u8>> = [copy "fuel 40%".bytes, copy "fuel 35%".bytes, copy "fuel 30%".bytes]
 
 data Log { replay_limit: Offset, entries: List<List<u8>>, free_bytes: Offset }
 type Answer = log(Log) | refused(Problem)

@@ -1,6 +1,7 @@
 // Keeps a journal while its card is formatted again, and checks that it does no harm.
 import cutlog { Journal, Problem }
 import cutlog/card { Card, Fault, SimulatedCard }
+import ./helpers/reading { read_through }
 
 const card_size = 1333
 
@@ -164,19 +165,6 @@ test "a journal still reads the entries before damage that came after it was ope
   Card.write(second, [Card.bytes[second] ^ 1])
   expect journal.each(entry => seen.push(copy entry)) fails Problem.damaged(second)
   expect seen == [copy "aa".bytes]
-}
-
-// Returns none if the journal is stale, and then `each` mustn't have visited anything.
-fn read_through(journal: Journal) -> List<List<u8>>? {
-  var seen = List<List<u8>>()
-  journal.each(entry => seen.push(copy entry)) catch Problem.stale {
-    expect seen == []
-    expect journal.entries() fails Problem.stale
-    return none
-  }
-
-  expect journal.entries() == seen
-  seen
 }
 
 // Of the text before its last save, a journal only knows how often each byte came up.

@@ -2,7 +2,7 @@
 import cutlog { Journal }
 import cutlog/card { Card, Fault, Offset, SimulatedCard, blank }
 import ../demo/clinic
-import ./spoiler { Spoiler }
+import ./helpers/faulty_cards { Spoiler }
 
 const card_size = 1509
 

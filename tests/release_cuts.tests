@@ -2,8 +2,9 @@
 import cutlog { Journal, Problem }
 import cutlog/card { Card, Fault, Offset, SimulatedCard }
 import ../demo/collector { Collector }
-import ./releasing { check_entry, five, numbered, read_from, the_five }
-import ./spoiler { Spoiler }
+import ./helpers/faulty_cards { Spoiler }
+import ./helpers/logs { check_entry, five, the_five }
+import ./helpers/reading { numbered, read_from }
 
 // All that a log should hold, as a plain list.
 data Log { limit: Offset, released_count: Int = 0, kept: List<List<u8>> = [] }

@@ -1,46 +1,11 @@
 // Releases entries, and checks what's kept, how much room there is, and what's refused.
 import crc
-import cutlog { Journal, Numbered, Problem }
-import cutlog/card { Card, Offset, SimulatedCard }
+import cutlog { Problem }
+import cutlog/card { Card, SimulatedCard }
+import ./helpers/logs { append_and_measure, check_entry, five, the_five }
+import ./helpers/reading { numbered, read_from }
 
 with Card = SimulatedCard.new(4096)
-
-pub const five: List<List<u8>> =
-  ["one", "two", "three", "four", "five"].map(text => copy text.bytes)
-
-pub fn the_five(replay_limit: Offset = 512) -> Journal {
-  var journal = cutlog.format(replay_limit)
-  for entry in five { journal.append(entry) }
-  journal
-}
-
-pub fn check_entry(number: Int) -> List<u8> { "check {number}".into_bytes() }
-
-// Returns how many bytes the entry took.
-fn append_and_measure(edit journal: Journal, entry: [u8]) -> Int {
-  free = journal.free_bytes()
-  journal.append(entry)
-  free - journal.free_bytes()
-}
-
-// Reads in both ways, which have to agree. A refusal mustn't visit anything.
-pub fn read_from(journal: Journal, first: Int) -> List<Numbered> {
-  var seen = List<Numbered>()
-  journal.each_from(first, (number, entry) => {
-    seen.push(Numbered { number, entry })
-  }) catch Problem(problem) {
-    expect seen == []
-    expect journal.entries_from(first) fails Problem(other) and other == problem
-    fail problem
-  }
-
-  expect journal.entries_from(first) == seen
-  seen
-}
-
-pub fn numbered(first: Int, entries: [List<u8>]) -> List<Numbered> {
-  List.filled_by(entries.size, i => Numbered { number: first + i, entry: entries[i] })
-}
 
 test "released entries are still counted, but no longer read" {
   var journal = the_five(each(512, 0, 9))

@@ -2,26 +2,12 @@
 import cutlog { Numbered, Problem }
 import cutlog/card { Card, Fault, Offset, SimulatedCard }
 import ../demo/clinic
-import ./older_cards { older_card }
-import ./releasing { five, numbered, the_five }
-import ./spoiler { Spoiler }
+import ./helpers/faulty_cards { Spoiler }
+import ./helpers/logs { five, the_five }
+import ./helpers/older_card { older_card }
+import ./helpers/reading { Stop, numbered, open_and_read, salvaged }
 
 with Card = SimulatedCard.new(4096)
-
-// Returns the entries that can be had, and where the damage is.
-pub fn salvaged() -> (List<Numbered>, Offset?) {
-  var found = List<Numbered>(), damage: Offset? = none
-  writes = Card.write.calls.size
-  cutlog.salvage((number, entry) => found.push(Numbered {
-    number,
-    entry,
-  })) catch Problem.damaged(at) {
-    damage = at
-  }
-
-  expect Card.write.calls.size == writes
-  (found, damage)
-}
 
 fn flip(at: Offset, bits: u8 = 1) { Card.write(at, [Card.read(at, 1)[0] ^ bits]) }
 
@@ -77,8 +63,6 @@ test "damage to the model that a release saved gives no entry and no bookmark" {
   expect salvaged() == (numbered(1, []), some(552))
 }
 
-data Stop {}
-
 test "a visitor's own failure comes before the damage that follows" {
   _ = the_five()
   flip(879)
@@ -128,8 +112,6 @@ fn fill(limit: Limit, runs: [(Few, u8)]) -> (List<Numbered>, List<Int>) {
   released_count = journal.released_count
   (numbered(released_count + 1, entries[released_count..]), taken[released_count..])
 }
-
-fn open_and_read() -> List<List<u8>> { cutlog.open().entries() }
 
 test "whichever byte of the records is damaged, all the entries before it can be had" (
   limit: Limit,

@@ -1,24 +1,12 @@
 // Wears out a byte of the card, and checks that nothing which needed it is acknowledged.
 import cutlog { Problem }
-import cutlog/card { Card, Fault, Offset, SimulatedCard }
+import cutlog/card { Card, Fault, SimulatedCard }
 import ../demo/collector { Collector }
-import ./releasing { five, numbered, the_five }
-import ./salvaging { salvaged }
+import ./helpers/faulty_cards { Fading, Worn }
+import ./helpers/logs { five, six, the_five }
+import ./helpers/reading { numbered, salvaged }
 
 with Card = SimulatedCard.new(4096)
-
-// Writing leaves one byte as it was, and doesn't say so.
-pub data Worn { at: Offset }
-
-pub Worn is Card {
-  forward size, read
-
-  fn write(self, at: Offset, bytes: [u8]) {
-    var kept = copy bytes
-    if at <= @at < at + bytes.size { kept[@at - at] = Card.read(@at, 1)[0] }
-    Card.write(at, kept)
-  }
-}
 
 test "an append fails if its mark or its code isn't kept, and says where" {
   var journal = the_five()
@@ -30,7 +18,7 @@ test "an append fails if its mark or its code isn't kept, and says where" {
 test "a worn byte that an append doesn't need does no harm" {
   var journal = the_five()
   with Card = Worn { at: 4000 } { journal.append("six") }
-  expect cutlog.open().entries() == five + [copy "six".bytes]
+  expect cutlog.open().entries() == six
 }
 
 test "a release and a change of limit fail if the selector isn't kept" {
@@ -130,26 +118,9 @@ test "a torn mark that can't be cleared leaves the log readable, and nothing is 
   }
 }
 
-// The power goes just after a write, so that it can't be read back.
-data Fading { writes_left: Size }
-
-Fading is Card {
-  forward size
-
-  fn read(self, at: Offset, size: Offset) -> List<u8> {
-    if @writes_left == 0 { fail Fault.power_cut }
-    Card.read(at, size)
-  }
-
-  fn write(edit self, at: Offset, bytes: [u8]) {
-    @writes_left -= 1
-    Card.write(at, bytes)
-  }
-}
-
 test "a write that can't be read back isn't acknowledged, and is like any other cut" {
   var journal = the_five(0)
   writes_left = each(1..=4)
   with Card = Fading { writes_left } { expect journal.append("six") fails Fault.power_cut }
-  expect cutlog.open().entries() == if writes_left == 4 { five + [copy "six".bytes] } else { five }
+  expect cutlog.open().entries() == if writes_left == 4 { six } else { five }
 }
