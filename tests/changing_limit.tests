@@ -1,7 +1,7 @@
 // Changes the replay limit of a log in use, and checks what stays, what's saved and what's refused.
 import cutlog { Journal, Problem, Replay }
 import cutlog/card { Card, Fault, SimulatedCard }
-import ./helpers/logs { five, six, the_five }
+import ./helpers/logs { fill_card, five, six, the_five }
 import ./helpers/reading { numbered, read_from }
 
 with Card = SimulatedCard.new(4096)
@@ -76,14 +76,8 @@ test "so does a limit that only the text passes" {
 
 test "a completely full card can change its limit, which a release then keeps" {
   with Card = SimulatedCard.new(2048) {
-    var journal = cutlog.format(512), entries = List<List<u8>>()
-    for entry in ["generator ok", ""] {
-      loop {
-        journal.append(entry) catch Problem.full { break }
-        entries.push(copy entry.bytes)
-      }
-    }
-
+    var journal = cutlog.format(512)
+    entries = fill_card(edit journal).entries
     expect entries.size == 168 and journal.free_bytes() == 0
     limit = each(4_294_967_295, 0)
     journal.set_replay_limit(limit)

@@ -3,8 +3,9 @@ import cutlog { Bookmark, Problem }
 import random
 import cutlog/card { Card, Fault, SimulatedCard }
 import ../demo/collector { Collector }
+import ./helpers/bytes { flip }
 import ./helpers/faulty_cards { Spoiler, Worn }
-import ./helpers/logs { check_entry, five, fuel, six, the_five }
+import ./helpers/logs { append_all, card_with_log, check_entry, five, fuel, six, the_five }
 import ./helpers/older_card { older_card }
 
 with Card = SimulatedCard.new(4096)
@@ -24,7 +25,7 @@ fn collect_until_cut(edit collector: Collector) {
 fn append_new(count: Size) -> List<List<u8>> {
   entries = List.filled_by(count, i => "new {i + 1}".into_bytes())
   var journal = cutlog.open()
-  for entry in entries { journal.append(entry) }
+  append_all(edit journal, entries)
   entries
 }
 
@@ -59,7 +60,7 @@ test "a collector is refused once damage has dropped its entries, and others hav
   collect_until_cut(edit collector)
   expect collector.entries == five
 
-  Card.write(868, [Card.bytes[868] ^ 0x10])
+  flip(868, 0x10)
   entries = append_new(6)
   expect_refusal(edit collector, :other_log)
   expect cutlog.open().entries() == five[..1] + entries
@@ -84,7 +85,7 @@ test "an older card is collected once, though it can't release, and is another l
 
 test "a collector takes nothing from a log that has a damaged record" {
   _ = the_five(0)
-  Card.write(877, [Card.bytes[877] ^ 1])
+  flip(877)
   expect cutlog.open().entry_count == 5
 
   var collector = Collector {}
@@ -141,8 +142,7 @@ test "a journal that has fallen behind the collector is stale, and not another l
 
 test "appends, releases, changes of limit and cuts never get a collector refused" (seed: Int) {
   entries = List.filled_by(1000, i => check_entry(i + 1))
-  var card = SimulatedCard.new(2048), cuts = random.new(seed), collector = Collector {}
-  with Card = edit card { _ = cutlog.format(512) }
+  var card = card_with_log(2048, 512), cuts = random.new(seed), collector = Collector {}
   while collector.entries.size < entries.size {
     card.cut_power_after(cuts.below(2000), torn: u8(cuts.below(256)))
     with Card = edit card {

@@ -1,49 +1,57 @@
 // A cut can't damage what was already written, but age or a bad reader can.
 import crc
 import cutlog { Problem }
-import cutlog/card { Card, SimulatedCard }
+import cutlog/card { Card, Offset, SimulatedCard, blank }
 import ../demo/clinic
+import ./helpers/bytes { end_of, flip }
+import ./helpers/logs { append_all, card_with_log, new_log }
+import ./helpers/reading { open_and_read }
 
 const slot_at = 6
 const log_start = 861
 const card_size = log_start + 472
 
-fn card_bytes(limit: u16, entries: [List<u8>]) -> List<u8> {
-  var card = SimulatedCard.new(card_size)
-  with Card = edit card {
-    var journal = cutlog.format(limit)
-    for entry in entries { journal.append(entry) }
-  }
+with Card = SimulatedCard.new(card_size)
 
-  copy card.bytes
+fn bytes_of_log(limit: Offset, entries: [List<u8>]) -> List<u8> {
+  copy card_with_log(card_size, limit, entries).bytes
 }
 
 fn read_all(take bytes: List<u8>) -> List<List<u8>> {
-  with Card = SimulatedCard.holding(bytes) { cutlog.open().entries() }
+  with Card = SimulatedCard.holding(bytes) { open_and_read() }
+}
+
+// Logs the entries with a limit of 0, damages the third one's record, and returns where it starts.
+fn damage_third(entries: [List<u8>]) -> Offset {
+  var journal = new_log(0, entries[..2])
+  third = end_of(journal) + 1
+  append_all(edit journal, entries[2..])
+  flip(third + 3)
+  third
 }
 
 test "a flipped bit before the log is harmless or reported, and never looks like a new card" {
   entries = clinic.entries(8)
-  var bytes = card_bytes(each(100, 150), entries)
+  _ = new_log(each(100, 150), entries)
   at = each(0..log_start)
-  bytes[at] ^= u8(1) << (at % 8)
-  found = read_all(bytes) catch Problem.not_a_log | Problem.damaged(_) { return }
+  flip(at, u8(1) << (at % 8))
+  found = open_and_read() catch Problem.not_a_log | Problem.damaged(_) { return }
   expect found == entries
 }
 
 // A mark is one byte, so about one damaged record in 255 passes for a good one.
 test "a flipped bit in a record is nearly always reported, unless it's in the last one" {
   entries = clinic.entries(8)
-  good = card_bytes(each(100, 1000), entries)
-  last_record = with Card = SimulatedCard.holding(card_bytes(1000, entries[..7])) {
-    card_size - 1 - cutlog.open().free_bytes()
-  }
+  good = card_with_log(card_size, each(100, 1000), entries)
+  last_record = end_of(new_log(1000, entries[..7]))
 
   var unreported = 0
   for bit in log_start * 8..last_record * 8 {
-    var bytes = copy good
-    bytes[bit / 8] ^= u8(1) << (bit % 8)
-    _ = read_all(bytes) catch Problem.damaged(_) { continue }
+    with Card = copy good {
+      flip(bit / 8, u8(1) << (bit % 8))
+      _ = open_and_read() catch Problem.damaged(_) { continue }
+    }
+
     unreported += 1
   }
 
@@ -52,28 +60,20 @@ test "a flipped bit in a record is nearly always reported, unless it's in the la
 
 test "damage says where it is, and the entries before it can still be read" {
   entries = clinic.entries(3)
-  var bytes = card_bytes(0, entries)
-  third = with Card = SimulatedCard.holding(card_bytes(0, entries[..2])) {
-    card_size - cutlog.open().free_bytes()
-  }
-
-  bytes[third + 3] ^= 1
+  third = damage_third(entries)
   var seen = List<List<u8>>()
-  with Card = SimulatedCard.holding(bytes) {
-    expect cutlog.open().each(entry => seen.push(copy entry)) fails Problem.damaged(third)
-  }
-
+  expect cutlog.open().each(entry => seen.push(copy entry)) fails Problem.damaged(third)
   expect seen == entries[..2]
 }
 
 test "damage that passes for a good record is reported, if the saved model knows better" {
-  good = card_bytes(0, [copy "fuel 40%".bytes])
-  other = card_bytes(0, [copy "fuel 10%".bytes])
+  good = bytes_of_log(0, [copy "fuel 40%".bytes])
+  other = bytes_of_log(0, [copy "fuel 10%".bytes])
   expect read_all(good[..log_start] + other[log_start..]) fails Problem.damaged(log_start)
 }
 
 test "a card that was copied onto a smaller one is reported" {
-  bytes = card_bytes(each(0, 1000), clinic.entries(8))
+  bytes = bytes_of_log(each(0, 1000), clinic.entries(8))
   expect read_all(bytes[..log_start + 48]) fails Problem.damaged(_)
 }
 
@@ -81,7 +81,7 @@ test "a card that was copied onto a smaller one is reported" {
 test "no card can make it panic" (limit: u32, end: u8, count: u32, records: List<u8>) {
   // Random records seldom read to the end, so it also tries them behind an empty log's blank.
   is_empty = each(false, true)
-  var bytes = card_bytes(0, [])[..log_start + Int(is_empty)] + records
+  var bytes = bytes_of_log(0, [])[..log_start + Int(is_empty)] + records
   bytes.store_le32(slot_at, limit)
   bytes.store_le32(slot_at + 4, if is_empty { log_start } else { log_start - 1 + u32(end) })
   bytes.store_le32(slot_at + 8, count)
@@ -91,25 +91,18 @@ test "no card can make it panic" (limit: u32, end: u8, count: u32, records: List
 }
 
 test "a release stops at damage, and changes nothing" {
-  entries = clinic.entries(4)
-  var bytes = card_bytes(0, entries)
-  third = with Card = SimulatedCard.holding(card_bytes(0, entries[..2])) {
-    card_size - cutlog.open().free_bytes()
-  }
-
-  bytes[third + 3] ^= 1
-  with Card = SimulatedCard.holding(bytes) {
-    var journal = cutlog.open()
-    expect journal.release(each(3, 4)) fails Problem.damaged(third)
-    expect Card.bytes == bytes and journal.released_count == 0
-    journal.release(2)
-  }
+  third = damage_third(clinic.entries(4))
+  before = copy Card.bytes
+  var journal = cutlog.open()
+  expect journal.release(each(3, 4)) fails Problem.damaged(third)
+  expect Card.bytes == before and journal.released_count == 0
+  journal.release(2)
 }
 
 test "a release doesn't save a model that was learned from a damaged record" {
   // The first entry saves the model, and the second is left to replay.
-  good = card_bytes(7, [copy "fuel 40%".bytes, []])
-  other = card_bytes(7, [copy "fuel 10%".bytes, []])
+  good = bytes_of_log(7, [copy "fuel 40%".bytes, []])
+  other = bytes_of_log(7, [copy "fuel 10%".bytes, []])
   bytes = good[..log_start] + other[log_start..log_start + 12] + good[log_start + 12..]
   with Card = SimulatedCard.holding(bytes) {
     var journal = cutlog.open(), seen = List<List<u8>>()
@@ -120,25 +113,20 @@ test "a release doesn't save a model that was learned from a damaged record" {
   }
 }
 
-fn released_bytes(limit: u16, entries: [List<u8>], through: Int) -> List<u8> {
-  with Card = SimulatedCard.holding(card_bytes(limit, entries)) {
-    var journal = cutlog.open()
-    journal.release(through)
-    Card.read(0, card_size)
-  }
-}
-
 test "after a release, a flipped bit before the log is still harmless or reported" {
   entries = clinic.entries(8)
-  var bytes = released_bytes(100, entries, 2)
+  var journal = new_log(100, entries)
+  journal.release(2)
   at = each(0..log_start)
-  bytes[at] ^= u8(1) << (at % 8)
-  found = read_all(bytes) catch Problem.not_a_log | Problem.damaged(_) { return }
+  flip(at, u8(1) << (at % 8))
+  found = open_and_read() catch Problem.not_a_log | Problem.damaged(_) { return }
   expect found == entries[2..]
 }
 
 test "a copy on a larger card is read until there's been a release, and reported after that" {
   entries = clinic.entries(3)
-  expect read_all(card_bytes(100, entries) + [0xff]) == entries
-  expect read_all(released_bytes(100, entries, 1) + [0xff]) fails Problem.damaged(_)
+  var journal = new_log(100, entries)
+  expect read_all(Card.bytes + [blank]) == entries
+  journal.release(1)
+  expect read_all(Card.bytes + [blank]) fails Problem.damaged(_)
 }

@@ -2,8 +2,9 @@
 import cutlog { Journal, Problem }
 import cutlog/card { Card, Fault, Offset, SimulatedCard, blank }
 import ../demo/clinic
+import ./helpers/bytes { flip }
 import ./helpers/faulty_cards { Spoiler }
-import ./helpers/logs { fuel }
+import ./helpers/logs { append_all, card_of_all, card_with_log, fuel }
 import ./helpers/older_card { older_card }
 
 const card_size = 4096
@@ -31,15 +32,7 @@ fn start_up() -> Journal {
   cutlog.open() catch Problem.not_formatted { cutlog.format(replay_limit: 512) }
 }
 
-fn fuel_log() -> SimulatedCard {
-  var card = SimulatedCard.new(card_size)
-  with Card = edit card {
-    var journal = cutlog.format(11)
-    for entry in fuel { journal.append(entry) }
-  }
-
-  card
-}
+fn fuel_log() -> SimulatedCard { card_with_log(card_size, 11, fuel) }
 
 fn either_fuel_log() -> SimulatedCard { each(fuel_log(), older_card(card_size, 11, fuel)) }
 
@@ -69,14 +62,12 @@ test "a device starts after a cut in the first byte of formatting a new card" {
   }
 }
 
-fn zeroed_card() -> SimulatedCard { SimulatedCard.holding(List.filled(card_size, u8(0))) }
-
 test "a device starts on a card of zeros, after a cut at any byte" {
   set_time_limit(120s)
-  expect answer_of(zeroed_card()) == not_formatted
-  cut_at = each(0..bytes_to_format(zeroed_card()))
+  expect answer_of(card_of_all(0)) == not_formatted
+  cut_at = each(0..bytes_to_format(card_of_all(0)))
   for torn in 0..256 {
-    var card = zeroed_card()
+    var card = card_of_all(0)
     card.cut_power_after(cut_at, u8(torn))
     with Card = edit card { expect start_up() fails Fault.power_cut }
     card.restore_power()
@@ -110,11 +101,10 @@ test "a format that isn't cut leaves the empty log, with the new limit" {
 }
 
 test "one byte of other data among zeros is noticed, if it's from byte 1 to byte 278" {
-  var bytes = List.filled(card_size, u8(0))
+  var card = card_of_all(0)
   at = each(0..300)
-  bytes[at] = 1
-  expect answer_of(SimulatedCard.holding(bytes))
-    == if 1 <= at <= 278 { :refused(:not_a_log) } else { not_formatted }
+  with Card = edit card { flip(at) }
+  expect answer_of(card) == if 1 <= at <= 278 { :refused(:not_a_log) } else { not_formatted }
 }
 
 test "a log whose header has turned to zeros isn't taken for a new card" {
@@ -124,12 +114,12 @@ test "a log whose header has turned to zeros isn't taken for a new card" {
 }
 
 test "a card of zeros that's too small to format says so" {
-  card = SimulatedCard.holding(List.filled(each(552, 553, 861), u8(0)))
+  card = card_of_all(0, each(552, 553, 861))
   expect answer_of(card) == :refused(:card_too_small)
 }
 
 test "a card that holds something else never looks damaged while it's formatted" {
-  var card = zeroed_card()
+  var card = card_of_all(0)
   with Card = edit card { Card.write(0, "name,dose,ward") }
   not_a_log = Answer.refused(:not_a_log)
   expect answer_of(card) == not_a_log
@@ -205,7 +195,7 @@ test "on any card, cut after cut, a format changes nothing, or leaves no log or 
 test "however often the power goes, a device with no log gets one, and no old entry comes back" (
   cuts: List<Cut>,
 ) {
-  var card = each(SimulatedCard.new(card_size), zeroed_card(), fuel_log()), acknowledged = 0
+  var card = each(SimulatedCard.new(card_size), card_of_all(0), fuel_log()), acknowledged = 0
   if answer_of(card) is :log(_) { cut_format(edit card, 1) }
   expect answer_of(card) == not_formatted
 
@@ -228,7 +218,7 @@ test "however often the power goes, a device with no log gets one, and no old en
   with Card = edit card {
     var journal = start_up()
     expect acknowledged <= journal.entry_count <= entries.size
-    for entry in entries[journal.entry_count..] { journal.append(entry) }
+    append_all(edit journal, entries[journal.entry_count..])
     expect cutlog.open().entries() == entries
   }
 }

@@ -1,6 +1,8 @@
 // Keeps a journal while its card is formatted again, and checks that it does no harm.
 import cutlog { Journal, Problem }
 import cutlog/card { Card, Fault, SimulatedCard }
+import ./helpers/bytes { end_of, flip }
+import ./helpers/logs { append_all, new_log }
 import ./helpers/reading { read_through }
 
 const card_size = 1333
@@ -56,7 +58,7 @@ test "a journal doesn't acknowledge an entry that damage would hide from recover
 
   // These are in the signature, the saved model, the root and the record.
   at = each(2, 100, 830, 862)
-  Card.write(at, [Card.bytes[at] ^ 1])
+  flip(at)
   expect journal.append("bb") fails Problem.stale
 }
 
@@ -160,9 +162,9 @@ test "a journal that has only fallen behind still reads the entries that it know
 test "a journal still reads the entries before damage that came after it was opened" {
   var journal = cutlog.format(512), seen = List<List<u8>>()
   journal.append("aa")
-  second = card_size - 1 - journal.free_bytes()
+  second = end_of(journal)
   for entry in ["bb", "cc"] { journal.append(entry) }
-  Card.write(second, [Card.bytes[second] ^ 1])
+  flip(second)
   expect journal.each(entry => seen.push(copy entry)) fails Problem.damaged(second)
   expect seen == [copy "aa".bytes]
 }
@@ -187,14 +189,12 @@ test "after a format, a journal reads its own entries or says that it's stale" (
   later_words: Words,
 ) {
   own = entries_of(old_words)
-  var journal = cutlog.format(limits[old_limit])
-  for entry in own { journal.append(entry) }
+  journal = new_log(limits[old_limit], own)
 
   // Unrelated logs seldom end in the same place, so the new one may reuse the old one's entries.
   start = each(entries_of(other_words), own.reversed(), own[..own.size / 2], own)
   kept = start + entries_of(later_words)
-  var other = cutlog.format(limits[each(old_limit, new_limit)])
-  for entry in kept { other.append(entry) }
+  _ = new_log(limits[each(old_limit, new_limit)], kept)
 
   if read_through(journal) is some(found) {
     expect found == kept.first_items(found.size)
@@ -209,11 +209,9 @@ test "with no format, a journal reads its own entries, however far behind it is"
   cut_at: Cut,
   torn: u8?,
 ) {
-  var journal = cutlog.format(limits[limit])
-  for entry in entries_of(own_words) { journal.append(entry) }
-
+  journal = new_log(limits[limit], entries_of(own_words))
   var other = cutlog.open()
-  for entry in entries_of(later_words) { other.append(entry) }
+  append_all(edit other, entries_of(later_words))
   Card.cut_power_after(cut_at, torn)
   other.append("aa") catch Fault.power_cut {}
   Card.restore_power()

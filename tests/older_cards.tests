@@ -3,6 +3,8 @@ import codec
 import cutlog { Numbered, Problem }
 import cutlog/card { Card, SimulatedCard, blank }
 import ../demo/clinic
+import ./helpers/bytes { end_of, flip }
+import ./helpers/logs { fuel, new_log }
 import ./helpers/older_card { older_card }
 
 fn one_and_two() -> SimulatedCard { older_card(600, 512, [copy "one".bytes, copy "two".bytes]) }
@@ -17,7 +19,7 @@ test "older_card gives the bytes that the older version wrote" {
       + "5b6efef8a91d82833518eb"
       + "ff".repeat(37)
 
-  card = older_card(4096, 11, ["fuel 40%", "fuel 35%", "fuel 30%"].map(text => copy text.bytes))
+  card = older_card(4096, 11, fuel)
   expect card.bytes[..6] == [0, 'C', 'U', 'T', '1', 0xff]
   expect codec.hex(card.bytes[279..291]) == "0b0000003c02000002000000"
   expect codec.hex(card.bytes[548..552]) == "9ca933b7"
@@ -41,16 +43,15 @@ test "an older card of 600 bytes is read, and refuses all that would change it" 
 test "an older card gives its entries, however full it is and whichever slot is current" {
   entries = clinic.entries(each(0..20))
   roomy = older_card(4096, each(0, 100, 10_000), entries)
-  used = with Card = copy roomy { 4096 - cutlog.open().free_bytes() }
+  used = with Card = copy roomy { end_of(cutlog.open()) + 1 }
   with Card = SimulatedCard.holding(roomy.bytes[..each(used, 4096)]) {
     expect cutlog.open().entries() == entries
   }
 }
 
 test "an older card is recovered from a cut that tore its last mark" {
-  var bytes = one_and_two().bytes
-  bytes[558] ^= 1
-  with Card = SimulatedCard.holding(bytes) {
+  with Card = one_and_two() {
+    flip(558)
     expect cutlog.open().entries() == [copy "one".bytes]
     expect Card.bytes[558] == blank
   }
@@ -58,8 +59,8 @@ test "an older card is recovered from a cut that tore its last mark" {
 
 test "an older card takes entries once it's formatted, and its journal is then stale" {
   with Card = older_card(4096, 512, clinic.entries(3)) {
-    var older = cutlog.open(), journal = cutlog.format(512)
-    for entry in clinic.entries(3) { journal.append(entry) }
+    var older = cutlog.open()
+    _ = new_log(512, clinic.entries(3))
     expect cutlog.open().entries() == clinic.entries(3)
     expect older.entries() fails Problem.stale
     expect older.append("late") fails Problem.stale

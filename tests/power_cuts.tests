@@ -3,18 +3,9 @@ import cutlog { Journal }
 import cutlog/card { Card, Fault, Offset, SimulatedCard, blank }
 import ../demo/clinic
 import ./helpers/faulty_cards { Spoiler }
+import ./helpers/logs { append_all, card_with_log }
 
 const card_size = 1509
-
-fn new_log(limit: Offset, entries: [List<u8>] = []) -> SimulatedCard {
-  var card = SimulatedCard.new(card_size)
-  with Card = edit card {
-    var journal = cutlog.format(limit)
-    for entry in entries { journal.append(entry) }
-  }
-
-  card
-}
 
 // Returns how many entries were acknowledged before the power went.
 fn append_until_cut(entries: [List<u8>]) -> Size {
@@ -56,7 +47,7 @@ fn check_cut(
     count = journal.entry_count
     expect count == acknowledged or (count == acknowledged + 1 and torn is not none)
     expect journal.entries() == entries[..count]
-    for entry in entries[count..] { journal.append(entry) }
+    append_all(edit journal, entries[count..])
     expect cutlog.open().entries() == entries
   }
 
@@ -69,7 +60,7 @@ test "a cut at any byte loses no acknowledged entry, and shows no half-written o
   limit = each(0, 90, 1000)
   torn: u8? = each(none, some(0x00), some(0xff), some(0x5a))
   entries = clinic.entries(if limit == 0 { 3 } else { 9 })
-  (start, uncut) = (new_log(limit), new_log(limit, entries))
+  (start, uncut) = (card_with_log(card_size, limit), card_with_log(card_size, limit, entries))
   check_cut(start, uncut, limit, entries, each(0..uncut.bytes_written - start.bytes_written), torn)
 }
 
@@ -77,14 +68,15 @@ test "the byte that commits an entry may be torn to any value" {
   // With no limit that's a mark. Otherwise it's the selector, on its way to each slot in turn.
   limit = each(0, 1000)
   entries = clinic.entries(3)
-  (start, uncut) = (new_log(limit), new_log(limit, entries))
-  cut_at = new_log(limit, entries[..each(1, 2)]).bytes_written - start.bytes_written - 1
+  (start, uncut) = (card_with_log(card_size, limit), card_with_log(card_size, limit, entries))
+  cut_at =
+    card_with_log(card_size, limit, entries[..each(1, 2)]).bytes_written - start.bytes_written - 1
   check_cut(start, uncut, limit, entries, cut_at, u8(each(0..256)))
 }
 
 test "a cut while formatting leaves the old log, no log or an empty one" {
   entries = clinic.entries(5)
-  used = new_log(60, entries)
+  used = card_with_log(card_size, 60, entries)
   torn: u8? = each(none, some(0x00), some(0xff), some(0x5a))
   var uncut = copy used
   with Card = edit uncut { _ = cutlog.format(90) }
@@ -115,7 +107,7 @@ test "cut after cut, even during recovery, it agrees with a plain list" (
   limit: u8,
   sessions: List<Session>,
 ) {
-  var card = new_log(limit), kept = List<List<u8>>(), in_doubt: List<u8>? = none
+  var card = card_with_log(card_size, limit), kept = List<List<u8>>(), in_doubt: List<u8>? = none
   for session in sessions + [Session { entries: [], writes: 1, junk: 0 }] {
     with Card = edit card, Card = Spoiler { writes_left: session.writes, junk: session.junk } {
       var journal = recover(limit) catch Fault.power_cut { continue }
@@ -138,9 +130,9 @@ test "cut after cut, even during recovery, it agrees with a plain list" (
 
 test "a second cut may fall where recovery clears a torn mark" {
   entries = clinic.entries(2)
-  var torn_once = new_log(1000)
+  var torn_once = card_with_log(card_size, 1000)
   torn_once.cut_power_after(
-    new_log(1000, entries).bytes_written - torn_once.bytes_written - 1,
+    card_with_log(card_size, 1000, entries).bytes_written - torn_once.bytes_written - 1,
     0x5a,
   )
   with Card = edit torn_once { expect append_until_cut(entries) == 1 }

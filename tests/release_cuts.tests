@@ -3,7 +3,7 @@ import cutlog { Journal, Problem }
 import cutlog/card { Card, Fault, Offset, SimulatedCard }
 import ../demo/collector { Collector }
 import ./helpers/faulty_cards { Spoiler }
-import ./helpers/logs { check_entry, five, the_five }
+import ./helpers/logs { card_with_log, check_entry, five, the_five }
 import ./helpers/reading { numbered, read_from }
 
 // All that a log should hold, as a plain list.
@@ -68,8 +68,7 @@ fn after_cut(take card: SimulatedCard, call: Call, cut_at: Size, torn: u8?) -> S
 
 test "a cut in a release leaves all of its entries released or none, for good" {
   set_time_limit(120s)
-  var start = SimulatedCard.new(4096)
-  with Card = edit start { _ = the_five() }
+  start = card_with_log(4096, 512, five)
   (before, after) =
     (Log { limit: 512, kept: five }, Log { limit: 512, released_count: 2, kept: five[2..] })
   cut_at = each(0..after_call(start, :release(2)).bytes_written - start.bytes_written)
@@ -124,8 +123,7 @@ fn thousand_checks() -> List<Call> {
 test "a cut at any byte of a long run leaves the log as it was before that call, or after it" {
   set_time_limit(120s)
   (limit, part) = (each(0, 512, 4_294_967_295), each(0..10))
-  var card = SimulatedCard.new(2048), log = Log { limit }
-  with Card = edit card { _ = cutlog.format(limit) }
+  var card = card_with_log(2048, limit), log = Log { limit }
   for index, call in thousand_checks() {
     (uncut, next) = (after_call(card, call), log.after(call))
     size = if index % 10 == part { uncut.bytes_written - card.bytes_written } else { 0 }

@@ -2,7 +2,9 @@
 import crc
 import cutlog { Problem }
 import cutlog/card { Card, SimulatedCard }
-import ./helpers/logs { append_and_measure, check_entry, five, the_five }
+import ./helpers/logs {
+  Filling, append_all, append_and_measure, check_entry, fill_card, five, the_five,
+}
 import ./helpers/reading { numbered, read_from }
 
 with Card = SimulatedCard.new(4096)
@@ -45,14 +47,8 @@ test "releasing everything gives back all the room" {
 
 test "a completely full card can release, and gets back just what those entries took" {
   with Card = SimulatedCard.new(2048) {
-    var journal = cutlog.format(512), entries = List<List<u8>>(), sizes = List<Int>()
-    for entry in ["generator ok", ""] {
-      loop {
-        sizes.push(append_and_measure(edit journal, entry) catch Problem.full { break })
-        entries.push(copy entry.bytes)
-      }
-    }
-
+    var journal = cutlog.format(512)
+    Filling { entries, sizes } = fill_card(edit journal)
     free = journal.free_bytes()
     journal.release(10)
     expect journal.free_bytes() - free == sizes[..10].sum()
@@ -99,7 +95,7 @@ test "a journal that has fallen behind since a release can read, but can't relea
   var behind = the_five(each(0, 512))
   behind.release(2)
   var ahead = cutlog.open()
-  for entry in five { ahead.append(entry) }
+  append_all(edit ahead, five)
   expect behind.entries() == five[2..]
   expect read_from(behind, 6) == []
   expect read_from(behind, 7) fails Problem.no_such_entry
@@ -119,7 +115,7 @@ test "numbers go up to 4,294,967,295, and then entries are refused as full" {
   _ = cutlog.format(each(0, 512))
   skip_numbers(4_294_967_290)
   var journal = cutlog.open()
-  for entry in five { journal.append(entry) }
+  append_all(edit journal, five)
   expect journal.append("six") fails Problem.full
 
   journal = cutlog.open()

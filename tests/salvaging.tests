@@ -1,15 +1,14 @@
 // Gets the entries in front of the damage from a card that won't open.
 import cutlog { Numbered, Problem }
-import cutlog/card { Card, Fault, Offset, SimulatedCard }
+import cutlog/card { Card, Fault, SimulatedCard }
 import ../demo/clinic
+import ./helpers/bytes { flip }
 import ./helpers/faulty_cards { Spoiler }
-import ./helpers/logs { five, the_five }
+import ./helpers/logs { five, new_log, the_five }
 import ./helpers/older_card { older_card }
 import ./helpers/reading { Stop, numbered, open_and_read, salvaged }
 
 with Card = SimulatedCard.new(4096)
-
-fn flip(at: Offset, bits: u8 = 1) { Card.write(at, [Card.read(at, 1)[0] ^ bits]) }
 
 test "the kept entries before a damaged one can be had, though the log won't open" {
   var journal = the_five()
@@ -24,8 +23,7 @@ test "the kept entries before a damaged one can be had, though the log won't ope
 
 test "a flipped bit in the newest of 100 entries leaves the other 99" {
   entries = clinic.entries(100)
-  var journal = cutlog.format(512)
-  for entry in entries { journal.append(entry) }
+  _ = new_log(512, entries)
   flip(3140)
   expect cutlog.open() fails Problem.damaged(3127)
   expect salvaged() == (numbered(1, entries[..99]), some(3127))
@@ -99,7 +97,7 @@ type Bits = u8 where it != 0
 
 // Appends runs of one byte, and releases the oldest to make room. Returns the kept entries, and how
 // many bytes had been taken before each of them and after the last.
-fn fill(limit: Limit, runs: [(Few, u8)]) -> (List<Numbered>, List<Int>) {
+fn log_runs(limit: Limit, runs: [(Few, u8)]) -> (List<Numbered>, List<Int>) {
   var journal = cutlog.format(limit), taken: List<Int> = [0]
   entries = runs.map(((size, byte)) => List.filled(size, byte))
   for count, entry in entries {
@@ -119,7 +117,7 @@ test "whichever byte of the records is damaged, all the entries before it can be
   bits: Bits,
 ) {
   with Card = SimulatedCard.new(ring_start + ring_size) {
-    (kept, taken) = fill(limit, runs)
+    (kept, taken) = log_runs(limit, runs)
     for place in taken[0]..=taken[kept.size] {
       flip(ring_start + place % ring_size, bits)
       (found, damage) = salvaged()
@@ -146,7 +144,7 @@ test "on a sound card, even just after a cut, it's the same as opening and readi
   junk: u8,
 ) {
   with Card = SimulatedCard.new(ring_start + ring_size) {
-    _ = fill(limit, runs)
+    _ = log_runs(limit, runs)
     var journal = cutlog.open()
     with Card = Spoiler { writes_left: each(0..=5), junk } {
       journal.append("a") catch Fault.power_cut | Problem.full {}

@@ -2,8 +2,9 @@
 import cutlog { Problem }
 import cutlog/card { Card, Fault, SimulatedCard }
 import ../demo/collector { Collector }
+import ./helpers/bytes { end_of }
 import ./helpers/faulty_cards { Fading, Worn }
-import ./helpers/logs { five, six, the_five }
+import ./helpers/logs { card_of_all, five, six, the_five }
 import ./helpers/reading { numbered, salvaged }
 
 with Card = SimulatedCard.new(4096)
@@ -39,7 +40,7 @@ test "a format fails if the card's first byte isn't kept" {
 
 test "a card of zeros isn't formatted if its first byte or the log's blank isn't kept" {
   at = each(0, 861)
-  with Card = SimulatedCard.holding(List.filled(4096, u8(0))), Card = Worn { at } {
+  with Card = card_of_all(0), Card = Worn { at } {
     expect cutlog.format(512) fails Fault.not_kept(at)
     expect cutlog.open() fails Problem.not_formatted
   }
@@ -92,7 +93,7 @@ test "whichever byte is worn, a call does all that it would have, or names that 
 
 test "a journal carries on after a write that wasn't kept" {
   var journal = the_five(each(0, 512))
-  at = 4096 - journal.free_bytes()
+  at = end_of(journal) + 1
   with Card = Worn { at } { expect journal.append("six") fails Fault.not_kept(at) }
   journal.append("seven")
   expect cutlog.open().entries() == five + [copy "seven".bytes]

@@ -1,0 +1,10 @@
+// Finds and damages a log's bytes on the test's card.
+import cutlog { Journal }
+import cutlog/card { Card, Offset }
+
+// The address of the blank that ends a log which has released nothing. The next record starts
+// there, or one byte later if its entry saves the model.
+pub fn end_of(journal: Journal) -> Offset { Card.size() - 1 - journal.free_bytes() }
+
+// Flips the bits that are set in the mask.
+pub fn flip(at: Offset, mask: u8 = 1) { Card.write(at, [Card.read(at, 1)[0] ^ mask]) }
