@@ -2,10 +2,12 @@
 import cutlog { Journal, Problem, Replay }
 import cutlog/card { Card, Fault, SimulatedCard }
 import ./helpers/logs { fill_card, five, six, the_five }
+import ./helpers/places { save_size }
 import ./helpers/reading { numbered, read_from }
 
 with Card = SimulatedCard.new(4096)
 
+const free_after_five = 3207
 const replay_of_five = Replay { card_bytes: 27, text_bytes: 19 }
 
 // A test that uses this runs twice: with the journal that made the change, and with a new one.
@@ -18,7 +20,7 @@ test "a new limit changes nothing else, and setting it again writes nothing" {
   journal.set_replay_limit(4096)
   maybe_open_again(edit journal)
   expect journal.replay_limit == 4096 and journal.entry_count == 5 and journal.released_count == 0
-  expect journal.free_bytes() == 3207 and journal.replay == replay_of_five
+  expect journal.free_bytes() == free_after_five and journal.replay == replay_of_five
   expect read_from(journal, 1) == numbered(1, five)
 
   writes = Card.write.calls.size
@@ -31,19 +33,19 @@ test "the entries since the last save count toward a lower limit" {
   journal.set_replay_limit(30)
   maybe_open_again(edit journal)
   journal.append("six")
-  expect journal.replay == Replay {} and journal.free_bytes() == 3201
+  expect journal.replay == Replay {} and journal.free_bytes() == free_after_five - 6
   journal = cutlog.open()
   expect journal.replay_limit == 30 and journal.entries() == six
 }
 
 test "after a higher limit, an append no longer saves the model" {
   var journal = the_five(0)
-  expect journal.free_bytes() == 3202
+  expect journal.free_bytes() == free_after_five - 5
   journal.set_replay_limit(512)
   maybe_open_again(edit journal)
   written = Card.bytes_written
   journal.append("six")
-  expect Card.bytes_written - written == 6 and journal.free_bytes() == 3197
+  expect Card.bytes_written - written == 6 and journal.free_bytes() == free_after_five - 10
   expect journal.replay == Replay { card_bytes: 5, text_bytes: 3 }
   expect cutlog.open().entries() == six
 }
@@ -54,7 +56,7 @@ test "a limit that the bytes on the card already pass saves the model, and takes
   journal.set_replay_limit(limit)
   maybe_open_again(edit journal)
   expect journal.replay == if limit == 27 { replay_of_five } else { Replay {} }
-  expect journal.replay_limit == limit and journal.free_bytes() == 3207
+  expect journal.replay_limit == limit and journal.free_bytes() == free_after_five
   expect journal.entries() == five
   journal.append("six")
   expect cutlog.open().entries() == six
@@ -132,8 +134,8 @@ test "after a cut in a change of limit, the same journal either carries on or is
   var journal = the_five()
   (limit, is_committed) = (each(4096, 0), each(false, true))
 
-  // The last of the change's 292 bytes is the selector.
-  Card.cut_power_after(291, if is_committed { some(u8(0xff)) } else { none })
+  // The last of the change's bytes is the selector.
+  Card.cut_power_after(save_size - 1, if is_committed { some(u8(0xff)) } else { none })
   expect journal.set_replay_limit(limit) fails Fault.power_cut
   Card.restore_power()
   expect journal.replay_limit == 512 and journal.entries() == five
@@ -148,7 +150,9 @@ test "after a cut in a change of limit, the same journal either carries on or is
 
 test "a higher limit doesn't bring back an entry whose save was cut" {
   var journal = the_five(0)
-  Card.cut_power_after(each(0..298))
+
+  // The record of "six" and the blank after it are six bytes.
+  Card.cut_power_after(each(0..6 + save_size))
   expect journal.append("six") fails Fault.power_cut
   Card.restore_power()
   journal = cutlog.open()

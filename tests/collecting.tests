@@ -7,6 +7,7 @@ import ./helpers/bytes { flip }
 import ./helpers/faulty_cards { Spoiler, Worn }
 import ./helpers/logs { append_all, card_with_log, check_entry, five, fuel, six, the_five }
 import ./helpers/older_card { older_card }
+import ./helpers/places { second_of_five, selector_at, third_of_five }
 
 with Card = SimulatedCard.new(4096)
 
@@ -60,7 +61,7 @@ test "a collector is refused once damage has dropped its entries, and others hav
   collect_until_cut(edit collector)
   expect collector.entries == five
 
-  flip(868, 0x10)
+  flip(second_of_five + 1, 0x10)
   entries = append_new(6)
   expect_refusal(edit collector, :other_log)
   expect cutlog.open().entries() == five[..1] + entries
@@ -85,25 +86,26 @@ test "an older card is collected once, though it can't release, and is another l
 
 test "a collector takes nothing from a log that has a damaged record" {
   _ = the_five(0)
-  flip(877)
+  third = third_of_five + 3  // Each of the three saved the model.
+  flip(third + 2)
   expect cutlog.open().entry_count == 5
 
   var collector = Collector {}
   written = Card.bytes_written
-  expect_refusal(edit collector, :damaged(875))
+  expect_refusal(edit collector, :damaged(third))
   expect Card.bytes_written == written
 }
 
 test "a card whose selector is worn out is still collected, though nothing is released" {
   _ = the_five()
   var collector = Collector {}
-  with Card = Worn { at: 5 } {
-    expect collect(edit collector) fails Fault.not_kept(5)
+  with Card = Worn { at: selector_at } {
+    expect collect(edit collector) fails Fault.not_kept(selector_at)
     expect collector.entries == five
 
     var journal = cutlog.open()
     journal.append("six")
-    expect collector.collect(edit journal) fails Fault.not_kept(5)
+    expect collector.collect(edit journal) fails Fault.not_kept(selector_at)
     expect collector.entries == six and cutlog.open().released_count == 0
   }
 }

@@ -1,14 +1,14 @@
 // A cut can't damage what was already written, but age or a bad reader can.
-import crc
 import cutlog { Problem }
 import cutlog/card { Card, Offset, SimulatedCard, blank }
 import ../demo/clinic
-import ./helpers/bytes { end_of, flip }
-import ./helpers/logs { append_all, card_with_log, new_log }
+import ./helpers/bytes { end_of, flip, forge }
+import ./helpers/logs { append_all, card_with_log, fuel, new_log }
+import ./helpers/places {
+  checkpoint_size, end_field, entry_count_field, first_slot_at, limit_field, log_start,
+}
 import ./helpers/reading { open_and_read }
 
-const slot_at = 6
-const log_start = 861
 const card_size = log_start + 472
 
 with Card = SimulatedCard.new(card_size)
@@ -81,13 +81,15 @@ test "a card that was copied onto a smaller one is reported" {
 test "no card can make it panic" (limit: u32, end: u8, count: u32, records: List<u8>) {
   // Random records seldom read to the end, so it also tries them behind an empty log's blank.
   is_empty = each(false, true)
-  var bytes = bytes_of_log(0, [])[..log_start + Int(is_empty)] + records
-  bytes.store_le32(slot_at, limit)
-  bytes.store_le32(slot_at + 4, if is_empty { log_start } else { log_start - 1 + u32(end) })
-  bytes.store_le32(slot_at + 8, count)
-  bytes.store_le32(slot_at + 269, crc.crc32c(0, bytes[slot_at..slot_at + 269]))
-  found = read_all(bytes) catch Problem.damaged(_) | Problem.card_too_small { return }
-  expect found.size <= if is_empty { 0 } else { records.size / 2 }
+  bytes = bytes_of_log(0, [])[..log_start + Int(is_empty)] + records
+  with Card = SimulatedCard.holding(bytes) {
+    end_address = if is_empty { log_start } else { log_start - 1 + u32(end) }
+    forge(first_slot_at, checkpoint_size, limit_field, limit)
+    forge(first_slot_at, checkpoint_size, end_field, end_address)
+    forge(first_slot_at, checkpoint_size, entry_count_field, count)
+    found = open_and_read() catch Problem.damaged(_) | Problem.card_too_small { return }
+    expect found.size <= if is_empty { 0 } else { records.size / 2 }
+  }
 }
 
 test "a release stops at damage, and changes nothing" {
@@ -103,7 +105,9 @@ test "a release doesn't save a model that was learned from a damaged record" {
   // The first entry saves the model, and the second is left to replay.
   good = bytes_of_log(7, [copy "fuel 40%".bytes, []])
   other = bytes_of_log(7, [copy "fuel 10%".bytes, []])
-  bytes = good[..log_start] + other[log_start..log_start + 12] + good[log_start + 12..]
+  second = end_of(new_log(7, fuel[..1]))
+  expect second == log_start + 12
+  bytes = good[..log_start] + other[log_start..second] + good[second..]
   with Card = SimulatedCard.holding(bytes) {
     var journal = cutlog.open(), seen = List<List<u8>>()
     expect journal.each(entry => seen.push(copy entry)) fails Problem.damaged(_)

@@ -6,6 +6,7 @@ import ./helpers/bytes { flip }
 import ./helpers/faulty_cards { Spoiler }
 import ./helpers/logs { append_all, card_of_all, card_with_log, fuel }
 import ./helpers/older_card { older_card }
+import ./helpers/places { header_size, log_start, older_log_start }
 
 const card_size = 4096
 
@@ -15,7 +16,7 @@ type Answer = log(Log) | refused(Problem)
 const not_formatted = Answer.refused(:not_formatted)
 
 fn empty_log(replay_limit: Offset) -> Answer {
-  :log(Log { replay_limit, entries: [], free_bytes: 3234 })
+  :log(Log { replay_limit, entries: [], free_bytes: card_size - log_start - 1 })
 }
 
 // Opening may write to the card, so this opens a copy.
@@ -109,12 +110,12 @@ test "one byte of other data among zeros is noticed, if it's from byte 1 to byte
 
 test "a log whose header has turned to zeros isn't taken for a new card" {
   var bytes = copy either_fuel_log().bytes
-  for at in 0..6 { bytes[at] = 0 }
+  for at in 0..header_size { bytes[at] = 0 }
   expect answer_of(SimulatedCard.holding(bytes)) == :refused(:not_a_log)
 }
 
 test "a card of zeros that's too small to format says so" {
-  card = card_of_all(0, each(552, 553, 861))
+  card = card_of_all(0, each(older_log_start, older_log_start + 1, log_start))
   expect answer_of(card) == :refused(:card_too_small)
 }
 
@@ -160,7 +161,9 @@ fn arrange(cut: Cut, edit card: SimulatedCard) -> Spoiler {
 }
 
 type Start = new | holding_a_log | older | filled(u8)
-type Place = Int where 0 <= it < 909
+
+// These reach a little way into the records.
+type Place = Int where 0 <= it < log_start + 48
 
 test "on any card, cut after cut, a format changes nothing, or leaves no log or the empty one" (
   start: Start,

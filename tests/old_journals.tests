@@ -3,9 +3,10 @@ import cutlog { Journal, Problem }
 import cutlog/card { Card, Fault, SimulatedCard }
 import ./helpers/bytes { end_of, flip }
 import ./helpers/logs { append_all, new_log }
+import ./helpers/places { first_slot_at, left_root_at, log_start, save_size, signature_at }
 import ./helpers/reading { read_through }
 
-const card_size = 1333
+const card_size = log_start + 472
 
 with Card = SimulatedCard.new(card_size)
 
@@ -39,7 +40,9 @@ test "a journal from before a format can't append to another log that ends in th
 
 test "a journal can't append to a card whose format was cut" {
   var journal = cutlog.format(512)
-  Card.cut_power_after(each(1..299))
+
+  // Besides its save, a format writes the first byte twice, the signature and the log's blank.
+  Card.cut_power_after(each(1..save_size + 7))
   expect cutlog.format(512) fails Fault.power_cut
   Card.restore_power()
   expect journal.append("aa") fails Problem.stale
@@ -55,10 +58,7 @@ test "a journal can't append to a card of another size" {
 test "a journal doesn't acknowledge an entry that damage would hide from recovery" {
   var journal = cutlog.format(512)
   journal.append("aa")
-
-  // These are in the signature, the saved model, the root and the record.
-  at = each(2, 100, 830, 862)
-  flip(at)
+  flip(each(signature_at + 1, first_slot_at + 94, left_root_at + 5, log_start + 1))
   expect journal.append("bb") fails Problem.stale
 }
 

@@ -6,6 +6,7 @@ import ../demo/clinic
 import ./helpers/bytes { end_of, flip }
 import ./helpers/logs { fuel, new_log }
 import ./helpers/older_card { older_card }
+import ./helpers/places { log_start, older_log_start, second_of_five }
 
 fn one_and_two() -> SimulatedCard { older_card(600, 512, [copy "one".bytes, copy "two".bytes]) }
 
@@ -51,9 +52,10 @@ test "an older card gives its entries, however full it is and whichever slot is 
 
 test "an older card is recovered from a cut that tore its last mark" {
   with Card = one_and_two() {
-    flip(558)
+    second = second_of_five - log_start + older_log_start
+    flip(second)
     expect cutlog.open().entries() == [copy "one".bytes]
-    expect Card.bytes[558] == blank
+    expect Card.bytes[second] == blank
   }
 }
 

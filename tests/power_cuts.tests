@@ -4,6 +4,7 @@ import cutlog/card { Card, Fault, Offset, SimulatedCard, blank }
 import ../demo/clinic
 import ./helpers/faulty_cards { Spoiler }
 import ./helpers/logs { append_all, card_with_log }
+import ./helpers/places { checkpoint_size, header_size, root_size }
 
 const card_size = 1509
 
@@ -22,7 +23,8 @@ fn recover(limit: Offset) -> Journal {
   reads_before = Card.read.calls.size
   journal = cutlog.open()
   expect journal.replay.card_bytes <= limit and journal.replay.text_bytes <= limit
-  expect Card.read.calls[reads_before..].sum(call => call.args.size) <= 6 + 18 + 273 + limit + 1
+  bytes_read = Card.read.calls[reads_before..].sum(call => call.args.size)
+  expect bytes_read <= header_size + root_size + checkpoint_size + limit + 1
   journal
 }
 
@@ -52,7 +54,7 @@ fn check_cut(
   }
 
   // A torn selector keeps its odd value until the next save.
-  expect card.bytes[6..] == uncut.bytes[6..]
+  expect card.bytes[header_size..] == uncut.bytes[header_size..]
 }
 
 test "a cut at any byte loses no acknowledged entry, and shows no half-written one" {

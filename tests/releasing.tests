@@ -1,9 +1,12 @@
 // Releases entries, and checks what's kept, how much room there is, and what's refused.
-import crc
 import cutlog { Problem }
 import cutlog/card { Card, SimulatedCard }
+import ./helpers/bytes { forge }
 import ./helpers/logs {
   Filling, append_all, append_and_measure, check_entry, fill_card, five, the_five,
+}
+import ./helpers/places {
+  checkpoint_size, entry_count_field, first_slot_at, left_root_at, released_count_field, root_size,
 }
 import ./helpers/reading { numbered, read_from }
 
@@ -104,11 +107,8 @@ test "a journal that has fallen behind since a release can read, but can't relea
 
 // Makes the empty log on the card look as if it had released this many entries.
 fn skip_numbers(count: u32) {
-  var saved = Card.read(6, 269), root = Card.read(825, 14)
-  saved.store_le32(8, count)
-  root.store_le32(4, count)
-  Card.write(6, saved + crc.crc32c(0, saved).le_bytes())
-  Card.write(825, root + crc.crc32c(0, root).le_bytes())
+  forge(first_slot_at, checkpoint_size, entry_count_field, count)
+  forge(left_root_at, root_size, released_count_field, count)
 }
 
 test "numbers go up to 4,294,967,295, and then entries are refused as full" {

@@ -6,6 +6,10 @@ import ./helpers/bytes { flip }
 import ./helpers/faulty_cards { Spoiler }
 import ./helpers/logs { five, new_log, the_five }
 import ./helpers/older_card { older_card }
+import ./helpers/places {
+  first_slot_at, fourth_of_five, left_root_at, log_start, older_log_start, second_of_five,
+  third_of_five, third_slot_at,
+}
 import ./helpers/reading { Stop, numbered, open_and_read, salvaged }
 
 with Card = SimulatedCard.new(4096)
@@ -16,54 +20,57 @@ test "the kept entries before a damaged one can be had, though the log won't ope
   journal.release(released_count)
   expect salvaged() == (numbered(released_count + 1, five[released_count..]), none)
 
-  flip(879)
-  expect cutlog.open() fails Problem.damaged(878)
-  expect salvaged() == (numbered(released_count + 1, five[released_count..3]), some(878))
+  flip(fourth_of_five + 1)
+  expect cutlog.open() fails Problem.damaged(fourth_of_five)
+  expect salvaged() == (numbered(released_count + 1, five[released_count..3]), some(fourth_of_five))
 }
 
 test "a flipped bit in the newest of 100 entries leaves the other 99" {
   entries = clinic.entries(100)
   _ = new_log(512, entries)
-  flip(3140)
-  expect cutlog.open() fails Problem.damaged(3127)
-  expect salvaged() == (numbered(1, entries[..99]), some(3127))
+  newest = 3127
+  flip(newest + 13)
+  expect cutlog.open() fails Problem.damaged(newest)
+  expect salvaged() == (numbered(1, entries[..99]), some(newest))
 }
 
 test "of two damaged records, it stops at the earlier" {
   // The third entry saves the model, so opening only sees the later damage.
   _ = the_five(12)
-  for at in [868, 880] { flip(at) }
-  expect cutlog.open() fails Problem.damaged(879)
-  expect salvaged() == (numbered(1, five[..1]), some(867))
+  fourth = fourth_of_five + 1
+  for at in [second_of_five, fourth] { flip(at + 1) }
+  expect cutlog.open() fails Problem.damaged(fourth)
+  expect salvaged() == (numbered(1, five[..1]), some(second_of_five))
 }
 
 test "damage to the saved model or the root gives nothing, and says where it is" {
   _ = the_five()
-  at = each(6, 825)
+  at = each(first_slot_at, left_root_at)
   flip(at + 3)
   expect salvaged() == (numbered(1, []), some(at))
 }
 
 test "the entries before a damaged one can be had, if the log opens but can't be read" {
   _ = the_five(0)
-  flip(877)
+  third = third_of_five + 3  // Each of the three saved the model.
+  flip(third + 2)
   expect cutlog.open().entry_count == 5
-  expect salvaged() == (numbered(1, five[..2]), some(875))
+  expect salvaged() == (numbered(1, five[..2]), some(third))
 }
 
 test "damage to the model that a release saved gives no entry and no bookmark" {
   var journal = the_five(0)
   journal.release(2)
-  flip(572)
+  flip(third_slot_at + 20)
   journal = cutlog.open()
   expect journal.entry_count == 5 and journal.released_count == 2
-  expect journal.oldest_bookmark() fails Problem.damaged(552)
-  expect salvaged() == (numbered(1, []), some(552))
+  expect journal.oldest_bookmark() fails Problem.damaged(third_slot_at)
+  expect salvaged() == (numbered(1, []), some(third_slot_at))
 }
 
 test "a visitor's own failure comes before the damage that follows" {
   _ = the_five()
-  flip(879)
+  flip(fourth_of_five + 1)
   var numbers = List<Int>()
   expect cutlog.salvage((number, _) => {
     numbers.push(number)
@@ -82,13 +89,13 @@ test "a card that has no log says why, as it does when it's opened" {
 test "an older card is salvaged too" {
   with Card = older_card(600, 512, five) {
     expect salvaged() == (numbered(1, five), none)
-    flip(570)
-    expect salvaged() == (numbered(1, five[..3]), some(569))
+    fourth = fourth_of_five - log_start + older_log_start
+    flip(fourth + 1)
+    expect salvaged() == (numbered(1, five[..3]), some(fourth))
   }
 }
 
 // The ring is so small that most logs go round it.
-const ring_start = 861
 const ring_size = 80
 
 type Few = Int where 0 <= it <= 8
@@ -116,10 +123,10 @@ test "whichever byte of the records is damaged, all the entries before it can be
   runs: List<(Few, u8)>,
   bits: Bits,
 ) {
-  with Card = SimulatedCard.new(ring_start + ring_size) {
+  with Card = SimulatedCard.new(log_start + ring_size) {
     (kept, taken) = log_runs(limit, runs)
     for place in taken[0]..=taken[kept.size] {
-      flip(ring_start + place % ring_size, bits)
+      flip(log_start + place % ring_size, bits)
       (found, damage) = salvaged()
       count = taken[1..].count(end => end <= place)
       expect found.first_items(count) == kept[..count]
@@ -133,7 +140,7 @@ test "whichever byte of the records is damaged, all the entries before it can be
         }
       }
 
-      flip(ring_start + place % ring_size, bits)
+      flip(log_start + place % ring_size, bits)
     }
   }
 }
@@ -143,7 +150,7 @@ test "on a sound card, even just after a cut, it's the same as opening and readi
   runs: List<(Few, u8)>,
   junk: u8,
 ) {
-  with Card = SimulatedCard.new(ring_start + ring_size) {
+  with Card = SimulatedCard.new(log_start + ring_size) {
     _ = log_runs(limit, runs)
     var journal = cutlog.open()
     with Card = Spoiler { writes_left: each(0..=5), junk } {

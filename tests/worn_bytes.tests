@@ -5,13 +5,14 @@ import ../demo/collector { Collector }
 import ./helpers/bytes { end_of }
 import ./helpers/faulty_cards { Fading, Worn }
 import ./helpers/logs { card_of_all, five, six, the_five }
+import ./helpers/places { end_of_five, formatted_at, log_start, selector_at }
 import ./helpers/reading { numbered, salvaged }
 
 with Card = SimulatedCard.new(4096)
 
 test "an append fails if its mark or its code isn't kept, and says where" {
   var journal = the_five()
-  at = each(888, 890)
+  at = end_of_five + each(0, 2)
   with Card = Worn { at } { expect journal.append("six") fails Fault.not_kept(at) }
   expect cutlog.open().entries() == five
 }
@@ -24,10 +25,10 @@ test "a worn byte that an append doesn't need does no harm" {
 
 test "a release and a change of limit fail if the selector isn't kept" {
   var journal = the_five()
-  with Card = Worn { at: 5 } {
-    expect journal.release(2) fails Fault.not_kept(5)
+  with Card = Worn { at: selector_at } {
+    expect journal.release(2) fails Fault.not_kept(selector_at)
     journal = cutlog.open()
-    expect journal.set_replay_limit(4096) fails Fault.not_kept(5)
+    expect journal.set_replay_limit(4096) fails Fault.not_kept(selector_at)
   }
 
   journal = cutlog.open()
@@ -35,11 +36,13 @@ test "a release and a change of limit fail if the selector isn't kept" {
 }
 
 test "a format fails if the card's first byte isn't kept" {
-  with Card = Worn { at: 0 } { expect cutlog.format(512) fails Fault.not_kept(0) }
+  with Card = Worn { at: formatted_at } {
+    expect cutlog.format(512) fails Fault.not_kept(formatted_at)
+  }
 }
 
 test "a card of zeros isn't formatted if its first byte or the log's blank isn't kept" {
-  at = each(0, 861)
+  at = each(formatted_at, log_start)
   with Card = card_of_all(0), Card = Worn { at } {
     expect cutlog.format(512) fails Fault.not_kept(at)
     expect cutlog.open() fails Problem.not_formatted
@@ -74,14 +77,14 @@ test "whichever byte is worn, a call does all that it would have, or names that 
   for at in 0..start.bytes.size {
     with Card = copy start {
       // A format changes the first byte, and then changes it back.
-      if sound.bytes[at] == start.bytes[at] and (call, at) != (:format, 0) {
+      if sound.bytes[at] == start.bytes[at] and (call, at) != (:format, formatted_at) {
         with Card = Worn { at } { make(call) }
         expect Card.bytes == sound.bytes
         continue
       }
 
       with Card = Worn { at } { expect make(call) fails Fault.not_kept(at) }
-      if call is :format and at > 0 {
+      if call is :format and at != formatted_at {
         expect cutlog.open() fails Problem.not_formatted
       } else {
         journal = cutlog.open()
@@ -104,7 +107,7 @@ test "a torn mark that can't be cleared leaves the log readable, and nothing is 
   Card.cut_power_after(5, 0x5a)
   expect journal.append("six") fails Fault.power_cut
   Card.restore_power()
-  with Card = Worn { at: 888 } {
+  with Card = Worn { at: end_of_five } {
     journal = cutlog.open()
     expect journal.entries() == five
     expect journal.append("six") fails Problem.stale
