@@ -1,8 +1,9 @@
 // Changes the replay limit of a log in use, and checks what stays, what's saved and what's refused.
 import cutlog { Journal, Problem, Replay }
 import cutlog/card { Card, Fault, SimulatedCard }
-import ./helpers/logs { fill_card, five, six, the_five }
+import ./helpers/logs { card_with_log, fill_card, five, six, the_five }
 import ./helpers/places { save_size }
+import ./helpers/plain_log { PlainLog, after_call, check_all_or_nothing }
 import ./helpers/reading { numbered, read_from }
 
 with Card = SimulatedCard.new(4096)
@@ -146,6 +147,16 @@ test "after a cut in a change of limit, the same journal either carries on or is
     journal.append("six")
     expect cutlog.open().replay_limit == 512 and cutlog.open().entries() == six
   }
+}
+
+test "a cut in a change of limit leaves the old limit or the new, for good" {
+  set_time_limit(120s)
+  start = after_call(card_with_log(4096, 512, five), :release(2))
+
+  // The three entries that are left pass a limit of 10, so that change saves the model.
+  limit = each(4096, 10)
+  before = PlainLog { limit: 512, released_count: 2, kept: five[2..] }
+  check_all_or_nothing(start, :set_limit(limit), before, PlainLog { ..before, limit })
 }
 
 test "a higher limit doesn't bring back an entry whose save was cut" {

@@ -172,10 +172,11 @@ type Steps = List<Step> where it.size <= 40
 
 const words: List<Text> = ["", "ab", "ba", "fuel 40%"]
 
-data Log { entries: List<List<u8>> = [], released_count: Size = 0 }
+// Every entry since the format, released or not.
+data WholeLog { entries: List<List<u8>> = [], released_count: Size = 0 }
 
 // Whether the log starts with as many entries as were read, made of the same bytes.
-fn Log.seems_to_start_with(self, seen: [List<u8>]) -> Bool {
+fn WholeLog.seems_to_start_with(self, seen: [List<u8>]) -> Bool {
   seen.size <= @entries.size and seen.join([]).sorted() == @entries[..seen.size].join([]).sorted()
 }
 
@@ -183,7 +184,7 @@ test "whatever becomes of the log, a collector gets all that it releases, or is 
   steps: Steps,
 ) {
   _ = cutlog.format(20)
-  var log = Log {}, earlier = List<(Log, List<u8>)>()
+  var log = WholeLog {}, earlier = List<(WholeLog, List<u8>)>()
 
   // `seen` is all that the log had when the collector last read from it.
   var collector = Collector {}, seen = List<List<u8>>(), expected = List<List<u8>>()
@@ -202,7 +203,7 @@ test "whatever becomes of the log, a collector gets all that it releases, or is 
       }
       :format => {
         _ = cutlog.format(20)
-        log = Log {}
+        log = WholeLog {}
       }
       // This is what a damaged mark or selector can do.
       :undo => if earlier.pop() is some((was, bytes)) {

@@ -10,13 +10,13 @@ import ./helpers/places { header_size, log_start, older_log_start }
 
 const card_size = 4096
 
-data Log { replay_limit: Offset, entries: List<List<u8>>, free_bytes: Offset }
-type Answer = log(Log) | refused(Problem)
+data Opened { replay_limit: Offset, entries: List<List<u8>>, free_bytes: Offset }
+type Answer = log(Opened) | refused(Problem)
 
 const not_formatted = Answer.refused(:not_formatted)
 
 fn empty_log(replay_limit: Offset) -> Answer {
-  :log(Log { replay_limit, entries: [], free_bytes: card_size - log_start - 1 })
+  :log(Opened { replay_limit, entries: [], free_bytes: card_size - log_start - 1 })
 }
 
 // Opening may write to the card, so this opens a copy.
@@ -24,7 +24,7 @@ fn answer_of(card: SimulatedCard) -> Answer {
   with Card = SimulatedCard.holding(card.bytes) {
     journal = cutlog.open() catch Problem(problem) { return :refused(problem) }
     entries = journal.entries() catch Problem(problem) { return :refused(problem) }
-    :log(Log { replay_limit: journal.replay_limit, entries, free_bytes: journal.free_bytes() })
+    :log(Opened { replay_limit: journal.replay_limit, entries, free_bytes: journal.free_bytes() })
   }
 }
 

@@ -19,7 +19,7 @@ fn append_until_cut(entries: [List<u8>]) -> Size {
 }
 
 // Opens the log, and checks how much that replayed, both by its own account and by what it read.
-fn recover(limit: Offset) -> Journal {
+fn open_within(limit: Offset) -> Journal {
   reads_before = Card.read.calls.size
   journal = cutlog.open()
   expect journal.replay.card_bytes <= limit and journal.replay.text_bytes <= limit
@@ -45,7 +45,7 @@ fn check_cut(
   card.restore_power()
 
   with Card = edit card {
-    var journal = recover(limit)
+    var journal = open_within(limit)
     count = journal.entry_count
     expect count == acknowledged or (count == acknowledged + 1 and torn is not none)
     expect journal.entries() == entries[..count]
@@ -112,7 +112,7 @@ test "cut after cut, even during recovery, it agrees with a plain list" (
   var card = card_with_log(card_size, limit), kept = List<List<u8>>(), in_doubt: List<u8>? = none
   for session in sessions + [Session { entries: [], writes: 1, junk: 0 }] {
     with Card = edit card, Card = Spoiler { writes_left: session.writes, junk: session.junk } {
-      var journal = recover(limit) catch Fault.power_cut { continue }
+      var journal = open_within(limit) catch Fault.power_cut { continue }
       if in_doubt.take() is some(entry) and journal.entry_count > kept.size { kept.push(entry) }
       expect journal.entries() == kept
 
@@ -145,7 +145,7 @@ test "a second cut may fall where recovery clears a torn mark" {
     card.cut_power_after(0, u8(torn))
     with Card = edit card { expect cutlog.open() fails Fault.power_cut }
     card.restore_power()
-    found = with Card = edit card { recover(1000).entries() }
+    found = with Card = edit card { open_within(1000).entries() }
     if found == entries { times_whole += 1 } else { expect found == entries[..1] }
   }
 

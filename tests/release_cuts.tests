@@ -1,113 +1,11 @@
 // Cuts the power under a log that releases entries, changes its limit and goes round its card.
 import cutlog { Journal, Problem }
-import cutlog/card { Card, Fault, Offset, SimulatedCard }
+import cutlog/card { Card, Fault, SimulatedCard }
 import ../demo/collector { Collector }
 import ./helpers/faulty_cards { Spoiler }
-import ./helpers/logs { card_with_log, check_entry, five, the_five }
+import ./helpers/logs { card_with_log, check_entry }
+import ./helpers/plain_log { Call, PlainLog, after_call, after_cut, log_on_card, make }
 import ./helpers/reading { numbered, read_from }
-
-// All that a log should hold, as a plain list.
-data Log { limit: Offset, released_count: Int = 0, kept: List<List<u8>> = [] }
-
-type Call = append(List<u8>) | release(Int) | set_limit(Offset)
-
-fn Log.entry_count(self) -> Int { @released_count + @kept.size }
-
-fn Log.after(self, call: Call) -> Log {
-  match call {
-    :append(entry) => Log { ..self, kept: @kept + [entry] }
-    :release(through) if through <= @released_count => self
-    :release(through) => Log {
-      ..self,
-      released_count: through,
-      kept: @kept[through - @released_count..],
-    }
-    :set_limit(limit) => Log { ..self, limit }
-  }
-}
-
-fn make(edit journal: Journal, call: Call) {
-  match call {
-    :append(entry) => journal.append(entry)
-    :release(through) => journal.release(through)
-    :set_limit(limit) => journal.set_replay_limit(limit)
-  }
-}
-
-// Opens the log, and checks that recovery kept to the limit.
-fn recover() -> Log {
-  journal = cutlog.open()
-  limit = journal.replay_limit
-  expect journal.replay.card_bytes <= limit and journal.replay.text_bytes <= limit
-  found = journal.entries_from(journal.released_count + 1)
-  log = Log { limit, released_count: journal.released_count, kept: found.map(item => item.entry) }
-  expect found == numbered(log.released_count + 1, log.kept)
-  expect journal.entry_count == log.entry_count()
-  log
-}
-
-fn after_call(take card: SimulatedCard, call: Call) -> SimulatedCard {
-  with Card = edit card {
-    var journal = cutlog.open()
-    make(edit journal, call)
-  }
-
-  card
-}
-
-fn after_cut(take card: SimulatedCard, call: Call, cut_at: Size, torn: u8?) -> SimulatedCard {
-  card.cut_power_after(cut_at, torn)
-  with Card = edit card {
-    var journal = cutlog.open()
-    expect make(edit journal, call) fails Fault.power_cut
-  }
-
-  card.restore_power()
-  card
-}
-
-test "a cut in a release leaves all of its entries released or none, for good" {
-  set_time_limit(120s)
-  start = card_with_log(4096, 512, five)
-  (before, after) =
-    (Log { limit: 512, kept: five }, Log { limit: 512, released_count: 2, kept: five[2..] })
-  cut_at = each(0..after_call(start, :release(2)).bytes_written - start.bytes_written)
-  for torn in 0..256 {
-    with Card = after_cut(start, :release(2), cut_at, u8(torn)) {
-      found = recover()
-      expect found == before or found == after
-      expect recover() == found
-      var journal = cutlog.open()
-      journal.release(2)
-      expect recover() == after
-    }
-  }
-}
-
-test "a cut in a change of limit leaves the old limit or the new, for good" {
-  set_time_limit(120s)
-  var start = SimulatedCard.new(4096)
-  with Card = edit start {
-    var journal = the_five()
-    journal.release(2)
-  }
-
-  // The three entries that are left pass a limit of 10, so that change saves the model.
-  limit = each(4096, 10)
-  before = Log { limit: 512, released_count: 2, kept: five[2..] }
-  after = Log { ..before, limit }
-  cut_at = each(0..after_call(start, :set_limit(limit)).bytes_written - start.bytes_written)
-  for torn in 0..256 {
-    with Card = after_cut(start, :set_limit(limit), cut_at, u8(torn)) {
-      found = recover()
-      expect found == before or found == after
-      expect recover() == found
-      var journal = cutlog.open()
-      journal.set_replay_limit(limit)
-      expect recover() == after
-    }
-  }
-}
 
 // These go round a card of 2,048 bytes several times.
 fn thousand_checks() -> List<Call> {
@@ -123,12 +21,12 @@ fn thousand_checks() -> List<Call> {
 test "a cut at any byte of a long run leaves the log as it was before that call, or after it" {
   set_time_limit(120s)
   (limit, part) = (each(0, 512, 4_294_967_295), each(0..10))
-  var card = card_with_log(2048, limit), log = Log { limit }
+  var card = card_with_log(2048, limit), log = PlainLog { limit }
   for index, call in thousand_checks() {
     (uncut, next) = (after_call(card, call), log.after(call))
     size = if index % 10 == part { uncut.bytes_written - card.bytes_written } else { 0 }
     for cut_at in 0..size {
-      found = with Card = after_cut(card, call, cut_at, u8.wrap(index + cut_at)) { recover() }
+      found = with Card = after_cut(card, call, cut_at, u8.wrap(index + cut_at)) { log_on_card() }
       expect found == log or (found == next and cut_at == size - 1)
     }
 
@@ -152,7 +50,7 @@ test "journals that take turns, cut after cut, agree with a plain list" (
   turns: List<Turn>,
 ) {
   with Card = SimulatedCard.new(cutlog.min_card_size + room) {
-    var journals = List.filled_by(2, _ => cutlog.format(limit)), log = Log { limit }
+    var journals = List.filled_by(2, _ => cutlog.format(limit)), log = PlainLog { limit }
     var has_missed_limit = [false, false]
     for turn in turns + turns + turns {
       writer = Int(turn.writer)
@@ -163,12 +61,12 @@ test "journals that take turns, cut after cut, agree with a plain list" (
         journal.set_replay_limit(log.limit) catch Problem.stale { journal = cutlog.open() }
       }
 
-      var allowed: List<Log> = [log]
+      var allowed: List<PlainLog> = [log]
       with Card = Spoiler { writes_left: turn.writes, junk: turn.junk } {
         take_turn(edit journal, turn.action, log, edit allowed)
       } catch Fault.power_cut {}
 
-      log = recover()
+      log = log_on_card()
       expect allowed.has(log)
       for at, other in journals {
         check_reading(other, log)
@@ -179,7 +77,7 @@ test "journals that take turns, cut after cut, agree with a plain list" (
 }
 
 // Leaves in `allowed` what the card may hold afterward, even if the power is cut.
-fn take_turn(edit journal: Journal, action: Action, log: Log, edit allowed: List<Log>) {
+fn take_turn(edit journal: Journal, action: Action, log: PlainLog, edit allowed: List<PlainLog>) {
   call: Call = match action {
     :append(size, byte) => :append(List.filled(size, byte))
     :release(count) => :release(min(log.released_count + count, log.entry_count()))
@@ -209,7 +107,7 @@ fn take_turn(edit journal: Journal, action: Action, log: Log, edit allowed: List
 }
 
 // A journal reads the entries that it knows of, unless some have been released behind its back.
-fn check_reading(journal: Journal, log: Log) {
+fn check_reading(journal: Journal, log: PlainLog) {
   first = journal.released_count + 1
   if journal.released_count < log.released_count {
     expect read_from(journal, first) fails Problem.stale

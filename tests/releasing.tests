@@ -3,11 +3,12 @@ import cutlog { Problem }
 import cutlog/card { Card, SimulatedCard }
 import ./helpers/bytes { forge }
 import ./helpers/logs {
-  Filling, append_all, append_and_measure, check_entry, fill_card, five, the_five,
+  Filling, append_all, append_and_measure, card_with_log, check_entry, fill_card, five, the_five,
 }
 import ./helpers/places {
   checkpoint_size, entry_count_field, first_slot_at, left_root_at, released_count_field, root_size,
 }
+import ./helpers/plain_log { PlainLog, check_all_or_nothing }
 import ./helpers/reading { numbered, read_from }
 
 with Card = SimulatedCard.new(4096)
@@ -58,6 +59,13 @@ test "a completely full card can release, and gets back just what those entries 
     journal.append("generator ok")
     expect read_from(cutlog.open(), 11) == numbered(11, entries[10..] + [copy "generator ok".bytes])
   }
+}
+
+test "a cut in a release leaves all of its entries released or none, for good" {
+  set_time_limit(120s)
+  before = PlainLog { limit: 512, kept: five }
+  after = PlainLog { limit: 512, released_count: 2, kept: five[2..] }
+  check_all_or_nothing(card_with_log(4096, 512, five), :release(2), before, after)
 }
 
 test "a small card keeps logging, and each entry takes what it would on an endless one" {

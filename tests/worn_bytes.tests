@@ -49,11 +49,11 @@ test "a card of zeros isn't formatted if its first byte or the log's blank isn't
   }
 }
 
-type Call = append | append_and_save | release | raise_limit | lower_limit | format
+type Change = append | append_and_save | release | raise_limit | lower_limit | format
 
-fn make(call: Call) {
+fn make_change(change: Change) {
   var journal = cutlog.open()
-  match call {
+  match change {
     :append => journal.append("six")
     :append_and_save => journal.append("one two three four")
     :release => journal.release(5)
@@ -71,20 +71,20 @@ test "whichever byte is worn, a call does all that it would have, or names that 
     journal.release(4)
   }
 
-  call = each(Call.all)
+  change = each(Change.all)
   var sound = copy start
-  with Card = edit sound { make(call) }
+  with Card = edit sound { make_change(change) }
   for at in 0..start.bytes.size {
     with Card = copy start {
       // A format changes the first byte, and then changes it back.
-      if sound.bytes[at] == start.bytes[at] and (call, at) != (:format, formatted_at) {
-        with Card = Worn { at } { make(call) }
+      if sound.bytes[at] == start.bytes[at] and (change, at) != (:format, formatted_at) {
+        with Card = Worn { at } { make_change(change) }
         expect Card.bytes == sound.bytes
         continue
       }
 
-      with Card = Worn { at } { expect make(call) fails Fault.not_kept(at) }
-      if call is :format and at != formatted_at {
+      with Card = Worn { at } { expect make_change(change) fails Fault.not_kept(at) }
+      if change is :format and at != formatted_at {
         expect cutlog.open() fails Problem.not_formatted
       } else {
         journal = cutlog.open()
