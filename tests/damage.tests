@@ -32,11 +32,13 @@ fn damage_third(entries: [List<u8>]) -> Offset {
 
 test "a flipped bit before the log is harmless or reported, and never looks like a new card" {
   entries = clinic.entries(8)
-  _ = new_log(each(100, 150), entries)
+  (limit, released_count) = each((100, 0), (150, 0), (100, 2))
+  var journal = new_log(limit, entries)
+  journal.release(released_count)
   at = each(0..log_start)
   flip(at, u8(1) << (at % 8))
   found = open_and_read() catch Problem.not_a_log | Problem.damaged(_) { return }
-  expect found == entries
+  expect found == entries[released_count..]
 }
 
 // A mark is one byte, so about one damaged record in 255 passes for a good one.
@@ -115,16 +117,6 @@ test "a release doesn't save a model that was learned from a damaged record" {
     expect journal.release(each(1, 2)) fails Problem.damaged(_)
     expect Card.bytes == bytes
   }
-}
-
-test "after a release, a flipped bit before the log is still harmless or reported" {
-  entries = clinic.entries(8)
-  var journal = new_log(100, entries)
-  journal.release(2)
-  at = each(0..log_start)
-  flip(at, u8(1) << (at % 8))
-  found = open_and_read() catch Problem.not_a_log | Problem.damaged(_) { return }
-  expect found == entries[2..]
 }
 
 test "a copy on a larger card is read until there's been a release, and reported after that" {
