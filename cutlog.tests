@@ -34,27 +34,10 @@ test "the bytes on the card are the same as ever" {
   expect codec.hex(Card.bytes[825..843]) == "680300000100000000100000010275ab0cd3"
 }
 
-test "a card that has no log says why" {
-  expect open() fails Problem.not_formatted
-  Card.write(0, "PK")
-  expect open() fails Problem.not_a_log
-  with Card = SimulatedCard.new(each(0, min_card_size - 1)) {
-    expect format(256) fails Problem.card_too_small
-    expect open() fails Problem.card_too_small
-  }
-}
-
 test "a problem says what it is, as text" {
   expect "{Problem.card_too_small}" == "a log needs a card of at least 862 bytes"
   expect "{Problem.other_log}" == "the log isn't the one that the bookmark came from"
   expect "{Problem.damaged(878)}" == "the card is damaged, in the part that starts at byte 878"
-}
-
-test "formatting drops the old log" {
-  var journal = format(256)
-  journal.append("old")
-  _ = format(256)
-  expect open().entries() == []
 }
 
 test "an entry that doesn't fit changes nothing, and a smaller one still fits" {

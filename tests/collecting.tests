@@ -142,6 +142,30 @@ test "a journal that has fallen behind the collector is stale, and not another l
   expect collector.start_again(behind) fails Problem.stale
 }
 
+type Few = Int where 0 <= it <= 8
+
+// This is how the README says to collect. The cut may come too late to matter.
+test "a collector that resumes after each cut gets every entry once, in order" (
+  cuts: List<(Few, u8)>,
+) {
+  with Card = SimulatedCard.new(cutlog.min_card_size + 30) {
+    _ = cutlog.format(20)
+    entries = List.filled_by(12, i => check_entry(i + 1))
+    var collector = Collector {}
+    for (writes_left, junk) in cuts.map(((few, junk)) => (Int(few), junk)) + [(1000, u8(0))] {
+      with Card = Spoiler { writes_left, junk } {
+        var journal = cutlog.open()
+        loop {
+          collector.collect(edit journal)
+          journal.append(entries.get(journal.entry_count) else break)
+        }
+      } catch Fault.power_cut {}
+    }
+
+    expect collector.entries == entries and cutlog.open().released_count == 12
+  }
+}
+
 test "appends, releases, changes of limit and cuts never get a collector refused" (seed: Int) {
   entries = List.filled_by(1000, i => check_entry(i + 1))
   var card = card_with_log(2048, 512), cuts = random.new(seed), collector = Collector {}

@@ -1,4 +1,4 @@
-// Cuts the power while a card is formatted, and checks what opening it then says.
+// Formats cards, with and without cuts, and checks what opening them then says.
 import cutlog { Journal, Problem }
 import cutlog/card { Card, Fault, Offset, SimulatedCard, blank }
 import ../demo/clinic
@@ -9,6 +9,8 @@ import ./helpers/older_card { older_card }
 import ./helpers/places { header_size, log_start, older_log_start }
 
 const card_size = 4096
+
+with Card = SimulatedCard.new(card_size)
 
 data Opened { replay_limit: Offset, entries: List<List<u8>>, free_bytes: Offset }
 type Answer = log(Opened) | refused(Problem)
@@ -50,6 +52,47 @@ fn cut_format(edit card: SimulatedCard, cut_at: Size, torn: u8? = none) {
   card.cut_power_after(cut_at, torn)
   with Card = edit card { expect cutlog.format(512) fails Fault.power_cut }
   card.restore_power()
+}
+
+test "a card that has no log says why" {
+  expect cutlog.open() fails Problem.not_formatted
+  Card.write(0, "PK")
+  expect cutlog.open() fails Problem.not_a_log
+  with Card = SimulatedCard.new(each(0, cutlog.min_card_size - 1)) {
+    expect cutlog.format(256) fails Problem.card_too_small
+    expect cutlog.open() fails Problem.card_too_small
+  }
+}
+
+test "formatting drops the old log" {
+  var journal = cutlog.format(256)
+  journal.append("old")
+  _ = cutlog.format(256)
+  expect cutlog.open().entries() == []
+}
+
+test "a cut while formatting leaves the old log, no log or an empty one" {
+  entries = clinic.entries(5)
+  used = card_with_log(card_size, 60, entries)
+  torn: u8? = each(none, some(0x00), some(0xff), some(0x5a))
+  var uncut = copy used
+  with Card = edit uncut { _ = cutlog.format(90) }
+  size = uncut.bytes_written - used.bytes_written
+  for cut_at in 0..size {
+    var card = copy used
+    card.cut_power_after(cut_at, torn)
+    with Card = edit card { expect cutlog.format(90) fails Fault.power_cut }
+    card.restore_power()
+    with Card = edit card {
+      if cut_at == 0 and torn != blank {
+        expect cutlog.open().entries() == entries
+      } else if cut_at == size - 1 and (torn else blank) != blank {
+        expect cutlog.open().entries() == []
+      } else {
+        expect cutlog.open() fails Problem.not_formatted
+      }
+    }
+  }
 }
 
 test "a device starts after a cut in the first byte of formatting a new card" {

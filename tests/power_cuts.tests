@@ -1,10 +1,11 @@
-// Cuts the power under a log, and checks it from outside against a plain list of entries.
-import cutlog { Journal }
-import cutlog/card { Card, Fault, Offset, SimulatedCard, blank }
+// Cuts the power as entries are appended and recovered, and checks the log against a plain list.
+import cutlog { Journal, Problem }
+import cutlog/card { Card, Fault, Offset, SimulatedCard }
 import ../demo/clinic
 import ./helpers/faulty_cards { Spoiler }
-import ./helpers/logs { append_all, card_with_log }
+import ./helpers/logs { append_all, card_with_log, check_entry }
 import ./helpers/places { checkpoint_size, header_size, root_size }
+import ./helpers/plain_log { Call, PlainLog, after_call, after_cut, log_on_card }
 
 const card_size = 1509
 
@@ -67,37 +68,14 @@ test "a cut at any byte loses no acknowledged entry, and shows no half-written o
 }
 
 test "the byte that commits an entry may be torn to any value" {
-  // With no limit that's a mark. Otherwise it's the selector, on its way to each slot in turn.
+  // With a limit of 0 that's the selector, which the first entry switches to the right root and the
+  // second back to the left. With 1,000 it's a mark.
   limit = each(0, 1000)
   entries = clinic.entries(3)
   (start, uncut) = (card_with_log(card_size, limit), card_with_log(card_size, limit, entries))
   cut_at =
     card_with_log(card_size, limit, entries[..each(1, 2)]).bytes_written - start.bytes_written - 1
   check_cut(start, uncut, limit, entries, cut_at, u8(each(0..256)))
-}
-
-test "a cut while formatting leaves the old log, no log or an empty one" {
-  entries = clinic.entries(5)
-  used = card_with_log(card_size, 60, entries)
-  torn: u8? = each(none, some(0x00), some(0xff), some(0x5a))
-  var uncut = copy used
-  with Card = edit uncut { _ = cutlog.format(90) }
-  size = uncut.bytes_written - used.bytes_written
-  for cut_at in 0..size {
-    var card = copy used
-    card.cut_power_after(cut_at, torn)
-    with Card = edit card { expect cutlog.format(90) fails Fault.power_cut }
-    card.restore_power()
-    with Card = edit card {
-      if cut_at == 0 and torn != blank {
-        expect cutlog.open().entries() == entries
-      } else if cut_at == size - 1 and (torn else blank) != blank {
-        expect cutlog.open().entries() == []
-      } else {
-        expect cutlog.open() fails cutlog.Problem.not_formatted
-      }
-    }
-  }
 }
 
 type Few = Int where 0 <= it <= 12
@@ -118,7 +96,7 @@ test "cut after cut, even during recovery, it agrees with a plain list" (
 
       for entry in session.entries {
         {
-          journal.append(entry) catch cutlog.Problem.full { continue }
+          journal.append(entry) catch Problem.full { continue }
         } catch Fault.power_cut {
           in_doubt = entry
           break
@@ -150,4 +128,31 @@ test "a second cut may fall where recovery clears a torn mark" {
   }
 
   expect times_whole == 1
+}
+
+// These go round a card of 2,048 bytes several times.
+fn thousand_checks() -> List<Call> {
+  var calls = List<Call>()
+  for number in 1..=1000 {
+    calls.push(:append(check_entry(number)))
+    if number >= 40 and number % 20 == 0 { calls.push(:release(number - 20)) }
+  }
+
+  calls
+}
+
+test "a cut at any byte of a long run leaves the log as it was before that call, or after it" {
+  set_time_limit(120s)
+  (limit, part) = (each(0, 512, 4_294_967_295), each(0..10))
+  var card = card_with_log(2048, limit), log = PlainLog { limit }
+  for index, call in thousand_checks() {
+    (uncut, next) = (after_call(card, call), log.after(call))
+    size = if index % 10 == part { uncut.bytes_written - card.bytes_written } else { 0 }
+    for cut_at in 0..size {
+      found = with Card = after_cut(card, call, cut_at, u8.wrap(index + cut_at)) { log_on_card() }
+      expect found == log or (found == next and cut_at == size - 1)
+    }
+
+    (card, log) = (uncut, next)
+  }
 }

@@ -1,38 +1,9 @@
-// Cuts the power under a log that releases entries, changes its limit and goes round its card.
+// Journals take turns on one card, in generated runs, and are checked against a plain list.
 import cutlog { Journal, Problem }
 import cutlog/card { Card, Fault, SimulatedCard }
-import ../demo/collector { Collector }
 import ./helpers/faulty_cards { Spoiler }
-import ./helpers/logs { card_with_log, check_entry }
-import ./helpers/plain_log { Call, PlainLog, after_call, after_cut, log_on_card, make }
+import ./helpers/plain_log { Call, PlainLog, log_on_card, make }
 import ./helpers/reading { numbered, read_from }
-
-// These go round a card of 2,048 bytes several times.
-fn thousand_checks() -> List<Call> {
-  var calls = List<Call>()
-  for number in 1..=1000 {
-    calls.push(:append(check_entry(number)))
-    if number >= 40 and number % 20 == 0 { calls.push(:release(number - 20)) }
-  }
-
-  calls
-}
-
-test "a cut at any byte of a long run leaves the log as it was before that call, or after it" {
-  set_time_limit(120s)
-  (limit, part) = (each(0, 512, 4_294_967_295), each(0..10))
-  var card = card_with_log(2048, limit), log = PlainLog { limit }
-  for index, call in thousand_checks() {
-    (uncut, next) = (after_call(card, call), log.after(call))
-    size = if index % 10 == part { uncut.bytes_written - card.bytes_written } else { 0 }
-    for cut_at in 0..size {
-      found = with Card = after_cut(card, call, cut_at, u8.wrap(index + cut_at)) { log_on_card() }
-      expect found == log or (found == next and cut_at == size - 1)
-    }
-
-    (card, log) = (uncut, next)
-  }
-}
 
 // The ring is so small that most runs fill it, and go round it.
 type Room = Int where 0 <= it <= 60
@@ -114,27 +85,5 @@ fn check_reading(journal: Journal, log: PlainLog) {
   } else {
     own = log.kept[..journal.entry_count - journal.released_count]
     expect read_from(journal, first) == numbered(first, own)
-  }
-}
-
-// This is how the README says to collect. The cut may come too late to matter.
-test "a collector that resumes after each cut gets every entry once, in order" (
-  cuts: List<(Few, u8)>,
-) {
-  with Card = SimulatedCard.new(cutlog.min_card_size + 30) {
-    _ = cutlog.format(20)
-    entries = List.filled_by(12, i => check_entry(i + 1))
-    var collector = Collector {}
-    for (writes_left, junk) in cuts.map(((few, junk)) => (Int(few), junk)) + [(1000, u8(0))] {
-      with Card = Spoiler { writes_left, junk } {
-        var journal = cutlog.open()
-        loop {
-          collector.collect(edit journal)
-          journal.append(entries.get(journal.entry_count) else break)
-        }
-      } catch Fault.power_cut {}
-    }
-
-    expect collector.entries == entries and cutlog.open().released_count == 12
   }
 }
