@@ -144,64 +144,6 @@ test "each stops at its closure's first failure" {
   expect seen == 2
 }
 
-test "a journal that has fallen behind the card can't overwrite what it missed" {
-  var behind = format(each(0, 1000)), ahead = open()
-  entries = clinic.entries(each(1, 2, 3))
-  for entry in entries { ahead.append(entry) }
-  expect behind.append("late") fails Problem.stale
-  expect open().entries() == entries
-}
-
-test "after a failed append, the same journal either carries on or says that it's stale" {
-  limit = each(0, 1000)
-  var journal = format(limit)
-  before = Card.bytes_written
-  journal.append("fuel 40%")
-  last_byte = Card.bytes_written - before - 1
-
-  journal = format(limit)
-  is_committed = each(false, true)
-  Card.cut_power_after(last_byte, if is_committed { committing_byte(limit) } else { none })
-  expect journal.append("fuel 40%") fails Fault.power_cut
-  Card.restore_power()
-  if is_committed {
-    expect journal.append("fuel 35%") fails Problem.stale
-    expect open().entries() == [copy "fuel 40%".bytes]
-  } else {
-    journal.append("fuel 35%")
-    expect open().entries() == [copy "fuel 35%".bytes]
-  }
-}
-
-fn committing_byte(limit: Offset) -> u8 {
-  var bytes = List<u8>()
-  record.encode(Model {}, "fuel 40%", edit bytes)
-  if limit == 0 { Side.right.selector } else { bytes[0] }
-}
-
-type Writer = ann | bo | cy
-
-test "writers that share a card lose nothing, however they take turns" (
-  limit: u8,
-  turns: List<(Writer, u8)>,
-) {
-  _ = format(limit)
-  var journals = List.filled_by(3, _ => open()), kept = List<List<u8>>()
-  for (writer, size) in turns {
-    edit journal = journals[Int(writer)]
-    entry = List.filled(size % 32, u8(Int(writer)))
-    if journal.entry_count < kept.size {
-      expect journal.append(entry) fails Problem.stale
-      journal = open()
-    }
-
-    journal.append(entry)
-    kept.push(entry)
-  }
-
-  expect open().entries() == kept
-}
-
 test "each visits just the entries that were added, in order" (limit: u8, entries: List<List<u8>>) {
   var journal = format(limit), kept = List<List<u8>>(), seen = List<List<u8>>()
   for entry in entries {

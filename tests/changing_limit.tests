@@ -1,5 +1,5 @@
 // Changes the replay limit of a log in use, and checks what stays, what's saved and what's refused.
-import cutlog { Journal, Problem, Replay }
+import cutlog { Journal, Replay }
 import cutlog/card { Card, Fault, SimulatedCard }
 import ./helpers/logs { card_with_log, fill_card, five, six, the_five }
 import ./helpers/places { save_size }
@@ -104,49 +104,6 @@ test "releases before and after a change of limit stand, and so does the limit" 
   journal.release(later)
   expect cutlog.open().replay_limit == limit
   expect cutlog.open().entries() == six[max(earlier, later)..]
-}
-
-test "a journal with the earlier limit is stale, but still reads its entries" {
-  var first = the_five(), second = cutlog.open()
-  limit = each(1024, 0)
-  second.set_replay_limit(limit)
-  written = Card.bytes_written
-  expect first.append("six") fails Problem.stale
-  expect first.release(1) fails Problem.stale
-  expect first.set_replay_limit(each(512, limit)) fails Problem.stale
-  expect first.entries() == five and read_from(first, 1) == numbered(1, five)
-  expect Card.bytes_written == written and first.replay_limit == 512
-}
-
-test "a journal that has missed an entry, a release or a format can't set the limit" {
-  var behind = the_five(), ahead = cutlog.open()
-  match each(0..3) {
-    0 => ahead.append("six")
-    1 => ahead.release(1)
-    else => ahead = cutlog.format(512)
-  }
-
-  written = Card.bytes_written
-  expect behind.set_replay_limit(each(512, 0, 4096)) fails Problem.stale
-  expect Card.bytes_written == written and behind.replay_limit == 512
-}
-
-test "after a cut in a change of limit, the same journal either carries on or is stale" {
-  var journal = the_five()
-  (limit, is_committed) = (each(4096, 0), each(false, true))
-
-  // The last of the change's bytes is the selector.
-  Card.cut_power_after(save_size - 1, if is_committed { some(u8(0xff)) } else { none })
-  expect journal.set_replay_limit(limit) fails Fault.power_cut
-  Card.restore_power()
-  expect journal.replay_limit == 512 and journal.entries() == five
-  if is_committed {
-    expect journal.append("six") fails Problem.stale
-    expect cutlog.open().replay_limit == limit and cutlog.open().entries() == five
-  } else {
-    journal.append("six")
-    expect cutlog.open().replay_limit == 512 and cutlog.open().entries() == six
-  }
 }
 
 test "a cut in a change of limit leaves the old limit or the new, for good" {

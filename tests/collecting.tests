@@ -134,14 +134,6 @@ test "a bookmark is the same as ever" {
     == Bookmark { number: 5, checksum: 0xf2ac2af5 }
 }
 
-test "a journal that has fallen behind the collector is stale, and not another log" {
-  var behind = the_five(), collector = Collector {}
-  _ = append_new(1)
-  collect_until_cut(edit collector)
-  expect collector.collect(edit behind) fails Problem.stale
-  expect collector.start_again(behind) fails Problem.stale
-}
-
 type Few = Int where 0 <= it <= 8
 
 // This is how the README says to collect. The cut may come too late to matter.

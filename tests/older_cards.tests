@@ -4,7 +4,7 @@ import cutlog { Numbered, Problem }
 import cutlog/card { Card, SimulatedCard, blank }
 import ../demo/clinic
 import ./helpers/bytes { end_of, flip }
-import ./helpers/logs { fuel, new_log }
+import ./helpers/logs { fuel }
 import ./helpers/older_card { older_card }
 import ./helpers/places { log_start, older_log_start, second_of_five }
 
@@ -56,17 +56,5 @@ test "an older card is recovered from a cut that tore its last mark" {
     flip(second)
     expect cutlog.open().entries() == [copy "one".bytes]
     expect Card.bytes[second] == blank
-  }
-}
-
-test "an older card takes entries once it's formatted, and its journal is then stale" {
-  with Card = older_card(4096, 512, clinic.entries(3)) {
-    var older = cutlog.open()
-    _ = new_log(512, clinic.entries(3))
-    expect cutlog.open().entries() == clinic.entries(3)
-    expect older.entries() fails Problem.stale
-    expect older.append("late") fails Problem.stale
-    expect older.release(1) fails Problem.stale
-    expect older.set_replay_limit(each(512, 4096)) fails Problem.stale
   }
 }

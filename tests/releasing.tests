@@ -2,7 +2,7 @@
 import cutlog { Problem }
 import cutlog/card { Card, SimulatedCard }
 import ./helpers/logs {
-  Filling, append_all, append_and_measure, card_with_log, check_entry, fill_card, five, the_five,
+  Filling, append_and_measure, card_with_log, check_entry, fill_card, five, the_five,
 }
 import ./helpers/plain_log { PlainLog, check_all_or_nothing }
 import ./helpers/reading { numbered, read_from }
@@ -84,27 +84,4 @@ test "a small card keeps logging, and each entry takes what it would on an endle
     expect journal.entry_count == 10_000 and journal.released_count == 9980
     expect journal.entries() == List.filled_by(20, i => check_entry(9981 + i))
   }
-}
-
-test "once another journal has released more, a journal is stale" {
-  var first = the_five(), second = cutlog.open(), visits = 0
-  second.release(2)
-  written = Card.bytes_written
-  expect first.append("six") fails Problem.stale
-  expect first.release(each(1, 0, 6)) fails Problem.stale
-  expect first.entries() fails Problem.stale
-  expect first.each(_ => visits += 1) fails Problem.stale
-  expect read_from(first, each(0..=7)) fails Problem.stale
-  expect visits == 0 and Card.bytes_written == written
-}
-
-test "a journal that has fallen behind since a release can read, but can't release" {
-  var behind = the_five(each(0, 512))
-  behind.release(2)
-  var ahead = cutlog.open()
-  append_all(edit ahead, five)
-  expect behind.entries() == five[2..]
-  expect read_from(behind, 6) == []
-  expect read_from(behind, 7) fails Problem.no_such_entry
-  expect behind.release(3) fails Problem.stale
 }

@@ -5,15 +5,40 @@ import ./helpers/faulty_cards { Spoiler }
 import ./helpers/plain_log { Call, PlainLog, log_on_card, make }
 import ./helpers/reading { numbered, read_from }
 
+with Card = SimulatedCard.new(4096)
+
+type Trio = ann | bo | cy
+
+test "writers that share a card lose nothing, however they take turns" (
+  limit: u8,
+  turns: List<(Trio, u8)>,
+) {
+  _ = cutlog.format(limit)
+  var journals = List.filled_by(3, _ => cutlog.open()), kept = List<List<u8>>()
+  for (writer, size) in turns {
+    edit journal = journals[Int(writer)]
+    entry = List.filled(size % 32, u8(Int(writer)))
+    if journal.entry_count < kept.size {
+      expect journal.append(entry) fails Problem.stale
+      journal = cutlog.open()
+    }
+
+    journal.append(entry)
+    kept.push(entry)
+  }
+
+  expect cutlog.open().entries() == kept
+}
+
 // The ring is so small that most runs fill it, and go round it.
 type Room = Int where 0 <= it <= 60
 type Few = Int where 0 <= it <= 8
 type Limit = Int where 0 <= it <= 40
-type Writer = ann | bo
+type Pair = ann | bo
 type Action = append(Few, u8) | release(Few) | set_limit(Limit) | open
 
 // The power may go in a later write than the action makes.
-data Turn { writer: Writer, action: Action, writes: Few, junk: u8 }
+data Turn { writer: Pair, action: Action, writes: Few, junk: u8 }
 
 test "journals that take turns, cut after cut, agree with a plain list" (
   room: Room,

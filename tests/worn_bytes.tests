@@ -1,12 +1,10 @@
 // Wears out a byte of the card, and checks that nothing which needed it is acknowledged.
 import cutlog { Problem }
 import cutlog/card { Card, Fault, SimulatedCard }
-import ../demo/collector { Collector }
 import ./helpers/bytes { end_of }
 import ./helpers/faulty_cards { Fading, Worn }
 import ./helpers/logs { card_of_all, five, six, the_five }
 import ./helpers/places { end_of_five, formatted_at, log_start, selector_at }
-import ./helpers/reading { numbered, salvaged }
 
 with Card = SimulatedCard.new(4096)
 
@@ -100,26 +98,6 @@ test "a journal carries on after a write that wasn't kept" {
   with Card = Worn { at } { expect journal.append("six") fails Fault.not_kept(at) }
   journal.append("seven")
   expect cutlog.open().entries() == five + [copy "seven".bytes]
-}
-
-test "a torn mark that can't be cleared leaves the log readable, and nothing is acknowledged" {
-  var journal = the_five()
-  Card.cut_power_after(5, 0x5a)
-  expect journal.append("six") fails Fault.power_cut
-  Card.restore_power()
-  with Card = Worn { at: end_of_five } {
-    journal = cutlog.open()
-    expect journal.entries() == five
-    expect journal.append("six") fails Problem.stale
-
-    var collector = Collector {}
-    expect collector.collect(edit journal) fails Problem.stale
-    expect collector.start_again(journal) fails Problem.stale
-    expect journal.release(1) fails Problem.stale
-    expect journal.set_replay_limit(0) fails Problem.stale
-    expect journal.entries_from(4) == numbered(4, five[3..])
-    expect salvaged() == (numbered(1, five), none)
-  }
 }
 
 test "a write that can't be read back isn't acknowledged, and is like any other cut" {

@@ -5,6 +5,9 @@ pub const signature_at = 1
 pub const selector_at = 5
 pub const header_size = 6
 
+// This is what the selector holds once a save has switched it from the left root.
+pub const right_selector: u8 = 0xff
+
 // A checkpoint and a root each end with a checksum of the rest.
 pub const checkpoint_size = 273
 pub const root_size = 18
