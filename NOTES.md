@@ -19,39 +19,31 @@
 16. The time to open, append or read doesn't grow with how much has been released.
 
 ## Other rules
-- The card's bytes can be rewritten one by one, like an EEPROM's. A write that's cut may leave anything in the bytes that it was given, and changes no others.
-- The replay limit bounds both the bytes on the card and those of the text. It's chosen when the card is formatted, can be changed later, and is kept on the card. It may be 0, and then every entry saves the model.
+- The replay limit is kept on the card. It may be 0, and then every entry saves the model.
 - The entries since the last save count toward a new limit as they did toward the old. If they already pass it, the change itself saves the model after them, which takes no room, and the replay is then 0.
-- An entry may be empty, or longer than the replay limit. One that would pass the limit is committed by saving the model after it, and takes one more byte.
-- An entry whose append was cut may appear, but only whole. One that an `open` has left out never appears later.
-- An entry that has no room is refused as `:full`, and so is any after number 4,294,967,295.
+- An entry may be empty, or longer than the replay limit. One that would pass the limit is committed by saving the model after it.
 - The model learns from an entry once that entry is committed, so the first entry isn't compressed. When a count would pass 255, all are halved, and a byte that was seen is never forgotten.
 - Reading decodes from the oldest kept entry, whichever number it's asked for. The limit is on recovery, and not on reading.
-- `open` writes only to clear a mark that a cut has torn, and does so on an older card too. It doesn't check that write. If the card doesn't keep it, the log can still be read, but every change fails with `:stale`, and so does collecting by a bookmark.
-- A journal only appends, releases or sets the limit if `open` would give that same journal. After another journal's entry, release or change of limit, a format, or damage to what recovery reads, it fails with `:stale`. If the limit is changed and then changed back, it may be stale or may carry on.
+- `open` clears a half-written entry on an older card too.
+- A journal is up to date only if `open` would give that same journal. So it's stale after another journal's entry, release or change of limit, a format, or damage to what recovery reads. If the limit is changed and then changed back, it may be stale or may carry on.
 - `:stale` comes before any other refusal, and `:older_card` comes next, even for releasing through 0 or setting the limit that the log has. Releasing through a negative number is treated like 0.
-- A journal that has only fallen behind in appends or changes of limit reads the entries that it knows of, which takes twice as long, and judges a number by its own count. If one of those entries is damaged, it may fail with `:stale` and visit none.
-- `entries_after` checks for `:stale`, then `:released`, and then `:other_log`. So another log that has released past the bookmark's number says `:released`. If a kept entry can't be read, it gives none of them.
+- A journal that has only fallen behind in appends or changes of limit takes twice as long to read, and judges a number by its own count. If one of its entries is damaged, it may fail with `:stale` and visit none.
+- Since `entries_after` checks for `:released` before `:other_log`, another log that has released past the bookmark's number says `:released`. If a kept entry can't be read, it gives none of them.
 - Neither formatting nor releasing wipes the old records' bytes, but nothing reads them as entries unless the log is damaged.
-- A card has from 862 bytes to just under 4 GiB. An older card may have as few as 553, and one of 553 to 861 stays read-only for good, since `format` refuses it with `:card_too_small`.
 - Once a log has released anything, a copy of it on a card of another size opens as `:damaged`, since its records may go round the card's end.
-- Damage that isn't from a cut is reported as `:damaged` or `:not_a_log`, and isn't repaired, except as the limits below say. A journal that was open before the damage may say `:stale` instead. A record's checksum is one byte, so since the last save, up to about one damaged record in 255 reads as another entry.
+- Damage that isn't from a cut is reported as `:damaged` or `:not_a_log`, and isn't repaired, except as the limits say. A journal that was open before the damage may say `:stale` instead.
 
 ### Limits
+These are the ones that the README doesn't state.
 - **Damage that isn't from a cut** can lose acknowledged entries:
   - A damaged record since the last save can look just like a cut one. `open` then drops it and all that follow, with no warning. With the demo's entries, one flipped bit does that about 12% of the time in the last record, 2.5% in the one before, 1% in the one before that, and less further back. A mark that turns blank always does. Their numbers are then used again.
   - A damaged selector can undo the last save, release or change of limit, with no warning. Undoing a save drops the entry that made it and all that follow. Undoing a release brings its entries back, or reads as damage if their room was reused. Undoing a change of limit brings the old limit back, or reads as damage if there's now more to replay than that allows. It can also undo a format, which brings the old log back in place of the new, or finish a cut save, release or change of limit that `open` had left out. Any of those takes four or more flipped bits, but only one may do if a cut tore the selector.
-  - A first byte that turns to 0xff says "not formatted", so a device formats over the log. So do bytes 1 to 278, if they all turn to zero.
-  - Other damage since the last save stops the log from opening. `salvage` gives the entries before it, but none after. If the damage is in the signature, the current root or a saved model that's in use, it gives none.
+  - Other damage since the last save stops the log from opening.
   - A damaged record before the last save hides every later entry, and so does damage to the model that the last release saved. `open` and `append` still succeed. Only reading, salvaging and releasing report it, and nothing from there on can be released, so only a format frees that room.
   - A release that stops short of the last save checks only each record's one-byte checksum, so it can pass a damaged record that reads as another entry.
 - **Damage can also give entries that aren't the log's:**
-  - `each`, `each_from` and `salvage` can visit a false entry before they fail with `:damaged`. A damaged last record can read as a false entry by any call, with no failure.
+  - A damaged record that passes for another entry, as the README describes for `salvage`, can also be visited by `each` and `each_from` before they fail with `:damaged`. If it's since the last save, any call can give it, with no failure if it's the last record.
   - One damaged byte at the end of a log that was just formatted can bring back the old log's entries, with no warning.
 - **Two flipped bits in the signature can make a card pass for an older one.** `open` then succeeds and says that nothing is released, and changes fail with `:older_card`. Only reading says `:damaged`.
 - **One wrong read during `open` can lose entries for good,** though the card was whole. If it makes a record look like a cut one, `open` clears that record's mark, which drops it and all that follow.
-- **A device that erases by the page isn't safe,** and many EEPROMs do. One cut there can leave the whole log damaged, or "not formatted".
-- **Two tasks mustn't use one card at once,** and nothing stops them. Both can be acknowledged, and leave the log damaged, or lose an entry with no warning.
 - **A journal can miss a format when it reads,** if the new log starts with as many entries in as many bytes, as many of them released, with the same byte frequencies and the same records since the last save. So with a limit of 0, it can read "fuel 14%" from the new log where it wrote "fuel 41%". If the new log is damaged, it may read entries of either log.
-- **A very large limit slows appends,** since each reads as much as recovery does. With a limit as large as the card, the time to fill it grows with the square of its size: 4 MB takes about 40 s, against 0.07 s with a limit of 4,096.
-- **Releasing one entry at a time is slow on a large card,** since each release reads all the kept records. Emptying 4 MB in that way takes about 30 s.
