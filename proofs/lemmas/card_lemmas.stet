@@ -38,8 +38,6 @@ pub proof fn recovery_reads_enough(history: History, card: [u8], pending: [u8]) 
 pub proof fn reading_gets_the_records(history: History, card: [u8]) {
   require history.has_records_on(card)
   claim history.root.ring.part_on(card, 0, history.log().end_place()) == history.log().records()
-
-  unfold history.has_records_on(card)
 }
 
 // Whatever a write leaves in the place of a mark, the entry after it is whole or isn't there.

@@ -59,6 +59,7 @@ proof fn share_is_wide_enough(model: Model, range: Int, symbol: Symbol) {
     // The total is far enough below 2^20 to make up for rounding the unit down.
     prove reciprocal >= (1 << 44) + (1 << 32)
   } else {
+    // Any other symbol has at least two units, which make up for a unit of half the width.
     prove reciprocal >= (1 << 43) + (1 << 32)
     prove range * reciprocal >= range * ((1 << 43) + (1 << 32))
     prove model.unit(range) * model.weight(symbol) >= model.unit(range) * 2

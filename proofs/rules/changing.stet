@@ -47,6 +47,8 @@ pub fn append(
       or longer.is_on(card.bytes) by {
     if is_ready {
       spec log = history.log()
+
+      // All that the log uses stays as it was, so only the mark or the selector can commit.
       prove keeps_log(log, old card.bytes, card.bytes)
       prove card.bytes[log.end_address()] == blank or log.is_followed_on(card.bytes, entry)
 

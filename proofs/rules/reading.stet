@@ -100,7 +100,6 @@ pub fn oldest_bookmark(card: FragileCard, journal: Journal, history: ProofOnly<H
   }
 
   proof cutlog.matches_just_when_current(journal, history, card.bytes, [])
-  proof unfold history.has_records_on(card.bytes)
   prove if card.has_power { is_current_on(card, journal) }
   with Card = copy card { journal.oldest_bookmark() }
 }
